@@ -1,0 +1,30 @@
+// A triangle mesh, as it's read from a file and as it's decoded.
+import vectors { Vec3 }
+
+pub type Point = Vec3<F64>
+
+// The numbers of a triangle's three vertices, counted from 0.
+pub type Triangle = [u32; 3]
+
+// Vertices and triangle edges are numbered in 31 bits, and a triangle has three edges.
+pub const max_count = (1 << 31) / 3
+
+pub data Mesh { vertices: List<Point>, triangles: List<Triangle> }
+
+// Why a mesh file couldn't be read. Only text formats have line numbers.
+pub data Unreadable { line: Int?, problem: Problem }
+
+pub table Problem | message: Str {
+  bad_vertex      | "a vertex needs three finite numbers"
+  bad_corner      | "a face names a vertex that isn't defined above it"
+  not_a_triangle  | "a face needs exactly three corners, so triangulate the mesh first"
+  unknown_line    | "this isn't part of an OBJ or STL triangle mesh"
+  no_triangles    | "there are no triangles"
+  too_large       | "there are too many vertices or triangles"
+}
+
+Unreadable is Shown {
+  fn text(self) -> Text {
+    if @line is some(number) { "line {number}: {@problem.message}" } else { @problem.message }
+  }
+}
