@@ -1,5 +1,5 @@
 // A triangle mesh, as it's read from a file and as it's decoded.
-import vectors { Vec3 }
+import vectors { Vec3, vec3 }
 
 pub type Point = Vec3<F64>
 
@@ -20,6 +20,7 @@ pub table Problem | message: Str {
   not_a_triangle  | "a face needs exactly three corners, so triangulate the mesh first"
   unknown_line    | "this isn't part of an OBJ or STL triangle mesh"
   no_triangles    | "there are no triangles"
+  cut_short       | "the file ends in the middle of a solid"
   too_large       | "there are too many vertices or triangles"
 }
 
@@ -28,3 +29,9 @@ Unreadable is Shown {
     if @line is some(number) { "line {number}: {@problem.message}" } else { @problem.message }
   }
 }
+
+pub fn parse_point(x: [u8]?, y: [u8]?, z: [u8]?) -> Point fails Problem {
+  vec3(parse_coordinate(x), parse_coordinate(y), parse_coordinate(z))
+}
+
+fn parse_coordinate(word: [u8]?) -> F64 { word?.to_float() else fail Problem.bad_vertex }

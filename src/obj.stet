@@ -1,6 +1,5 @@
 // Reads and writes Wavefront OBJ files. Only the vertices and the faces are kept.
-import vectors { vec3 }
-import ./mesh { Mesh, Point, Problem, Triangle, Unreadable, max_count }
+import ./mesh { Mesh, Point, Problem, Triangle, Unreadable, max_count, parse_point }
 
 // These statements don't affect the shape of the triangles.
 const ignored: List<Text> = ["vn", "vt", "vp", "g", "o", "s", "l", "p", "usemtl", "mtllib"]
@@ -24,9 +23,7 @@ fn parse_line(line: [u8], edit vertices: List<Point>, edit triangles: List<Trian
     if vertices.size >= max_count { fail Problem.too_large }
 
     // A weight or a color may follow the coordinates.
-    vertices.push(
-      vec3(coordinate(words.next()), coordinate(words.next()), coordinate(words.next()))
-    )
+    vertices.push(parse_point(words.next(), words.next(), words.next()))
   } else if keyword == "f" {
     if triangles.size >= max_count { fail Problem.too_large }
     var triangle = [u32(0); 3]
@@ -37,8 +34,6 @@ fn parse_line(line: [u8], edit vertices: List<Point>, edit triangles: List<Trian
     fail Problem.unknown_line
   }
 }
-
-fn coordinate(word: [u8]?) -> F64 { word?.to_float() else fail Problem.bad_vertex }
 
 // Reads a corner such as 7, 7/2/5 or -1. A negative number counts back from the latest vertex.
 fn corner(word: [u8]?, vertex_count: Size) -> u32 {

@@ -1,3 +1,5 @@
+import vectors { vec3 }
+
 const three_vertices = "v 0 0 0\nv 1 0 0\nv 0 1.5 -2e1\n"
 
 test "reads vertices and faces, and passes over the rest" {

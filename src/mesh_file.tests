@@ -1,0 +1,67 @@
+import vectors { vec3 }
+
+const square = Mesh {
+  vertices: [vec3(0.0, 0.0, 0.0), vec3(1.0, 0.0, 0.0), vec3(1.0, 2.5, 0.0), vec3(0.0, 2.5, 0.0)],
+  triangles: [[0, 1, 2], [0, 2, 3]],
+}
+
+fn facet(corners: [Str]) -> Text {
+  lines = corners.map(corner => "  vertex {corner}\n").join("")
+  "facet normal 0 0 1\n outer loop\n{lines} endloop\nendfacet\n"
+}
+
+fn text_square() -> Text {
+  first = facet(["0 0 0", "1 0 0", "1 2.5 0"])
+  second = facet(["-0 0 0", "1e0 2.50 0", "0 2.5 0"])
+  "solid square\n{first}{second}endsolid square\n"
+}
+
+fn binary_square() -> List<u8> {
+  var bytes = copy "solid, but binary".pad_end(80).bytes
+  bytes.put_le32(2)
+  for triangle in square.triangles {
+    bytes.grow_by(12, 0)
+    for corner in triangle {
+      for axis in 0..3 {
+        bytes.put_le32(F32(square.vertices[corner].component(axis)).bits())
+      }
+    }
+
+    bytes.grow_by(2, 0)
+  }
+
+  bytes
+}
+
+test "every format gives the same mesh, with shared corners joined" {
+  expect parse(binary_square()) == square
+  expect parse(text_square()) == square
+  expect parse(text_square().upper_ascii().replace("\n", "\r\n")) == square
+  expect parse(concat([byte_order_mark, obj.format(square)])) == square
+}
+
+test "an STL file that's cut short is refused" {
+  binary = binary_square()
+  for size in 0..binary.size { expect parse(binary[..size]) fails Unreadable { .. } }
+  text = text_square()
+  for size in 0..text.size - " square\n".size { expect parse(text[..size]) fails Unreadable { .. } }
+}
+
+test "a facet needs three finite corners" {
+  two_corners = facet(["0 0 0", "1 0 0"])
+  expect parse("solid\n{two_corners}endsolid") fails Unreadable {
+    line: 7,
+    problem: :not_a_triangle,
+  }
+
+  var binary = binary_square()
+  binary.store_le32(96, F32.infinity().bits())
+  expect parse(binary) fails Unreadable { line: none, problem: :bad_vertex }
+}
+
+test "a file with no triangles is refused" {
+  expect parse(each("", "v 1 2 3", "solid\nendsolid")) fails Unreadable {
+    problem: :no_triangles,
+    ..,
+  }
+}

@@ -1,0 +1,73 @@
+// Reads binary and text STL files. Corners that are in the same place become one vertex.
+import vectors { vec3 }
+import ./mesh { Mesh, Point, Problem, Triangle, Unreadable, max_count, parse_point }
+import ./weld { Welder }
+
+const header_size = 84
+const facet_size = 50  // A normal and three corners of 12 bytes each, and two spare bytes.
+
+// A binary file has no signature, and may even begin with "solid" as a text one does.
+pub fn is_binary(input: [u8]) -> Bool {
+  input.le32(header_size - 4) is some(count) and input.size == header_size + facet_size * Int(count)
+}
+
+pub fn parse_binary(input: [u8]) -> Mesh fails Unreadable {
+  var builder = Builder {}
+  for facet in header_size..input.size by facet_size {
+    for at in facet + 12..facet + 48 by 12 {
+      corner = vec3(float_at(input, at), float_at(input, at + 4), float_at(input, at + 8))
+      builder.add_corner(corner) catch problem { fail Unreadable { line: none, problem } }
+    }
+
+    builder.end_facet() catch problem { fail Unreadable { line: none, problem } }
+  }
+
+  builder.finish()
+}
+
+fn float_at(input: [u8], at: Int) -> F64 { F32.from_bits(input.load_le32(at)) }
+
+pub fn parse_text(input: [u8]) -> Mesh fails Unreadable {
+  var builder = Builder {}, number = 0, is_complete = false
+  for line in input.split('\n') {
+    number += 1
+    var words = line.words()
+    keyword = (words.next() else continue).lower_ascii()
+    is_complete = keyword == "endsolid"
+    match keyword[..] {
+      "solid" | "facet" | "outer" | "endloop" | "endsolid" => {}
+      "vertex" => builder.add_corner(parse_point(words.next(), words.next(), words.next()))
+      "endfacet" => builder.end_facet()
+      else => fail Problem.unknown_line
+    } catch problem {
+      fail Unreadable { line: number, problem }
+    }
+  }
+
+  if not is_complete or not builder.corners.is_empty() {
+    fail Unreadable { line: none, problem: :cut_short }
+  }
+
+  builder.finish()
+}
+
+type Builder {
+  welder: Welder = Welder(),
+  triangles: List<Triangle> = [],
+  corners: List<u32> = [],  // Those of the facet that's being read.
+}
+
+fn Builder.add_corner(edit self, corner: Point) {
+  if not corner.is_finite() { fail Problem.bad_vertex }
+  if @welder.points.size >= max_count { fail Problem.too_large }
+  @corners.push(@welder.number(corner))
+}
+
+fn Builder.end_facet(edit self) {
+  [a, b, c] = @corners else fail Problem.not_a_triangle
+  if @triangles.size >= max_count { fail Problem.too_large }
+  @triangles.push([a, b, c])
+  @corners.clear()
+}
+
+fn Builder.finish(take self) -> Mesh { Mesh { vertices: @welder.points, triangles: @triangles } }
