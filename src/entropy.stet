@@ -1,0 +1,205 @@
+// An adaptive range coder, and a meter that says how many bits it would write.
+//
+// A symbol's probability comes from how often it has been seen in its context, and nothing is ever
+// forgotten. So the total cost of some symbols doesn't depend on their order, and any one of them
+// can be taken back out of the total. That's how a surface's saving is found without coding the
+// whole mesh again, so don't make the counts decay.
+
+// The bytes aren't something that the encoder could have written.
+pub data Damaged {}
+
+// Each sighting of a symbol weighs this much, against 1 for a symbol that hasn't been seen.
+const sighting = 16
+
+// The coder works on a window of 56 bits, and moves it on when the top byte is settled.
+const window_bytes = 7
+const full_range = 1 << 56
+const min_range = 1 << 48
+
+// Taking few bits from the range at a time keeps its rounding error too small to matter.
+const max_bits_at_once = 16
+
+// How often each symbol has been seen in each context.
+pub type Counts { alphabet: Size, seen: List<u32>, totals: List<u32> }
+
+pub fn Counts.new(contexts: Size, alphabet: Size) -> Counts {
+  Counts {
+    alphabet,
+    seen: List.filled(contexts * alphabet, u32(0)),
+    totals: List.filled(contexts, u32(0)),
+  }
+}
+
+fn Counts.weight(self, context: Int, symbol: Int) -> Int {
+  sighting * Int(@seen[context * @alphabet + symbol]) + 1
+}
+
+fn Counts.total_weight(self, context: Int) -> Int { sighting * Int(@totals[context]) + @alphabet }
+
+fn Counts.cost(self, context: Int, symbol: Int) -> F64 {
+  (F64(@total_weight(context)) / F64(@weight(context, symbol))).log2()
+}
+
+fn Counts.add(edit self, context: Int, symbol: Int) {
+  require 0 <= symbol < @alphabet
+
+  @seen[context * @alphabet + symbol] += 1
+  @totals[context] += 1
+}
+
+fn Counts.remove(edit self, context: Int, symbol: Int) {
+  @seen[context * @alphabet + symbol] -= 1
+  @totals[context] -= 1
+}
+
+// Where symbols go. The same code writes a thing and prices it, so the two can't disagree.
+pub trait Sink {
+  put_symbol(edit self, edit counts: Counts, context: Int, symbol: Int)
+
+  // Puts the low `width` bits of the value, which cost one bit each.
+  put_bits(edit self, value: Int, width: Int)
+}
+
+// Adds up what symbols cost. While it's refunding, it takes back symbols that were put earlier.
+pub data Meter { bits: F64 = 0.0, is_refunding: Bool = false }
+
+pub Meter is Sink {
+  fn put_symbol(edit self, edit counts: Counts, context: Int, symbol: Int) {
+    if @is_refunding {
+      counts.remove(context, symbol)
+      @bits -= counts.cost(context, symbol)
+    } else {
+      @bits += counts.cost(context, symbol)
+      counts.add(context, symbol)
+    }
+  }
+
+  fn put_bits(edit self, _value: Int, width: Int) {
+    @bits += F64(if @is_refunding { -width } else { width })
+  }
+}
+
+pub type Encoder { bytes: List<u8> = [], low: Int = 0, range: Int = full_range }
+
+pub fn Encoder.new() -> Encoder { Encoder {} }
+
+pub Encoder is Sink {
+  fn put_symbol(edit self, edit counts: Counts, context: Int, symbol: Int) {
+    var below = 0
+    for other in 0..symbol { below += counts.weight(context, other) }
+    unit = @range / counts.total_weight(context)
+    @narrow(unit * below, unit * counts.weight(context, symbol))
+    counts.add(context, symbol)
+  }
+
+  fn put_bits(edit self, value: Int, width: Int) {
+    for shift in 0..width by max_bits_at_once {
+      size = min(width - shift, max_bits_at_once)
+      unit = @range >> size
+      @narrow(unit * ((value >> shift) & ((1 << size) - 1)), unit)
+    }
+  }
+}
+
+fn Encoder.narrow(edit self, start: Int, size: Int) {
+  @low += start
+  @range = size
+  while @range < min_range {
+    @write_top_byte()
+    @range <<= 8
+  }
+}
+
+fn Encoder.write_top_byte(edit self) {
+  if @low >= full_range {
+    for at in reverse 0..@bytes.size {
+      @bytes[at] = @bytes[at] +% 1
+      if @bytes[at] != 0 { break }
+    }
+
+    @low -= full_range
+  }
+
+  @bytes.push(u8(@low / min_range))
+  @low = (@low % min_range) << 8
+}
+
+// One more byte is enough, because the decoder reads zeros after it.
+pub fn Encoder.finish(take self) -> List<u8> {
+  @low += min_range - 1
+  @write_top_byte()
+  @bytes
+}
+
+// `code` is how far the input's number is above the low end of the range.
+pub type Decoder { bytes: [u8], next: Size, code: Int, range: Int }
+
+pub fn Decoder.new(bytes: [u8]) -> Decoder {
+  var code = 0
+  for at in 0..window_bytes { code = (code << 8) + Int(bytes.get(at) else 0) }
+  Decoder { bytes, next: window_bytes, code, range: full_range }
+}
+
+pub fn Decoder.symbol(edit self, edit counts: Counts, context: Int) -> Int fails Damaged {
+  unit = @range / counts.total_weight(context)
+  var start = 0
+  for symbol in 0..counts.alphabet {
+    size = unit * counts.weight(context, symbol)
+    if @code < start + size {
+      @narrow(start, size)
+      counts.add(context, symbol)
+      return symbol
+    }
+
+    start += size
+  }
+
+  fail Damaged {}
+}
+
+pub fn Decoder.bits(edit self, width: Int) -> Int fails Damaged {
+  var value = 0
+  for shift in 0..width by max_bits_at_once {
+    size = min(width - shift, max_bits_at_once)
+    unit = @range >> size
+    piece = @code / unit
+    if piece >= 1 << size { fail Damaged {} }
+    @narrow(unit * piece, unit)
+    value += piece << shift
+  }
+
+  value
+}
+
+fn Decoder.narrow(edit self, start: Int, size: Int) fails Damaged {
+  @code -= start
+  @range = size
+  while @range < min_range {
+    if @next >= @bytes.size + window_bytes - 1 { fail Damaged {} }
+    @code = (@code << 8) + Int(@bytes.get(@next) else 0)
+    @next += 1
+    @range <<= 8
+  }
+}
+
+// A number is coded as a symbol for its length in bits, and then its sign and its lower bits.
+pub const number_lengths = 48
+pub type Number = Int where -(1 << (number_lengths - 1)) < it < 1 << (number_lengths - 1)
+
+pub fn length_of(number: Number) -> Int { u64(number.abs()).bit_width() }
+
+pub fn put_number(edit sink: any Sink, edit lengths: Counts, context: Int, number: Number) {
+  length = length_of(number)
+  sink.put_symbol(edit lengths, context, length)
+
+  // The top bit is always 1, so it's left out to make room for the sign.
+  sink.put_bits(number.abs() * 2 + Int(number < 0), length)
+}
+
+pub fn Decoder.number(edit self, edit lengths: Counts, context: Int) -> Number fails Damaged {
+  length = @symbol(edit lengths, context)
+  if length == 0 { return 0 }
+  rest = @bits(length)
+  magnitude = (1 << (length - 1)) + rest / 2
+  if rest % 2 == 1 { -magnitude } else { magnitude }
+}

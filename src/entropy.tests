@@ -1,0 +1,70 @@
+import random
+
+type Context = Int where 0 <= it < 3
+data Item { context: Context, number: Number }
+
+fn new_lengths() -> Counts { Counts(3, number_lengths) }
+
+fn put_all(edit sink: any Sink, edit lengths: Counts, items: [Item]) {
+  for item in items {
+    put_number(edit sink, edit lengths, item.context, item.number)
+  }
+}
+
+fn encoded(items: [Item]) -> List<u8> {
+  var encoder = Encoder(), lengths = new_lengths()
+  put_all(edit encoder, edit lengths, items)
+  encoder.finish()
+}
+
+fn price(items: [Item]) -> F64 {
+  var meter = Meter {}, lengths = new_lengths()
+  put_all(edit meter, edit lengths, items)
+  meter.bits
+}
+
+fn decoded(bytes: [u8], like: [Item]) -> List<Item> {
+  var decoder = Decoder(bytes), lengths = new_lengths(), items = List<Item>()
+  for item in like {
+    items.push(Item { ..item, number: decoder.number(edit lengths, item.context) })
+  }
+
+  items
+}
+
+test "numbers read back as they were written" (items: List<Item>) {
+  expect decoded(encoded(items), items) == items
+}
+
+test "a long series reads back, and takes the bytes that the meter said" {
+  var rng = random.new(each(1, 2))
+  items = List.filled_by(20_000, i => Item {
+    context: i % 3,
+    number: rng.between(-3, 3) << rng.below(i % 3 * 20 + 1),
+  })
+
+  bytes = encoded(items)
+  expect decoded(bytes, items) == items
+  expect -0.01 < 8.0 * F64(bytes.size) - price(items) < 8.01
+}
+
+test "a refund leaves the price of the other items" (
+  before: [Item],
+  middle: [Item],
+  after: [Item],
+) {
+  var meter = Meter {}, lengths = new_lengths()
+  put_all(edit meter, edit lengths, before + middle + after)
+  meter.is_refunding = true
+  put_all(edit meter, edit lengths, middle)
+  expect meter.bits.is_near(price(before + after), 1e-6)
+}
+
+fn skip_bytes(edit decoder: Decoder, count: Int) {
+  for _ in 0..count { _ = decoder.bits(8) }
+}
+
+test "the decoder stops at the end of its input" (bytes: List<u8>) {
+  var decoder = Decoder(bytes)
+  expect skip_bytes(edit decoder, bytes.size + 2) fails Damaged {}
+}
