@@ -1,0 +1,78 @@
+// The outer layout of a model file. Numbers are little-endian, and counts are LEB128 varints.
+//
+//   4 bytes   "MPC" and the version, 1
+//   8 bytes   the tolerance, as a 64-bit float
+//   varints   the numbers of vertices and of triangles
+//   varint    the size of the triangle stream, and then that stream (triangles.stet)
+//   the rest  the vertex stream (codec.stet)
+//   4 bytes   the CRC-32 of everything before it
+import crc
+import cursor
+import leb128
+import ./entropy { Damaged }
+import ./mesh { max_count }
+
+const signature: [u8] = ['M', 'P', 'C', 1]
+
+// A range coder can store a regular mesh in almost nothing. So that a tiny forged file can't fill
+// the decoder's memory, the triangle stream is padded with zeros to one byte for this many items.
+pub const max_items_per_byte = 1024
+
+pub type Tolerance = F64 where it > 0.0 and it.is_finite(), "has to be a number above 0"
+pub type Count = Int where 0 <= it <= max_count
+
+pub data Container {
+  tolerance: Tolerance,
+  vertex_count: Count,
+  triangle_count: Count,
+  triangle_stream: [u8],
+  vertex_stream: [u8],
+}
+
+pub fn has_signature(bytes: [u8]) -> Bool { bytes.starts_with(signature) }
+
+pub fn pack(container: Container) -> List<u8> {
+  var bytes = copy signature
+  bytes.put_le64(container.tolerance.bits())
+  leb128.put(edit bytes, u64(container.vertex_count))
+  leb128.put(edit bytes, u64(container.triangle_count))
+
+  var padded = copy container.triangle_stream
+  padded.grow_to(
+    (container.vertex_count + container.triangle_count).ceil_div(max_items_per_byte),
+    0,
+  )
+  cursor.put_length_prefixed(edit bytes, padded)
+
+  bytes.extend(container.vertex_stream)
+  bytes.put_le32(crc.crc32(0, bytes))
+  bytes
+}
+
+pub fn unpack(bytes: [u8]) -> Container fails Damaged {
+  claim never panics
+
+  // A small file can't announce a huge mesh.
+  claim if succeeds {
+    result.vertex_count + result.triangle_count <= max_items_per_byte * bytes.size
+  }
+
+  if bytes.size < 4 { fail Damaged {} }
+  body = bytes[..bytes.size - 4]
+  if bytes.load_le32(body.size) != crc.crc32(0, body) { fail Damaged {} }
+
+  fields = body.strip_prefix(signature) else fail Damaged {}
+  container = read_fields(fields) catch _ { fail Damaged {} }
+  items = container.vertex_count + container.triangle_count
+  if items > max_items_per_byte * container.triangle_stream.size { fail Damaged {} }
+  container
+}
+
+fn read_fields(bytes: [u8]) -> Container {
+  var fields = cursor.new(bytes)
+  tolerance = Tolerance.of(F64.from_bits(fields.le64())) else fail Damaged {}
+  vertex_count = Count.of(fields.varint_size()) else fail Damaged {}
+  triangle_count = Count.of(fields.varint_size()) else fail Damaged {}
+  triangle_stream = fields.length_prefixed()
+  Container { tolerance, vertex_count, triangle_count, triangle_stream, vertex_stream: fields.rest }
+}
