@@ -1,0 +1,50 @@
+// Says which vertices are copies of one point. Only the points are rounded and stored, so copies
+// always come back in the same place.
+import ./entropy { Counts, Damaged, Decoder, Encoder, number_lengths, put_number }
+import ./mesh { Triangle }
+import ./topology { Topology }
+
+// Points are numbered in the order of their first vertices.
+pub data Seams { point_of_vertex: List<u32>, point_count: Size }
+
+// Returns how the triangles join up, counting those that meet at a seam.
+pub fn Seams.join(self, triangles: [Triangle]) -> Topology {
+  joined: List<Triangle> =
+    triangles.map(([a, b, c]) => [@point_of_vertex[a], @point_of_vertex[b], @point_of_vertex[c]])
+  Topology(joined, @point_count)
+}
+
+// Each vertex is either the next new point, or a copy that's found from the copy before it.
+pub fn Seams.put(self, edit encoder: Encoder) {
+  var flags = Counts(2, 2), distances = Counts(1, number_lengths)
+  var point_count = 0, last_copied = 0, was_copy = false
+  for point in @point_of_vertex {
+    is_copy = point < point_count
+    encoder.put_symbol(edit flags, Int(was_copy), Int(is_copy))
+    was_copy = is_copy
+    if is_copy {
+      put_number(edit encoder, edit distances, 0, Int(point) - last_copied)
+      last_copied = point
+    } else {
+      point_count += 1
+    }
+  }
+}
+
+pub fn Seams.read(edit decoder: Decoder, vertex_count: Size) -> Seams fails Damaged {
+  var flags = Counts(2, 2), distances = Counts(1, number_lengths)
+  var point_of_vertex = List<u32>(), point_count = 0, last_copied = 0, is_copy = false
+  for _ in 0..vertex_count {
+    is_copy = decoder.symbol(edit flags, Int(is_copy)) == 1
+    if is_copy {
+      last_copied += decoder.number(edit distances, 0)
+      if not 0 <= last_copied < point_count { fail Damaged {} }
+      point_of_vertex.push(u32(last_copied))
+    } else {
+      point_of_vertex.push(u32(point_count))
+      point_count += 1
+    }
+  }
+
+  Seams { point_of_vertex, point_count }
+}
