@@ -9,17 +9,14 @@ import ./mesh { Mesh, Point }
 import ./route { through_all }
 import ./seams { Seams }
 import ./triangles
-import ./weld { Welder }
 
 // 64-bit floats can't round this vertex to within the tolerance.
 pub data OutOfReach { vertex: Point }
 
 pub fn encode(mesh: Mesh, tolerance: Tolerance) -> List<u8> fails OutOfReach {
-  var welder = Welder(), point_of_vertex = List<u32>()
-  for vertex in mesh.vertices { point_of_vertex.push(welder.number(vertex)) }
-  seams = Seams { point_of_vertex, point_count: welder.points.size }
+  (seams, points) = Seams.find(mesh.vertices)
   route = through_all(seams.join(mesh.triangles))
-  cells = route.points.map(point => ordinary_cell(welder.points[point], tolerance))
+  cells = route.points.map(point => ordinary_cell(points[point], tolerance))
 
   var encoder = Encoder(), coder = CellCoder(space)
   seams.put(edit encoder)

@@ -1,11 +1,19 @@
 // Says which vertices are copies of one point. Only the points are rounded and stored, so copies
 // always come back in the same place.
 import ./entropy { Counts, Damaged, Decoder, Encoder, number_lengths, put_number }
-import ./mesh { Triangle }
+import ./mesh { Point, Triangle }
 import ./topology { Topology }
+import ./weld { Welder }
 
 // Points are numbered in the order of their first vertices.
 pub data Seams { point_of_vertex: List<u32>, point_count: Size }
+
+// Also returns the points.
+pub fn Seams.find(vertices: [Point]) -> (Seams, List<Point>) {
+  var welder = Welder(), point_of_vertex = List<u32>()
+  for vertex in vertices { point_of_vertex.push(welder.number(vertex)) }
+  (Seams { point_of_vertex, point_count: welder.points.size }, welder.points)
+}
 
 // Returns how the triangles join up, counting those that meet at a seam.
 pub fn Seams.join(self, triangles: [Triangle]) -> Topology {

@@ -1,0 +1,188 @@
+// Collects connected sets of triangles: samples to fit a shape to, and the area that a shape
+// covers.
+import ./fit
+import ./mesh { Point }
+import ./shape { Kind, Shape }
+import ./topology { Edge, Topology, next, previous }
+
+// How far a corner may be from a shape, in tolerances. Rounding needs the rest.
+const max_gap = 0.55
+
+// These are the cosines of angles. The cap of a shaft has all its corners on the cylinder, and only
+// the way that it faces shows that it isn't part of it.
+const facing_along_shape = 0.9  // 26 degrees
+const smooth_bend = 0.82        // 35 degrees
+const strip_bend = 0.64         // 50 degrees, which allows a bore with eight sides
+
+// A triangle that's narrower than this many tolerances may face any way, because of noise.
+const sliver_width = 2.0
+
+const strip_size = 8
+const max_fitted_triangles = 200
+
+pub type Grower {
+  topology: read Topology,
+  points: [Point],
+  normals: List<Point>,
+  is_sliver: List<Bool>,
+  pub readonly is_taken: List<Bool>,
+
+  // Marks are the number of the search that made them, so they needn't be cleared.
+  search: Int = 0,
+  triangle_marks: List<Int>,
+  point_marks: List<Int>,
+}
+
+pub fn Grower.new(topology: Topology, points: [Point]) -> Grower {
+  var normals = List<Point>(), is_sliver = List<Bool>()
+  for [a, b, c] in topology.triangles {
+    sides = [points[b] - points[a], points[c] - points[b], points[a] - points[c]]
+    area = sides[0].cross(sides[1])
+    normals.push(area.normalize_or_zero())
+    is_sliver.push(sides.any(side => area.length() <= sliver_width * side.length()))
+  }
+
+  Grower {
+    topology,
+    points,
+    normals,
+    is_sliver,
+    is_taken: List.filled(topology.triangles.size, false),
+    triangle_marks: List.filled(topology.triangles.size, 0),
+    point_marks: List.filled(points.size, 0),
+  }
+}
+
+// No later search enters these triangles.
+pub fn Grower.reserve(edit self, triangles: [u32]) {
+  for triangle in triangles { @is_taken[triangle] = true }
+}
+
+// Returns the triangles that lie on the shape and are connected to the seed, with the seed first.
+pub fn Grower.cover(edit self, shape: Shape, seed: u32) -> List<u32> {
+  if @is_taken[seed] or not @lies_on(shape, seed) { return [] }
+  @flood([seed], Int.max_value(), (grower, _, triangle) => grower.lies_on(shape, triangle))
+}
+
+fn Grower.lies_on(self, shape: Shape, triangle: Size) -> Bool {
+  var middle = Point.zero()
+  for corner in @topology.triangles[triangle] {
+    if not shape.distance(@points[corner]).abs() <= max_gap { return false }
+    middle += @points[corner]
+  }
+
+  normal = shape.normal_near(middle / 3.0)
+  @is_sliver[triangle]
+    or normal.dot(@normals[triangle]).abs() >= facing_along_shape * normal.length()
+}
+
+// Adds the nearest triangles that can be reached without crossing a crease, up to `size` in all.
+pub fn Grower.widened(edit self, triangles: [u32], size: Int) -> List<u32> {
+  @flood(triangles, size, (grower, from, to) => grower.bends_within(smooth_bend, from, to))
+}
+
+fn Grower.bends_within(self, cosine: F64, from: Size, to: Size) -> Bool {
+  @is_sliver[from] or @is_sliver[to] or @normals[from].dot(@normals[to]).abs() >= cosine
+}
+
+// Whether the triangles end at a crease, or at the mesh's border, all the way round.
+pub fn Grower.is_whole_face(edit self, triangles: [u32]) -> Bool {
+  @search += 1
+  for triangle in triangles { @triangle_marks[triangle] = @search }
+  for triangle in triangles {
+    for edge in 3 * Int(triangle)..3 * Int(triangle) + 3 {
+      neighbor = (@topology.twin(edge) else continue) / 3
+      is_outside = @triangle_marks[neighbor] != @search
+      if is_outside and @bends_within(smooth_bend, triangle, neighbor) { return false }
+    }
+  }
+
+  true
+}
+
+// Searches breadth first.
+fn Grower.flood(
+  edit self,
+  starts: [u32],
+  max_size: Int,
+  may_cross: fn(Grower, Size, Size) -> Bool,
+) -> List<u32> {
+  @search += 1
+  for triangle in starts { @triangle_marks[triangle] = @search }
+
+  var found = copy starts, done = 0
+  while done < found.size < max_size {
+    from = Int(found[done])
+    done += 1
+    for edge in 3 * from..3 * from + 3 {
+      to = (@topology.twin(edge) else continue) / 3
+      if @triangle_marks[to] == @search or @is_taken[to] { continue }
+      if not may_cross(self, from, to) { continue }
+      @triangle_marks[to] = @search
+      found.push(u32(to))
+    }
+  }
+
+  found
+}
+
+// Follows a band of quads, like a ladder whose first rung is the given edge. Returns none if the
+// band ends too soon.
+//
+// A CAD program draws a bore or a taper as one such band. A sample that spread out evenly would
+// cross into the next band, and fit neither.
+pub fn Grower.strip(self, first_rung: Edge) -> List<u32>? {
+  var triangles: List<u32> = [u32(first_rung / 3)]
+  var entrance = first_rung, rung = @direction(first_rung)
+  while triangles.size < strip_size {
+    left = @direction(previous(entrance)).dot(rung).abs()
+    right = @direction(next(entrance)).dot(rung).abs()
+    exit = if left > right { previous(entrance) } else { next(entrance) }
+
+    // A taper's rungs turn as they go round it.
+    if max(left, right) > facing_along_shape { rung = @direction(exit) }
+
+    entrance = try @topology.twin(exit)
+    triangle = entrance / 3
+    if @is_taken[triangle] or not @bends_within(strip_bend, exit / 3, triangle) { return none }
+    if triangles.has(u32(triangle)) { return none }
+    triangles.push(u32(triangle))
+  }
+
+  triangles
+}
+
+fn Grower.direction(self, edge: Edge) -> Point {
+  (@points[@topology.end(edge)] - @points[@topology.start(edge)]).normalize_or_zero()
+}
+
+// Returns none unless the new shape is close to the triangles.
+pub fn Grower.fitted(edit self, kind: Kind, triangles: [u32]) -> Shape? {
+  sample = thinned(triangles)
+  corners = @corners(sample)
+  shape = try fit.new_shape(kind, corners, sample.map(triangle => @normals[triangle]))
+  if fit.typical_error(shape, corners) <= max_gap { shape } else { none }
+}
+
+pub fn Grower.refitted(edit self, shape: Shape, triangles: [u32]) -> Shape? {
+  fit.improved(shape, @corners(thinned(triangles)))
+}
+
+// Takes a sample that's spread over all of the triangles.
+fn thinned(triangles: [u32]) -> List<u32> {
+  size = min(triangles.size, max_fitted_triangles)
+  List.filled_by(size, i => triangles[i * triangles.size / size])
+}
+
+fn Grower.corners(edit self, triangles: [u32]) -> List<Point> {
+  @search += 1
+  var corners = List<Point>()
+  for triangle in triangles {
+    for corner in @topology.triangles[triangle] {
+      if @point_marks[corner] != @search { corners.push(@points[corner]) }
+      @point_marks[corner] = @search
+    }
+  }
+
+  corners
+}

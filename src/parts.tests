@@ -1,0 +1,87 @@
+// Meshes for tests, in millimeters.
+import math { tau }
+import random
+import vectors { vec3 }
+import ./mesh { Mesh, Point, Triangle }
+import ./shape { Frame }
+
+// Turns a profile of (radius, height) about the z axis, and splits each of its lines into `rows`.
+// As in a CAD export, the quads' diagonals run either way. Every line has its own vertices.
+pub fn turned(profile: [(F64, F64)], segments: Size, rows: Size = 1) -> Mesh {
+  var mesh = Mesh { vertices: [], triangles: [] }
+  for line in 1..profile.size {
+    from = vec3(profile[line - 1].0, 0.0, profile[line - 1].1)
+    to = vec3(profile[line].0, 0.0, profile[line].1)
+    add_grid(edit mesh, rows, segments, (row, column) => {
+      p = if row == rows { to } else { from + (to - from) * (F64(row) / F64(rows)) }
+      angle = tau * F64(column % segments) / F64(segments)
+      vec3(p.x * angle.cos(), p.x * angle.sin(), p.z)
+    })
+  }
+
+  mesh
+}
+
+// A flanged bush: a flat, a rim, a flat, a taper, a flat and a bore.
+pub fn bush(segments: Size, rows: Size = 1) -> Mesh {
+  profile = [
+    (8.0, 0.0),
+    (30.0, 0.0),
+    (30.0, 6.0),
+    (18.0, 6.0),
+    (13.0, 31.0),
+    (8.0, 31.0),
+    (8.0, 0.0),
+  ]
+  turned(profile, segments, rows)
+}
+
+// A lumpy sheet, with no flat, cylindrical or conical area.
+pub fn casting(size: Size, seed: Int) -> Mesh {
+  var mesh = Mesh { vertices: [], triangles: [] }, rng = random.new(seed)
+  add_grid(edit mesh, size, size, (row, column) => {
+    vec3(F64(column) + 0.3 * rng.float(), F64(row) + 0.3 * rng.float(), 0.5 * rng.float())
+  })
+
+  mesh
+}
+
+fn add_grid(edit mesh: Mesh, rows: Size, columns: Size, place: fn(Int, Int) -> Point) {
+  first = mesh.vertices.size
+  for row in 0..=rows {
+    for column in 0..=columns { mesh.vertices.push(place(row, column)) }
+  }
+
+  var rng = random.new(first)
+  for row in 0..rows {
+    for column in 0..columns {
+      a = u32(first + row * (columns + 1) + column)
+      c = a + u32(columns + 1)
+      quad: [Triangle; 2] = if rng.chance(0.5) {
+        [[a, a + 1, c + 1], [a, c + 1, c]]
+      } else {
+        [[a, a + 1, c], [a + 1, c + 1, c]]
+      }
+
+      mesh.triangles.extend(quad)
+    }
+  }
+}
+
+// Turns and moves a mesh at random.
+pub fn posed(mesh: Mesh, seed: Int) -> Mesh {
+  var rng = random.new(seed)
+  frame = Frame.around(vec3(rng.normal(), rng.normal(), rng.normal()).normalize_or_zero())
+  offset = vec3(rng.normal(), rng.normal(), rng.normal()) * 200.0
+  Mesh { ..mesh, vertices: mesh.vertices.map(vertex => frame.to_world(vertex) + offset) }
+}
+
+// Moves each vertex as a scanner's error would. Copies of a vertex stay together.
+pub fn scanned(mesh: Mesh, noise: F64) -> Mesh {
+  vertices = mesh.vertices.map(vertex => {
+    var rng = random.new((vertex.x + 3.1 * vertex.y + 7.3 * vertex.z + 0.0).bits())
+    vertex + vec3(rng.normal(), rng.normal(), rng.normal()) * noise
+  })
+
+  Mesh { ..mesh, vertices }
+}
