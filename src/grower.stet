@@ -64,7 +64,7 @@ pub fn Grower.cover(edit self, shape: Shape, seed: u32) -> List<u32> {
   @flood([seed], Int.max_value(), (grower, _, triangle) => grower.lies_on(shape, triangle))
 }
 
-fn Grower.lies_on(self, shape: Shape, triangle: Size) -> Bool {
+pub fn Grower.lies_on(self, shape: Shape, triangle: Size) -> Bool {
   var middle = Point.zero()
   for corner in @topology.triangles[triangle] {
     if not shape.distance(@points[corner]).abs() <= max_gap { return false }

@@ -13,16 +13,20 @@ pub type Topology {
 }
 
 // Triangles are neighbors whichever way they face. If more than two share an edge, they're paired
-// off in their order.
+// off in their order. A collapsed triangle, as at a cone's apex, has no neighbors, so that it
+// doesn't come between real ones.
 pub fn Topology.new(take triangles: List<Triangle>, point_count: Size) -> Topology {
-  var edges = List.filled_by(3 * triangles.size, edge => {
-    from = Int(triangles[edge / 3][edge % 3])
-    to = Int(triangles[edge / 3][(edge + 1) % 3])
-    (min(from, to) * point_count + max(from, to), i32(edge))
-  })
+  var edges = List<(Int, i32)>()
+  for at, corners in triangles {
+    if corners[0] == corners[1] or corners[1] == corners[2] or corners[2] == corners[0] { continue }
+    for k in 0..3 {
+      (from, to) = (Int(corners[k]), Int(corners[(k + 1) % 3]))
+      edges.push((min(from, to) * point_count + max(from, to), i32(3 * at + k)))
+    }
+  }
 
   edges.sort_by_int(((ends, _)) => ends)
-  var twins = List.filled(edges.size, i32(no_twin)), at = 0
+  var twins = List.filled(3 * triangles.size, i32(no_twin)), at = 0
   while at + 1 < edges.size {
     (ends, edge) = edges[at]
     (next_ends, next_edge) = edges[at + 1]

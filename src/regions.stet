@@ -1,0 +1,113 @@
+// Finds the flat, cylindrical and conical areas of a mesh.
+import ./grower { Grower }
+import ./mesh { Point }
+import ./shape { Kind, Shape }
+import ./topology { Topology }
+
+// The triangles are connected. Regions may share points, but never a triangle.
+pub data Region { shape: Shape, triangles: List<u32> }
+
+// A region of this many triangles keeps them as soon as it's found. A smaller one may be a chance
+// fit across the edge of a large one, so it waits until all the large ones have been found.
+const convincing_size = 48
+
+// Almost any few triangles fit some shape, so a region needs this many, unless it's a whole flat.
+const min_size = 16
+
+const min_sample_size = 24
+const max_refits = 12
+
+// The points are measured in tolerances.
+pub fn find(topology: Topology, points: [Point]) -> List<Region> {
+  var grower = Grower(topology, points), regions = List<Region>(), waiting = List<Region>()
+  var is_tried = List.filled(topology.triangles.size, false)
+  for seed in 0..topology.triangles.size {
+    if is_tried[seed] { continue }
+    region = best_around(edit grower, u32(seed)) else continue
+    for triangle in region.triangles { is_tried[triangle] = true }
+    if region.triangles.size >= convincing_size {
+      grower.reserve(region.triangles)
+      regions.push(region)
+    } else if is_worth_trying(edit grower, region) {
+      waiting.push(region)
+    }
+  }
+
+  waiting.sort_by_int(region => -region.triangles.size)
+  for region in waiting {
+    seed = region.triangles.first_where(triangle => not grower.is_taken[triangle]) else continue
+    rest = Region { shape: region.shape, triangles: grower.cover(region.shape, copy seed) }
+    if not is_worth_trying(edit grower, rest) { continue }
+    grower.reserve(rest.triangles)
+    regions.push(rest)
+  }
+
+  regions
+}
+
+fn is_worth_trying(edit grower: Grower, region: Region) -> Bool {
+  size = region.triangles.size
+  size >= min_size
+    or (region.shape.kind is :plane and size >= 2 and grower.is_whole_face(region.triangles))
+}
+
+// A shape with more dimensions has to cover more to be chosen.
+table handicap(kind: Kind) -> F64 {
+  :plane    => 1.0
+  :cylinder => 1.25
+  :cone     => 1.4
+}
+
+fn Region.score(self) -> F64 { F64(@triangles.size) / handicap(@shape.kind) }
+
+fn Region.keep_better(edit self, take other: Region?) {
+  if take other is some(region) and region.score() > @score() { self = region }
+}
+
+fn best_around(edit grower: Grower, seed: u32) -> Region? {
+  flat = try grower.fitted(:plane, [seed])
+  var best = try grown(edit grower, flat, seed)
+
+  for edge in 3 * Int(seed)..3 * Int(seed) + 3 {
+    if grower.strip(edge) is some(strip) { try_sample(edit grower, strip, edit best) }
+  }
+
+  // On a fine mesh, a curve only shows in a sample that's wider than what passes for flat.
+  wider = grower.widened(best.triangles, max(3 * best.triangles.size, min_sample_size))
+  try_sample(edit grower, wider, edit best)
+
+  // A slight taper passes for a cylinder at first, and a small sample of a cylinder for a cone.
+  if best.shape.kind is not :plane {
+    other: Kind = if best.shape.kind is :cone { :cylinder } else { :cone }
+    if grower.fitted(other, best.triangles) is some(shape) {
+      best.keep_better(grown(edit grower, shape, seed))
+    }
+  }
+
+  best
+}
+
+// The sample's first triangle is the seed.
+fn try_sample(edit grower: Grower, sample: [u32], edit best: Region) {
+  if sample.all(triangle => grower.lies_on(best.shape, triangle)) { return }
+  shape = grower.fitted(:cylinder, sample) else grower.fitted(:cone, sample) else return
+  best.keep_better(grown(edit grower, shape, sample[0]))
+}
+
+// Covers what the shape fits, and fits it again to that, until the region stops growing.
+fn grown(edit grower: Grower, shape: Shape, seed: u32) -> Region? {
+  var region = Region { shape, triangles: grower.cover(shape, seed) }
+  if region.triangles.is_empty() { return none }
+
+  for _ in 0..max_refits {
+    size = region.triangles.size
+    better = grower.refitted(region.shape, region.triangles) else break
+    triangles = grower.cover(better, seed)
+
+    // A better fit may shed a few triangles that belong to the next face.
+    if 8 * triangles.size >= 7 * size { region = Region { shape: better, triangles } }
+    if 16 * region.triangles.size <= 17 * size { break }
+  }
+
+  region
+}

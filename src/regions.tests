@@ -1,0 +1,52 @@
+import ./mesh { Mesh }
+import ./parts { bush, casting, posed, scanned, turned }
+import ./seams { Seams }
+
+// Lists the regions of a mesh at a tolerance of 0.01, as in "cylinder 64", in alphabetical order.
+fn found_in(mesh: Mesh) -> List<Text> {
+  regions_of(mesh).map(region => "{region.shape.kind.name} {region.triangles.size}").sorted()
+}
+
+fn regions_of(mesh: Mesh) -> List<Region> {
+  (seams, points) = Seams.find(mesh.vertices)
+  find(seams.join(mesh.triangles), points.map(point => point / 0.01))
+}
+
+fn faces_of_bush(size: Int) -> List<Text> {
+  ["cone", "cylinder", "cylinder", "plane", "plane", "plane"].map(kind => "{kind} {size}")
+}
+
+test "each face of a bush is found whole, in any pose" (seed: Int) {
+  (segments, rows) = each((8, 1), (32, 1), (40, 3))
+  expect found_in(posed(bush(segments, rows), seed)) == faces_of_bush(2 * segments * rows)
+}
+
+test "a bore, a slight taper and a chamfer that adjoin are told apart" (seed: Int) {
+  shaft = turned([(10.0, 0.0), (10.0, 20.0), (11.0, 50.0), (10.5, 50.5), (10.5, 60.0)], 36)
+  expect found_in(posed(shaft, seed)) == ["cone 72", "cone 72", "cylinder 72", "cylinder 72"]
+}
+
+test "the end of a solid shaft isn't taken for its side" {
+  var shaft = turned([(10.0, 0.0), (10.0, 20.0)], 30)
+  for corner in 1..29 { shaft.triangles.push([0, u32(corner + 1), u32(corner)]) }
+  expect found_in(shaft) == ["cylinder 60", "plane 28"]
+}
+
+test "a cone is found up to its apex" {
+  // 40 of the 320 triangles are collapsed, with two corners at the apex.
+  expect found_in(turned([(10.0, 0.0), (0.0, 8.0)], 40, 4)) == ["cone 280"]
+}
+
+test "the faces of a noisy scan are found" {
+  mesh = scanned(posed(bush(150, 8), each(1, 2, 3)), 0.001)
+  expect found_in(mesh) == faces_of_bush(2400)
+}
+
+test "nothing is found in a casting" { expect found_in(casting(30, 1)) == [] }
+
+test "no triangle is in two regions" (seed: Int) {
+  ball =
+    turned(List.filled_by(12, i => (0.3 * (F64(i) / 4.0).sin(), 0.3 * (F64(i) / 4.0).cos())), 30)
+  triangles = regions_of(scanned(posed(ball, seed), 0.002)).flat_map(region => region.triangles)
+  expect triangles.size > 0 and Set.of(triangles).size == triangles.size
+}
