@@ -1,26 +1,21 @@
 // Turns a mesh into a model file, and back.
 //
 // The vertex stream has the seams, and then each point's cell, along a route through the mesh.
-import ./cells { Cell, CellCoder, cell_at, center_of, space }
+import ./cells { Cell, CellCoder, center_of, space }
 import ./container { Container, Tolerance }
 import ./entropy { Damaged, Decoder, Encoder }
-import ./fidelity { is_faithful, is_within }
+import ./fidelity { is_faithful }
 import ./mesh { Mesh, Point }
 import ./route { through_all }
 import ./seams { Seams }
+import ./survey { OutOfReach, Survey }
 import ./triangles
 
-// 64-bit floats can't round this vertex to within the tolerance.
-pub data OutOfReach { vertex: Point }
-
 pub fn encode(mesh: Mesh, tolerance: Tolerance) -> List<u8> fails OutOfReach {
-  (seams, points) = Seams.find(mesh.vertices)
-  route = through_all(seams.join(mesh.triangles))
-  cells = route.points.map(point => ordinary_cell(points[point], tolerance))
-
+  survey = Survey(mesh, tolerance)
   var encoder = Encoder(), coder = CellCoder(space)
-  seams.put(edit encoder)
-  for at, gate in route.gates { coder.put(edit encoder, gate, cells, at) }
+  survey.seams.put(edit encoder)
+  for at, gate in survey.route.gates { coder.put(edit encoder, gate, survey.cells, at) }
 
   triangle_stream = triangles.encode(mesh.triangles, mesh.vertices.size)
   vertex_stream = encoder.finish()
@@ -35,12 +30,6 @@ pub fn encode(mesh: Mesh, tolerance: Tolerance) -> List<u8> fails OutOfReach {
   decoded = decode(bytes) catch _ { panic("the encoder wrote a model that doesn't decode") }
   if not is_faithful(mesh, decoded, tolerance) { panic("the encoder changed the mesh") }
   bytes
-}
-
-fn ordinary_cell(vertex: Point, tolerance: Tolerance) -> Cell fails OutOfReach {
-  cell = cell_at(vertex / tolerance) else fail OutOfReach { vertex }
-  if not is_within(tolerance, vertex, center_of(cell) * tolerance) { fail OutOfReach { vertex } }
-  cell
 }
 
 pub fn decode(bytes: [u8]) -> Mesh fails Damaged {

@@ -1,4 +1,4 @@
-// What a user is promised about a decoded mesh. This shares no code with the coder that it checks.
+// What a user is promised about a decoded mesh.
 import ./container { Tolerance }
 import ./mesh { Mesh, Point }
 
