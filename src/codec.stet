@@ -1,51 +1,123 @@
 // Turns a mesh into a model file, and back.
 //
-// The vertex stream has the seams, and then each point's cell, along a route through the mesh.
+// The vertex stream has the seams, then each patch after a 1 bit, then a 0 bit, and then the
+// ordinary cells of the points that no patch stored, along a route through the whole mesh.
 import ./cells { Cell, CellCoder, center_of, space }
 import ./container { Container, Tolerance }
 import ./entropy { Damaged, Decoder, Encoder }
 import ./fidelity { is_faithful }
 import ./mesh { Mesh, Point }
-import ./route { through_all }
+import ./patch { Patch, Placed }
+import ./regions
+import ./route { Walker, through_all }
 import ./seams { Seams }
+import ./selection { Trial, try_surfaces }
 import ./survey { OutOfReach, Survey }
+import ./topology { Topology }
 import ./triangles
 
-pub fn encode(mesh: Mesh, tolerance: Tolerance) -> List<u8> fails OutOfReach {
-  survey = Survey(mesh, tolerance)
-  var encoder = Encoder(), coder = CellCoder(space)
-  survey.seams.put(edit encoder)
-  for at, gate in survey.route.gates { coder.put(edit encoder, gate, survey.cells, at) }
+pub data Encoded {
+  model: List<u8>,
+  trials: List<Trial>,
+  size_without_surfaces: Size,
+  triangle_stream_size: Size,
+}
 
+pub fn encode(mesh: Mesh, tolerance: Tolerance) -> Encoded fails OutOfReach {
+  survey = Survey(mesh, tolerance)
+  trials = try_surfaces(survey, regions.find(survey.topology, survey.scaled_points))
   triangle_stream = triangles.encode(mesh.triangles, mesh.vertices.size)
+  model = write(survey, triangle_stream, used_patches(trials))
+  size_without_surfaces = write(survey, triangle_stream, []).size
+
+  decoded = decode(model) catch _ { panic("the encoder wrote a model that doesn't decode") }
+  if not is_faithful(mesh, decoded, tolerance) { panic("the encoder changed the mesh") }
+  if model.size > size_without_surfaces { panic("the surfaces made the model larger") }
+  Encoded { model, trials, size_without_surfaces, triangle_stream_size: triangle_stream.size }
+}
+
+fn used_patches(trials: [Trial]) -> List<Patch> {
+  trials.filter_map(trial => if trial.bill.pays() { trial.patch } else { none })
+}
+
+fn write(survey: Survey, triangle_stream: [u8], patches: [Patch]) -> List<u8> {
+  var encoder = Encoder(), placements = Placements(survey.points.size)
+  survey.seams.put(edit encoder)
+  for patch in patches {
+    encoder.put_bits(1, 1)
+    patch.put_description(edit encoder)
+    patch.put_cells(edit encoder)
+    for placed in patch.placed() {
+      placements.add(placed) catch _ { panic("a point is on one surface at most") }
+    }
+  }
+
+  encoder.put_bits(0, 1)
+  var coder = CellCoder(space), cells = copy survey.cells
+  for at, gate in survey.route.gates {
+    match placements.find(survey.route.points[at]) {
+      some(placed) => cells[at] = placed.nearest
+      none => coder.put(edit encoder, gate, cells, at)
+    }
+  }
+
   vertex_stream = encoder.finish()
-  bytes = container.pack(Container {
-    tolerance,
-    vertex_count: mesh.vertices.size,
-    triangle_count: mesh.triangles.size,
+  container.pack(Container {
+    tolerance: survey.tolerance,
+    vertex_count: survey.seams.point_of_vertex.size,
+    triangle_count: survey.topology.triangles.size,
     triangle_stream,
     vertex_stream,
   })
-
-  decoded = decode(bytes) catch _ { panic("the encoder wrote a model that doesn't decode") }
-  if not is_faithful(mesh, decoded, tolerance) { panic("the encoder changed the mesh") }
-  bytes
 }
 
-pub fn decode(bytes: [u8]) -> Mesh fails Damaged {
-  file = container.unpack(bytes)
+pub fn decode(model: [u8]) -> Mesh fails Damaged {
+  file = container.unpack(model)
   faces = triangles.decode(file.triangle_stream, file.triangle_count, file.vertex_count)
   var decoder = Decoder(file.vertex_stream)
   seams = Seams.read(edit decoder, file.vertex_count)
-  route = through_all(seams.join(faces))
-
-  var points = List.filled(seams.point_count, Point.zero())
-  var coder = CellCoder(space), cells = List<Cell>()
-  for at, gate in route.gates {
-    cells.push(coder.read(edit decoder, gate, cells))
-    points[route.points[at]] = center_of(cells[at]) * file.tolerance
-  }
-
+  points = read_points(edit decoder, seams.join(faces)).map(point => point * file.tolerance)
   if not points.all(point => point.is_finite()) { fail Damaged {} }
   Mesh { vertices: seams.point_of_vertex.map(point => points[point]), triangles: faces }
+}
+
+// Returns the points, measured in tolerances.
+fn read_points(edit decoder: Decoder, topology: Topology) -> List<Point> fails Damaged {
+  var placements = Placements(topology.point_count), walker = Walker(topology)
+  var is_covered = List.filled(topology.triangles.size, false)
+  while decoder.bits(1) == 1 {
+    for placed in patch.read(edit decoder, topology, edit walker, edit is_covered) {
+      placements.add(placed)
+    }
+  }
+
+  route = through_all(topology)
+  var points = List.filled(topology.point_count, Point.zero())
+  var coder = CellCoder(space), cells = List<Cell>()
+  for at, point in route.points {
+    if placements.find(point) is some(placed) {
+      cells.push(placed.nearest)
+      points[point] = placed.center
+    } else {
+      cells.push(coder.read(edit decoder, route.gates[at], cells))
+      points[point] = center_of(cells[at])
+    }
+  }
+
+  points
+}
+
+// Where the patches have put points so far.
+type Placements { of_point: List<Placed?> }
+
+fn Placements.new(point_count: Size) -> Placements {
+  Placements { of_point: List.filled(point_count, none) }
+}
+
+fn Placements.find(self, point: u32) -> Placed? { @of_point[point] }
+
+// A point that regions share is stored by just one of them.
+fn Placements.add(edit self, placed: Placed) fails Damaged {
+  if @of_point[placed.point] is not none { fail Damaged {} }
+  @of_point[placed.point] = placed
 }

@@ -1,8 +1,9 @@
 import vectors { vec3 }
+import ./parts { bush, casting, posed, scanned }
 
 // Checks the rules in plain arithmetic, and not by the program's own check.
 fn expect_round_trip(mesh: Mesh, tolerance: Tolerance) {
-  decoded = decode(encode(mesh, tolerance))
+  decoded = decode(encode(mesh, tolerance).model)
   expect decoded.triangles == mesh.triangles
   expect decoded.vertices.size == mesh.vertices.size
 
@@ -48,4 +49,55 @@ test "any vertex and tolerance either work or are refused" (x: F64, y: F64, tole
 test "a tolerance that floats can't meet is refused" {
   mesh = Mesh { vertices: [vec3(1000.0, 0.0, 0.0)], triangles: [[0, 0, 0]] }
   expect encode(mesh, 1e-12) fails OutOfReach { .. }
+}
+
+// From exact, through noise near the tolerance, to noise that hides the surfaces.
+table Finish | noise: F64 {
+  exact      | 0.0
+  fine       | 0.001
+  borderline | 0.004
+  rough      | 0.03
+}
+
+test "a part comes back, at any tolerance and finish" (seed: Int, finish: Finish) {
+  expect_round_trip(scanned(posed(bush(20, 2), seed), finish.noise), each(1e-7, 0.01, 2.0))
+}
+
+test "each surface saves what its bill says, in the real file" (seed: Int, finish: Finish) {
+  mesh = scanned(posed(bush(24, 3), seed), finish.noise)
+  encoded = encode(mesh, 0.01)
+  survey = Survey(mesh, 0.01)
+  triangle_stream = triangles.encode(mesh.triangles, mesh.vertices.size)
+  used = encoded.trials.filter(trial => trial.bill.pays())
+  for at, trial in used {
+    without = write(survey, triangle_stream, used_patches(used[..at] + used[at + 1..]))
+    expect without.size > encoded.model.size
+    expect trial.bill.saving().is_near(8.0 * F64(without.size - encoded.model.size), 8.1)
+  }
+
+  expect (encoded.model.size < encoded.size_without_surfaces) == (used.size > 0)
+}
+
+test "surfaces halve a bush's vertices, and the flats leave their rims to the curved faces" {
+  encoded = encode(posed(bush(64), 1), 0.001)
+  triangles_size = encoded.triangle_stream_size
+  expect encoded.model.size - triangles_size < (encoded.size_without_surfaces - triangles_size) / 2
+  for trial in encoded.trials {
+    is_curved = trial.patch.surface.kind is not :plane
+    expect trial.bill.pays() == is_curved
+    expect trial.patch.stored_count() == if is_curved { 128 } else { 0 }
+  }
+}
+
+test "a casting uses ordinary coordinates" {
+  encoded = encode(casting(20, 1), 0.01)
+  expect encoded.model.size == encoded.size_without_surfaces
+  expect_round_trip(casting(20, 1), 0.01)
+}
+
+test "a file that stores a point twice is refused" {
+  var placements = Placements(1)
+  placed = Placed { point: 0, center: Point.zero(), nearest: [0, 0, 0] }
+  placements.add(placed)
+  expect placements.add(placed) fails Damaged {}
 }

@@ -27,12 +27,12 @@ data OutputIsInput {}
 fn encode(input: Path, output: Path, tolerance: Tolerance) {
   bytes = read_input(input, output)
   mesh = mesh_file.parse(bytes) catch e { fail Refused { reason: "{e}" } }
-  model = codec.encode(mesh, tolerance) catch e {
+  encoded = codec.encode(mesh, tolerance) catch e {
     at = "{e.vertex.x} {e.vertex.y} {e.vertex.z}"
     fail Refused { reason: "64-bit floats can't round the vertex at {at} to this tolerance" }
   }
 
-  io.save(output, model)
+  io.save(output, encoded.model)
 }
 
 fn decode(input: Path, output: Path) {
