@@ -19,6 +19,7 @@ import ./triangles
 pub data Encoded {
   model: List<u8>,
   trials: List<Trial>,
+  point_count: Size,  // Copies of a vertex count as one.
   size_without_surfaces: Size,
   triangle_stream_size: Size,
 }
@@ -33,7 +34,13 @@ pub fn encode(mesh: Mesh, tolerance: Tolerance) -> Encoded fails OutOfReach {
   decoded = decode(model) catch _ { panic("the encoder wrote a model that doesn't decode") }
   if not is_faithful(mesh, decoded, tolerance) { panic("the encoder changed the mesh") }
   if model.size > size_without_surfaces { panic("the surfaces made the model larger") }
-  Encoded { model, trials, size_without_surfaces, triangle_stream_size: triangle_stream.size }
+  Encoded {
+    model,
+    trials,
+    point_count: survey.points.size,
+    size_without_surfaces,
+    triangle_stream_size: triangle_stream.size,
+  }
 }
 
 fn used_patches(trials: [Trial]) -> List<Patch> {

@@ -7,6 +7,7 @@ import ./codec
 import ./container { Tolerance }
 import ./mesh_file
 import ./obj
+import ./report
 
 // Makes a machined part's mesh smaller, by storing its vertices along its flats, bores and tapers.
 type Command =
@@ -33,6 +34,7 @@ fn encode(input: Path, output: Path, tolerance: Tolerance) {
   }
 
   io.save(output, encoded.model)
+  io.write_stdout(report.text(mesh, bytes.size, tolerance, encoded))
 }
 
 fn decode(input: Path, output: Path) {

@@ -16,7 +16,9 @@ fn failure(exit_code: u8, message: Str) -> CommandResult {
 
 test "a mesh comes back rounded, with the same faces" with scenarios {
   with_tool(() => {
-    expect run_command("encode corner.obj corner.mpc --tolerance 1").exit_code == 0
+    encoding = run_command("encode corner.obj corner.mpc --tolerance 1")
+    model = read_file_bytes("corner.mpc") else panic("the model wasn't saved")
+    expect encoding.exit_code == 0 and encoding.stdout.contains("model:     {model.size} bytes")
     expect run_command("decode corner.mpc back.obj") == CommandResult {}
     expect read_file("back.obj") == corner.replace("23.1", "23").replace("22.9", "23")
   })
