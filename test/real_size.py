@@ -1,0 +1,44 @@
+#!/usr/bin/env python3
+"""Runs the built program, $PROGRAM, on large parts, and checks the rules with code of its own."""
+import math
+import os
+import re
+import subprocess
+import sys
+
+PROGRAM = os.environ["PROGRAM"]
+SAMPLE_PARTS = os.path.join(os.path.dirname(os.path.abspath(__file__)), "sample_parts.py")
+
+
+def read_obj(path):
+    with open(path) as file:
+        lines = file.readlines()
+    vertices = [tuple(map(float, line.split()[1:])) for line in lines if line[0] == "v"]
+    return vertices, [line for line in lines if line[0] == "f"]
+
+
+def check(part, detail, tolerance, min_saved_share):
+    subprocess.run([sys.executable, SAMPLE_PARTS, part, "in.obj", str(detail)], check=True)
+    encode = [PROGRAM, "encode", "in.obj", "model", "--tolerance", str(tolerance)]
+    report = subprocess.run(encode, check=True, capture_output=True, text=True).stdout
+    subprocess.run([PROGRAM, "decode", "model", "out.obj"], check=True)
+
+    vertices, faces = read_obj("in.obj")
+    decoded, decoded_faces = read_obj("out.obj")
+    assert decoded_faces == faces and len(decoded) == len(vertices), "the triangles changed"
+    decoded_at = {}
+    for was, now in zip(vertices, decoded):
+        assert math.dist(was, now) <= tolerance, f"{was} moved to {now}"
+        assert decoded_at.setdefault(was, now) == now, f"there's a crack at {was}"
+
+    size = os.path.getsize("model")
+    saved = int(re.search(r"^saved: +(\d+)", report, re.M)[1])
+    print(f"{part}: {len(faces)} triangles in {size} bytes, and surfaces saved {saved}")
+    assert size < os.path.getsize("in.obj") / 10
+    assert saved >= min_saved_share * (size + saved)
+
+
+check("flange", 1, 0.01, min_saved_share=0.45)
+check("flange", 16, 0.001, min_saved_share=0.2)  # A million triangles.
+check("scan", 4, 0.01, min_saved_share=0.2)
+check("casting", 3, 0.01, min_saved_share=0)
