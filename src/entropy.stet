@@ -36,8 +36,8 @@ fn Counts.weight(self, context: Int, symbol: Int) -> Int {
 
 fn Counts.total_weight(self, context: Int) -> Int { sighting * Int(@totals[context]) + @alphabet }
 
-fn Counts.cost(self, context: Int, symbol: Int) -> F64 {
-  (F64(@total_weight(context)) / F64(@weight(context, symbol))).log2()
+fn Counts.probability(self, context: Int, symbol: Int) -> F64 {
+  F64(@weight(context, symbol)) / F64(@total_weight(context))
 }
 
 fn Counts.add(edit self, context: Int, symbol: Int) {
@@ -61,21 +61,28 @@ pub trait Sink {
 }
 
 // Adds up what symbols cost. While it's refunding, it takes back symbols that were put earlier.
-pub data Meter { bits: F64 = 0.0, is_refunding: Bool = false }
+//
+// It multiplies their probabilities, and only takes a logarithm before the product would overflow.
+pub type Meter { pub is_refunding: Bool = false, settled_bits: F64 = 0.0, probability: F64 = 1.0 }
+
+pub fn Meter.new() -> Meter { Meter {} }
+pub fn Meter.bits(self) -> F64 { @settled_bits - @probability.log2() }
 
 pub Meter is Sink {
   fn put_symbol(edit self, edit counts: Counts, context: Int, symbol: Int) {
     if @is_refunding {
       counts.remove(context, symbol)
-      @bits -= counts.cost(context, symbol)
+      @probability /= counts.probability(context, symbol)
     } else {
-      @bits += counts.cost(context, symbol)
+      @probability *= counts.probability(context, symbol)
       counts.add(context, symbol)
     }
+
+    if not 1e-200 < @probability < 1e200 { (@settled_bits, @probability) = (@bits(), 1.0) }
   }
 
   fn put_bits(edit self, _value: Int, width: Int) {
-    @bits += F64(if @is_refunding { -width } else { width })
+    @settled_bits += F64(if @is_refunding { -width } else { width })
   }
 }
 

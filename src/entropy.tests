@@ -18,9 +18,9 @@ fn encoded(items: [Item]) -> List<u8> {
 }
 
 fn price(items: [Item]) -> F64 {
-  var meter = Meter {}, lengths = new_lengths()
+  var meter = Meter(), lengths = new_lengths()
   put_all(edit meter, edit lengths, items)
-  meter.bits
+  meter.bits()
 }
 
 fn decoded(bytes: [u8], like: [Item]) -> List<Item> {
@@ -53,11 +53,11 @@ test "a refund leaves the price of the other items" (
   middle: [Item],
   after: [Item],
 ) {
-  var meter = Meter {}, lengths = new_lengths()
+  var meter = Meter(), lengths = new_lengths()
   put_all(edit meter, edit lengths, before + middle + after)
   meter.is_refunding = true
   put_all(edit meter, edit lengths, middle)
-  expect meter.bits.is_near(price(before + after), 1e-6)
+  expect meter.bits().is_near(price(before + after), 1e-6)
 }
 
 fn skip_bytes(edit decoder: Decoder, count: Int) {

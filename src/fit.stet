@@ -29,22 +29,22 @@ fn around_axis(kind: Kind, axis: Point, points: [Point]) -> Shape {
   middle = mean(points)
   tapers = F64(Int(kind is :cone))
 
-  var circles = LeastSquares()
+  var circles = LeastSquares<4> {}
   for point in points {
     p = frame.to_local(point - middle)
-    circles.add([2.0 * p.x, 2.0 * p.y, 1.0, tapers * p.z, 0.0, 0.0], p.x * p.x + p.y * p.y)
+    circles.add([2.0 * p.x, 2.0 * p.y, 1.0, tapers * p.z], p.x * p.x + p.y * p.y)
   }
 
   [x, y, ..] = circles.solve()
   origin = middle + frame.to_world(vec3(x, y, 0.0))
 
-  var side = LeastSquares()
+  var side = LeastSquares<2> {}
   for point in points {
     p = frame.to_local(point - origin)
-    side.add([1.0, tapers * p.z, 0.0, 0.0, 0.0, 0.0], p.xy().length())
+    side.add([1.0, tapers * p.z], p.xy().length())
   }
 
-  [radius, slope, ..] = side.solve()
+  [radius, slope] = side.solve()
   Shape { kind, origin, axis, radius, slope }
 }
 
@@ -78,7 +78,7 @@ fn gauss_newton_step(shape: Shape, points: [Point]) -> Shape {
   tapers = F64(Int(shape.kind is :cone))
   slope = shape.slope
 
-  var equations = LeastSquares()
+  var equations = LeastSquares<6> {}
   for point in points {
     p = frame.to_local(point - shape.origin)
     radius = p.xy().length()

@@ -35,7 +35,7 @@ pub fn Ledger.new(survey: Survey) -> Ledger {
     }
   })
 
-  var coder = CellCoder(space), meter = Meter {}
+  var coder = CellCoder(space), meter = Meter()
   for at, gate in survey.route.gates { coder.put(edit meter, gate, survey.cells, at) }
 
   Ledger {
@@ -62,7 +62,8 @@ pub fn Ledger.move_back(edit self, points: [Placed]) -> F64 { @move(points, fals
 
 fn Ledger.move(edit self, points: [Placed], onto_surface: Bool) -> F64 {
   affected = @affected_by(points)
-  var meter = Meter { is_refunding: true }
+  var meter = Meter()
+  meter.is_refunding = true
   @price(affected, edit meter)
 
   for placed in points {
@@ -74,7 +75,7 @@ fn Ledger.move(edit self, points: [Placed], onto_surface: Bool) -> F64 {
 
   meter.is_refunding = false
   @price(affected, edit meter)
-  meter.bits
+  meter.bits()
 }
 
 // Returns the positions of the points and of their dependents, each once.

@@ -9,14 +9,14 @@ fn plain_price(survey: Survey, moved: [Placed]) -> F64 {
       else survey.cells[at],
   )
 
-  var coder = CellCoder(space), meter = Meter {}
+  var coder = CellCoder(space), meter = Meter()
   for at, gate in survey.route.gates {
     if moved.all(placed => placed.point != survey.route.points[at]) {
       coder.put(edit meter, gate, cells, at)
     }
   }
 
-  meter.bits
+  meter.bits()
 }
 
 // Each of a mesh's 25 points is in one of two groups, or in neither.

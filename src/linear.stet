@@ -39,40 +39,32 @@ pub fn mean(vectors: [Vector]) -> Vector {
   sum / F64(vectors.size)
 }
 
-const unknowns = 6
-pub type Row = [F64; unknowns]
-
-// The normal equations of a least squares problem. Only the lower half of the matrix is kept.
-pub type LeastSquares {
-  matrix: [Row; unknowns] = [[0.0; unknowns]; unknowns],
-  right: Row = [0.0; unknowns],
-}
-
-pub fn LeastSquares.new() -> LeastSquares { LeastSquares {} }
+// The normal equations for n unknowns. Only the lower half of the matrix is kept.
+pub data LeastSquares<n> { matrix: [[F64; n]; n] = [[0.0; n]; n], right: [F64; n] = [0.0; n] }
 
 // Asks for the dot product of `row` and the solution to be near `value`.
-pub fn LeastSquares.add(edit self, row: Row, value: F64) {
-  for i in 0..unknowns {
+pub fn LeastSquares.add(edit self, row: [F64; n], value: F64) {
+  for i in 0..n {
     for j in 0..=i { @matrix[i][j] += row[i] * row[j] }
     @right[i] += row[i] * value
   }
 }
 
 // Solves by Gaussian elimination. An unknown that the rows don't determine is left at 0.
-pub fn LeastSquares.solve(self) -> Row {
-  var matrix = copy @matrix, right = copy @right, inverse_pivots = [0.0; unknowns]
-  for k in 0..unknowns {
+pub fn LeastSquares.solve(self) -> [F64; n] {
+  var matrix = copy @matrix, right = copy @right, inverse_pivots = [0.0; n]
+  for k in 0..n {
     if matrix[k][k] > 1e-13 * @matrix[k][k] { inverse_pivots[k] = 1.0 / matrix[k][k] }
-    for i in k + 1..unknowns {
+    for i in k + 1..n {
       factor = matrix[i][k] * inverse_pivots[k]
       for j in k + 1..=i { matrix[i][j] -= factor * matrix[j][k] }
       right[i] -= factor * right[k]
     }
   }
 
-  var solution = [0.0; unknowns]
-  for k in reverse 0..unknowns {
-    for i in k + 1..unknowns { right[k] -= matrix[i][k] * solution[i] }
+  var solution = [0.0; n]
+  for k in reverse 0..n {
+    for i in k + 1..n { right[k] -= matrix[i][k] * solution[i] }
     solution[k] = right[k] * inverse_pivots[k]
   }
 

@@ -30,6 +30,12 @@ pub fn find(topology: Topology, points: [Point]) -> List<Region> {
       regions.push(region)
     } else if is_worth_trying(edit grower, region) {
       waiting.push(region)
+    } else {
+      // Fruitless seeds are most of the work on a casting, so skip this one's neighbors. Skipping
+      // any further could pass over a whole bore that's only one triangle wide.
+      for edge in 3 * seed..3 * seed + 3 {
+        if topology.twin(edge) is some(twin) { is_tried[twin / 3] = true }
+      }
     }
   }
 

@@ -62,10 +62,10 @@ fn trials_for(survey: Survey, regions: [Region]) -> List<Trial> {
 }
 
 fn bill_for(patch: Patch, ordinary: F64) -> Bill {
-  var description = Meter { bits: marker_bits }, positions = Meter {}
+  var description = Meter(), positions = Meter()
   patch.put_description(edit description)
   patch.put_cells(edit positions)
-  Bill { description: description.bits, positions: positions.bits, ordinary }
+  Bill { description: marker_bits + description.bits(), positions: positions.bits(), ordinary }
 }
 
 // Brings the bill of each surface in use up to date. Returns whether any was dropped.
