@@ -6,6 +6,7 @@ import ./mesh { Point }
 import ./shape { Frame, Kind, Shape }
 
 const max_steps = 12
+const large_sample = 100
 
 // Fits a shape to the corners of some triangles, whose normals give a first guess at an axis.
 pub fn new_shape(kind: Kind, points: [Point], normals: [Point]) -> Shape? {
@@ -54,12 +55,16 @@ pub fn improved(start: Shape, points: [Point]) -> Shape? {
 
   var best = start.raised(start.height_of(mean(points)))
   var best_error = typical_error(best, points)
+
+  // On a narrow band, a good step can make the error worse until the next one corrects it. That's
+  // only worth the time for a large sample, since most small ones fit nothing.
+  var latest = best, chances = if points.size >= large_sample { 3 } else { 1 }
   for _ in 0..max_steps {
-    next = gauss_newton_step(best, points)
-    error = typical_error(next, points)
-    is_gaining = error < 0.9 * best_error
-    if error < best_error { (best, best_error) = (next, error) }
-    if not is_gaining { break }
+    latest = gauss_newton_step(latest, points)
+    error = typical_error(latest, points)
+    if not error < 0.9 * best_error { chances -= 1 }
+    if error < best_error { (best, best_error) = (latest, error) }
+    if chances == 0 { break }
   }
 
   if best_error.is_finite() { best } else { none }

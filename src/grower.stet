@@ -19,6 +19,7 @@ const sliver_width = 2.0
 
 const strip_size = 8
 const max_fitted_triangles = 200
+const boxes_across = 6
 
 pub type Grower {
   topology: read Topology,
@@ -82,7 +83,7 @@ pub fn Grower.widened(edit self, triangles: [u32], size: Int) -> List<u32> {
 }
 
 fn Grower.bends_within(self, cosine: F64, from: Size, to: Size) -> Bool {
-  @is_sliver[from] or @is_sliver[to] or @normals[from].dot(@normals[to]).abs() >= cosine
+  @normals[from].dot(@normals[to]).abs() >= cosine
 }
 
 // Whether the triangles end at a crease, or at the mesh's border, all the way round.
@@ -158,14 +159,38 @@ fn Grower.direction(self, edge: Edge) -> Point {
 
 // Returns none unless the new shape is close to the triangles.
 pub fn Grower.fitted(edit self, kind: Kind, triangles: [u32]) -> Shape? {
-  sample = thinned(triangles)
-  corners = @corners(sample)
-  shape = try fit.new_shape(kind, corners, sample.map(triangle => @normals[triangle]))
+  corners = @corners(thinned(triangles))
+  shape = try fit.new_shape(kind, corners, @typical_normals(triangles, corners))
   if fit.typical_error(shape, corners) <= max_gap { shape } else { none }
 }
 
 pub fn Grower.refitted(edit self, shape: Shape, triangles: [u32]) -> Shape? {
   fit.improved(shape, @corners(thinned(triangles)))
+}
+
+// The normals of a fine scan are too noisy to show which way a cone's axis points. So when there
+// are many, they're averaged in each box of a coarse grid around the corners.
+fn Grower.typical_normals(self, triangles: [u32], corners: [Point]) -> List<Point> {
+  if triangles.size <= max_fitted_triangles { return triangles.map(triangle => @normals[triangle]) }
+
+  var low = corners[0], high = corners[0]
+  for corner in corners { (low, high) = (low.min(corner), high.max(corner)) }
+  box_size = (high - low).max_abs_component() / F64(boxes_across)
+
+  var sums = [Point.zero(); boxes_across * boxes_across * boxes_across]
+  for triangle in triangles {
+    place = (@points[@topology.triangles[triangle][0]] - low) / box_size
+    var box = 0
+    for axis in 0..3 {
+      box = box * boxes_across + place.component(axis).to_int_clamped(0, boxes_across - 1)
+    }
+
+    sums[box] += @normals[triangle]
+  }
+
+  // A box that only clips the area has few normals in it, so it's as noisy as they are.
+  fullest = sums.map(sum => sum.length()).max() else panic("there are boxes")
+  sums.filter(sum => sum.length() >= fullest / 4.0).map(sum => sum.normalize_or_zero())
 }
 
 // Takes a sample that's spread over all of the triangles.

@@ -50,3 +50,8 @@ test "no triangle is in two regions" (seed: Int) {
   triangles = regions_of(scanned(posed(ball, seed), 0.002)).flat_map(region => region.triangles)
   expect triangles.size > 0 and Set.of(triangles).size == triangles.size
 }
+
+test "a narrow chamfer in a fine scan is one cone" {
+  chamfer = turned([(12.0, 0.0), (12.2, 0.2)], 600, 10)
+  expect found_in(scanned(posed(chamfer, each(1, 2, 3)), 0.001)) == ["cone 12000"]
+}
