@@ -1,3 +1,4 @@
+import crc
 import vectors { vec3 }
 import ./parts { bush, casting, posed, scanned }
 
@@ -100,4 +101,32 @@ test "a file that stores a point twice is refused" {
   placed = Placed { point: 0, center: Point.zero(), nearest: [0, 0, 0] }
   placements.add(placed)
   expect placements.add(placed) fails Damaged {}
+}
+
+// This has seams, each kind of surface, and ordinary points.
+fn mixed_part() -> Mesh {
+  var mesh = posed(bush(16, 3), 7)
+  first = u32(mesh.vertices.size)
+  lumps = casting(3, 1)
+  mesh.vertices.extend(lumps.vertices)
+  for [a, b, c] in lumps.triangles { mesh.triangles.push([first + a, first + b, first + c]) }
+  mesh
+}
+
+// Models that people have downloaded have to stay readable, so this file is never made again.
+const first_version: [u8] = embed "../test/mixed_part_v1.mpc"
+
+test "a model from the first version still decodes" {
+  expect is_faithful(mixed_part(), decode(first_version), 0.0001)
+}
+
+// A checksum only stops accidents, so this mends it after changing some bytes.
+test "a forged model is refused, or gives a usable mesh" (changes: List<(u16, u8)>) {
+  var forged = copy first_version[..first_version.size - 4]
+  for (at, byte) in changes.first_items(3) { forged[Int(at) % forged.size] = byte }
+  forged.put_le32(crc.crc32(0, forged))
+
+  mesh = decode(forged) catch _ { return }
+  expect mesh.vertices.all(vertex => vertex.is_finite())
+  expect mesh.triangles.all(triangle => triangle.all(corner => corner < mesh.vertices.size))
 }
