@@ -6,7 +6,7 @@ import ./cells { Cell, CellCoder, center_of, space }
 import ./container { Container, Tolerance }
 import ./entropy { Damaged, Decoder, Encoder }
 import ./fidelity { is_faithful }
-import ./mesh { Mesh, Point }
+import ./mesh { Mesh, Point, corners_exist }
 import ./patch { Patch, Placed }
 import ./regions
 import ./route { Walker, through_all }
@@ -25,6 +25,9 @@ pub data Encoded {
 }
 
 pub fn encode(mesh: Mesh, tolerance: Tolerance) -> Encoded fails OutOfReach {
+  // This holds because the model is decoded and checked below, on every call.
+  claim if succeeds { is_faithful(mesh, decode(result.model), tolerance) }
+
   survey = Survey(mesh, tolerance)
   trials = try_surfaces(survey, regions.find(survey.topology, survey.scaled_points))
   triangle_stream = triangles.encode(mesh.triangles, mesh.vertices.size)
@@ -79,13 +82,19 @@ fn write(survey: Survey, triangle_stream: [u8], patches: [Patch]) -> List<u8> {
 }
 
 pub fn decode(model: [u8]) -> Mesh fails Damaged {
+  // Even a forged file gives triangles whose corners exist, and can't give a huge mesh.
+  claim if succeeds { corners_exist(result.triangles, result.vertices.size) }
+  claim if succeeds {
+    result.vertices.size + result.triangles.size <= container.max_items_per_byte * model.size
+  }
+
   file = container.unpack(model)
   faces = triangles.decode(file.triangle_stream, file.triangle_count, file.vertex_count)
   var decoder = Decoder(file.vertex_stream)
   seams = Seams.read(edit decoder, file.vertex_count)
   points = read_points(edit decoder, seams.join(faces)).map(point => point * file.tolerance)
   if not points.all(point => point.is_finite()) { fail Damaged {} }
-  Mesh { vertices: seams.point_of_vertex.map(point => points[point]), triangles: faces }
+  Mesh { vertices: seams.vertices(points), triangles: faces }
 }
 
 // Returns the points, measured in tolerances.

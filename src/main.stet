@@ -21,6 +21,13 @@ data Encode {
 Command is cli.Cli
 Encode is cli.Cli { tolerance as "-t --tolerance DISTANCE" }
 
+// A run never saves over its input, and changes files only by saving one whole.
+claim before io.save(saved, _) {
+  any io.read(input) returned _ { io.is_same_file(input, saved) returned false }
+}
+
+claim never uses files except [io.read, io.is_same_file, io.save]
+
 // An input that was read, but can't be used.
 data Refused { reason: Text }
 data OutputIsInput {}

@@ -11,6 +11,12 @@ pub const max_count = (1 << 31) / 3
 
 pub data Mesh { vertices: List<Point>, triangles: List<Triangle> }
 
+pub spec fn corners_exist(triangles: [Triangle], vertex_count: Int) -> Bool {
+  every t in triangles {
+    t[0] < vertex_count and t[1] < vertex_count and t[2] < vertex_count
+  }
+}
+
 // Why a mesh file couldn't be read. Only text formats have line numbers.
 pub data Unreadable { line: Int?, problem: Problem }
 

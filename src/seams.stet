@@ -15,6 +15,20 @@ pub fn Seams.find(vertices: [Point]) -> (Seams, List<Point>) {
   (Seams { point_of_vertex, point_count: welder.points.size }, welder.points)
 }
 
+// Puts each vertex at its point.
+pub fn Seams.vertices(self, points: [Point]) -> List<Point> {
+  claim result.size == @point_of_vertex.size
+
+  // Copies of a point are in exactly the same place.
+  claim every i, first in @point_of_vertex {
+    every j, second in @point_of_vertex {
+      if first == second { identical(result[i], result[j]) }
+    }
+  }
+
+  @point_of_vertex.map(point => points[point])
+}
+
 // Returns how the triangles join up, counting those that meet at a seam.
 pub fn Seams.join(self, triangles: [Triangle]) -> Topology {
   joined: List<Triangle> =
@@ -40,6 +54,8 @@ pub fn Seams.put(self, edit encoder: Encoder) {
 }
 
 pub fn Seams.read(edit decoder: Decoder, vertex_count: Size) -> Seams fails Damaged {
+  claim if succeeds { result.point_of_vertex.size == vertex_count }
+
   var flags = Counts(2, 2), distances = Counts(1, number_lengths)
   var point_of_vertex = List<u32>(), point_count = 0, last_copied = 0, is_copy = false
   for _ in 0..vertex_count {

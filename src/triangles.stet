@@ -3,7 +3,7 @@
 // Exporters write triangles in strips, fans and rows, so a corner is usually one of a few guesses
 // from the triangles before it. Any other is coded as its distance from a recent corner.
 import ./entropy { Counts, Damaged, Decoder, Encoder, number_lengths, put_number }
-import ./mesh { Triangle }
+import ./mesh { Triangle, corners_exist }
 
 const guess_count = 15
 const unguessed = guess_count
@@ -106,6 +106,8 @@ pub fn encode(triangles: [Triangle], vertex_count: Size) -> List<u8> {
 }
 
 pub fn decode(bytes: [u8], count: Size, vertex_count: Size) -> List<Triangle> fails Damaged {
+  claim if succeeds { result.size == count and corners_exist(result, vertex_count) }
+
   if count > 0 and vertex_count == 0 { fail Damaged {} }
   var decoder = Decoder(bytes), history = History(vertex_count), triangles = List<Triangle>()
   var choices = new_choice_counts(), distances = Counts(3, number_lengths)
