@@ -41,7 +41,7 @@ fn encode(input: Path, output: Path, tolerance: Tolerance) {
   }
 
   io.save(output, encoded.model)
-  io.write_stdout(report.text(mesh, bytes.size, tolerance, encoded))
+  io.with_stdout(print => print(report.text(mesh, bytes.size, tolerance, encoded)))
 }
 
 fn decode(input: Path, output: Path) {

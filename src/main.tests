@@ -1,7 +1,7 @@
 // These tests run the real main on a simulated machine.
 import server/scenarios {
   CommandResult, check_all_or_nothing, check_concurrent, read_file, read_file_bytes, run_command,
-  write_file,
+  start_command, write_file,
 }
 
 const corner = "v 0 0 0\nv 23 0 0\nv 0 23.1 0\nv 0 0 22.9\nf 1 3 2\nf 1 2 4\nf 2 3 4\nf 3 1 4\n"
@@ -73,4 +73,13 @@ test "whatever fails, the output is whole or isn't there" with scenarios {
 
 test "two runs that save one model act as if one ran after the other" with scenarios {
   with_tool(() => check_concurrent("encode corner.obj out -t 1", "encode corner.obj out -t 0.1"))
+}
+
+test "if nobody reads the report, the model is still saved" with scenarios {
+  with_tool(() => {
+    process = start_command("encode corner.obj corner.mpc -t 1")
+    process.close_output()
+    expect process.wait_for_exit(1m) == 141
+    expect run_command("decode corner.mpc back.obj") == CommandResult {}
+  })
 }
