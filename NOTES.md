@@ -18,3 +18,21 @@
    ones were used and what they saved.
 5. A damaged download is refused. It never gives a wrong part or crashes the decoder.
 6. A run never overwrites its input, or leaves half a file behind.
+
+## Other rules that a user would notice
+- A surface has to save at least 9 bits, so that the file is at least a byte smaller.
+- Vertices in exactly the same place are stored once, and keep their own numbers in the OBJ that comes
+  back. Vertices that are merely close aren't joined, so a gap in the input may open or close a little.
+- An STL file has no vertex numbers, so its vertices are numbered in the order that they first appear.
+- Normals, textures, colors, groups, lines and materials aren't kept. Unused vertices, and collapsed or
+  repeated triangles, are kept.
+- A face with more than three corners is refused, and so are an unknown OBJ statement and a file with
+  no triangles. So is a mesh with more than 715 million vertices or triangles.
+- A tolerance that 64-bit floats can't meet is refused. That's one below about a trillionth of the
+  largest coordinate.
+- A vertex belongs to an area if it's within 0.55 tolerances of the fitted shape, so a scan's surfaces
+  are only found if its noise is well under the tolerance.
+- The report lists areas of 16 triangles or more, and flats of 2 or more that have creases all round.
+- A vertex that several surfaces share goes to the one that stores vertices most cheaply. The hub of a
+  very large fan always has ordinary coordinates.
+- An existing output file is replaced. The model is saved before the report is printed.
