@@ -43,13 +43,14 @@ if they're all rough casting. They take under a second to decode.
 **Proved**
 - No file, however it was forged, decodes to a triangle with a missing corner, or to more than 1,024
   vertices and triangles for each of its bytes.
-- Vertices that the model records as copies of one point are decoded to exactly the same place.
-  Finding those copies is only tested.
+- The step that turns decoded points into vertices puts all copies of a point in exactly the same
+  place. Finding the copies, and storing which they are, is only tested.
 - A run saves only to a path that it has found to be a different file from its input.
 
 **Checked on every run.** Before `encode` saves a model, it decodes it. It stops, and saves nothing,
 unless every vertex is within tolerance, the triangles are identical, and the model is no larger than
-it would be with no surfaces. That the first two checks can't be skipped is proved.
+it would be with no surfaces. It's proved that the encoder never returns a model that fails the first
+two checks.
 
 **Only tested**
 - Valid meshes pass those checks, and no cracks appear.
