@@ -5,7 +5,7 @@
 import ./cells { Cell, CellCoder, center_of, space }
 import ./container { Container, Tolerance }
 import ./entropy { Damaged, Decoder, Encoder }
-import ./fidelity { is_faithful }
+import ./fidelity { is_faithful, stay_together }
 import ./mesh { Mesh, Point, corners_exist }
 import ./patch { Patch, Placed }
 import ./regions
@@ -25,8 +25,9 @@ pub data Encoded {
 }
 
 pub fn encode(mesh: Mesh, tolerance: Tolerance) -> Encoded fails OutOfReach {
-  // This holds because the model is decoded and checked below, on every call.
+  // These hold because the model is decoded and checked below, on every call.
   claim if succeeds { is_faithful(mesh, decode(result.model), tolerance) }
+  claim if succeeds { stay_together(mesh.vertices, decode(result.model).vertices) }
 
   survey = Survey(mesh, tolerance)
   trials = try_surfaces(survey, regions.find(survey.topology, survey.scaled_points))

@@ -7,8 +7,49 @@ pub fn is_within(tolerance: Tolerance, original: Point, decoded: Point) -> Bool 
   ((decoded - original) / tolerance).length_squared() <= 1.0
 }
 
+// Vertices that were in the same place still are.
+pub spec fn stay_together(original: [Point], decoded: [Point]) -> Bool {
+  original.size == decoded.size and every i, first in original {
+    every j, second in original {
+      if first == second { decoded[i] == decoded[j] }
+    }
+  }
+}
+
 pub fn is_faithful(original: Mesh, decoded: Mesh, tolerance: Tolerance) -> Bool {
+  claim if result { stay_together(original.vertices, decoded.vertices) }
+
   decoded.triangles == original.triangles
     and decoded.vertices.size == original.vertices.size
     and every i, vertex in original.vertices { is_within(tolerance, vertex, decoded.vertices[i]) }
+    and has_no_cracks(original.vertices, decoded.vertices)
+}
+
+// This doesn't use the welder, so that it would notice a mistake there.
+fn has_no_cracks(original: [Point], decoded: [Point]) -> Bool {
+  require original.size == decoded.size
+  claim if result { stay_together(original, decoded) }
+
+  var first_at = Map<(u64, u64, u64), Size>()
+  first_at.reserve(original.size)
+  for i, vertex in original {
+    invariant every j in 0..i {
+      first_at.get(place_of(original[j])) is some(first)
+        and first < decoded.size
+        and decoded[first] == decoded[j]
+    }
+
+    if decoded[first_at.get_or_insert(place_of(vertex), i)] != decoded[i] { return false }
+  }
+
+  true
+}
+
+fn place_of(vertex: Point) -> (u64, u64, u64) {
+  (bits_of(vertex.x), bits_of(vertex.y), bits_of(vertex.z))
+}
+
+// -0 is the same place as 0.
+fn bits_of(x: F64) -> u64 {
+  if x == 0.0 { 0 } else { x.bits() }
 }

@@ -23,3 +23,25 @@ test "a changed triangle or a lost vertex isn't faithful" {
   expect not is_faithful(original, Mesh { ..original, triangles: [] }, 0.5)
   expect not is_faithful(original, Mesh { ..original, vertices: original.vertices[..2] }, 0.5)
 }
+
+test "copies of a vertex that come apart aren't faithful, though each is within tolerance" {
+  copy_of_first = vec3(each(0.0, -0.0), 0.0, 0.0)
+  seamed = Mesh { ..original, vertices: original.vertices + [copy_of_first] }
+  var moved = copy seamed
+  moved.vertices[3].z = 0.001
+  expect not is_faithful(seamed, moved, 0.5)
+  moved.vertices[0].z = 0.001
+  expect is_faithful(seamed, moved, 0.5)
+}
+
+type Place = Int where -1 <= it <= 1
+
+test "cracks are found as by comparing every pair" (moves: List<(Place, Place, Place)>) {
+  was = moves.map(((x, y, _)) => vec3(F64(x), F64(y), 0.0))
+  now = moves.map(((x, _, z)) => vec3(F64(x), 0.0, F64(z.abs())))
+  is_cracked = any i in 0..was.size {
+    any j in 0..i { was[i] == was[j] and now[i] != now[j] }
+  }
+
+  expect has_no_cracks(was, now) == not is_cracked
+}

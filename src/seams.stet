@@ -3,15 +3,50 @@
 import ./entropy { Counts, Damaged, Decoder, Encoder, number_lengths, put_number }
 import ./mesh { Point, Triangle }
 import ./topology { Topology }
-import ./weld { Welder }
+import ./weld { Welder, key_of, keys_tell_places_apart }
 
 // Points are numbered in the order of their first vertices.
 pub data Seams { point_of_vertex: List<u32>, point_count: Size }
 
 // Also returns the points.
 pub fn Seams.find(vertices: [Point]) -> (Seams, List<Point>) {
+  claim result.0.point_of_vertex.size == vertices.size and result.0.point_count == result.1.size
+
+  // A vertex's point is just where the vertex is.
+  claim every i, point in result.0.point_of_vertex {
+    point < result.1.size and if vertices[i].is_finite() { result.1[point] == vertices[i] }
+  }
+
+  // Vertices in the same place have one point, so it's rounded just once.
+  claim every i, first in vertices {
+    every j, second in vertices {
+      if first == second { result.0.point_of_vertex[i] == result.0.point_of_vertex[j] }
+    }
+  }
+
   var welder = Welder(), point_of_vertex = List<u32>()
-  for vertex in vertices { point_of_vertex.push(welder.number(vertex)) }
+  for vertex in vertices {
+    invariant every i, point in point_of_vertex {
+      point < welder.points.size and key_of(welder.points[point]) == key_of(vertices[i])
+    }
+
+    point_of_vertex.push(welder.number(vertex))
+  }
+
+  prove every i, point in point_of_vertex {
+    if vertices[i].is_finite() { welder.points[point] == vertices[i] }
+  } by {
+    keys_tell_places_apart(welder.points[point], vertices[i])
+  }
+
+  prove every i, first in vertices {
+    every j, second in vertices {
+      if first == second { point_of_vertex[i] == point_of_vertex[j] }
+    }
+  } by {
+    keys_tell_places_apart(first, second)
+  }
+
   (Seams { point_of_vertex, point_count: welder.points.size }, welder.points)
 }
 
