@@ -52,6 +52,9 @@ fn used_patches(trials: [Trial]) -> List<Patch> {
 }
 
 fn write(survey: Survey, triangle_stream: [u8], patches: [Patch]) -> List<u8> {
+  // No point is ever written on a surface that would put it out of tolerance.
+  proved require every patch in patches { patch.fits(survey) }
+
   var encoder = Encoder(), placements = Placements(survey.points.size)
   survey.seams.put(edit encoder)
   for patch in patches {

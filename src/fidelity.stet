@@ -4,6 +4,12 @@ import ./mesh { Mesh, Point }
 
 // Dividing first keeps the squares from overflowing, or from vanishing, in very odd units.
 pub fn is_within(tolerance: Tolerance, original: Point, decoded: Point) -> Bool {
+  // In any usual units, that's the straight-line distance, apart from the floats' own rounding.
+  spec gap = decoded - original
+  claim if result and 1e-12 <= tolerance <= 1e12 and gap.max_abs_component() <= 1e15 {
+    gap.x * gap.x + gap.y * gap.y + gap.z * gap.z <= 1.000_000_000_001 * tolerance * tolerance
+  }
+
   ((decoded - original) / tolerance).length_squared() <= 1.0
 }
 

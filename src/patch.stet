@@ -25,6 +25,21 @@ pub type Patch {
   // For each point of the walk. It's none if the point is stored somewhere else.
   cells: List<Cell?>,
 }
+  // The cells are on the surface that's written, and not on the shape before it was rounded.
+  claim identical(@surface.chart(), @chart)
+
+// Each point that the patch stores is within tolerance of its cell on the rounded surface.
+pub spec fn Patch.fits(self, survey: Survey) -> Bool {
+  @cells.size == @walk.points.size and every at, cell in @cells {
+    if cell is some(stored) { is_close(survey, @walk.points[at], @chart.center_of(stored)) }
+  }
+}
+
+// The center is in tolerances.
+pub fn is_close(survey: Survey, point: u32, center: Point) -> Bool {
+  point < survey.points.size
+    and is_within(survey.tolerance, survey.points[point], center * survey.tolerance)
+}
 
 data Answer { situation: u8, enters: Bool }
 
@@ -38,6 +53,8 @@ pub fn Patch.new(
   start: Size,
   is_inside: fn(Size) -> Bool,
 ) -> Patch? {
+  claim if result is some(patch) { patch.fits(survey) }
+
   var answers = List<Answer>()
   walk = walker.through_region(survey.topology, start, (triangle, situation) => {
     enters = is_inside(triangle)
@@ -52,10 +69,11 @@ pub fn Patch.new(
 }
 
 fn faithful_cell(chart: Chart, survey: Survey, point: u32) -> Cell? {
+  claim if result is some(cell) { is_close(survey, point, chart.center_of(cell)) }
+
   cell = try chart.cell_at(survey.scaled_points[point])
   placed = try place(chart, point, cell)
-  is_close = is_within(survey.tolerance, survey.points[point], placed.center * survey.tolerance)
-  if is_close { cell } else { none }
+  if is_close(survey, point, placed.center) { cell } else { none }
 }
 
 // Where a patch puts a point, in tolerances. Ordinary points are predicted from `nearest`.
@@ -67,6 +85,12 @@ fn place(chart: Chart, point: u32, cell: Cell) -> Placed? {
 }
 
 pub fn Patch.placed(self) -> List<Placed> {
+  claim every survey: Survey {
+    if @fits(survey) {
+      every placed in result { is_close(survey, placed.point, placed.center) }
+    }
+  }
+
   var all = List<Placed>()
   for at, cell in @cells {
     if cell is some(stored) {
@@ -81,6 +105,10 @@ pub fn Patch.stored_count(self) -> Size { @cells.count(cell => cell is not none)
 
 // Leaves some points to be stored somewhere else.
 pub fn Patch.give_up(edit self, is_elsewhere: fn(u32) -> Bool) {
+  claim every survey: Survey {
+    if (old self).fits(survey) { @fits(survey) }
+  }
+
   for at, point in @walk.points {
     if is_elsewhere(point) { @cells[at] = none }
   }

@@ -23,6 +23,8 @@ pub fn Bill.pays(self) -> Bool { @saving() >= min_saving }
 pub data Trial { patch: Patch, triangle_count: Size, bill: Bill }
 
 pub fn try_surfaces(survey: Survey, regions: [Region]) -> List<Trial> {
+  claim every trial in result { trial.patch.fits(survey) }
+
   var ledger = Ledger(survey), trials = trials_for(survey, regions)
 
   // A shared point goes to the surface that stores points most cheaply. So a bore keeps its rim,
@@ -43,6 +45,8 @@ pub fn try_surfaces(survey: Survey, regions: [Region]) -> List<Trial> {
 }
 
 fn trials_for(survey: Survey, regions: [Region]) -> List<Trial> {
+  claim every trial in result { trial.patch.fits(survey) }
+
   var region_of_triangle = List.filled(survey.topology.triangles.size, i32(-1))
   var walker = Walker(survey.topology), trials = List<Trial>()
   for number, region in regions {

@@ -1,5 +1,7 @@
 // What the encoder works out about a mesh before it looks for any surfaces.
-import ./cells { Cell, cell_at, center_of }
+part proofs/survey
+
+import ./cells { Cell, cell_at, center_of, coordinate_at, length_at }
 import ./container { Tolerance }
 import ./fidelity { is_within }
 import ./mesh { Mesh, Point }
@@ -7,30 +9,69 @@ import ./route { Route, through_all }
 import ./seams { Seams }
 import ./topology { Topology }
 
-pub data Survey {
-  tolerance: Tolerance,
-  seams: Seams,
-  topology: Topology,
-  points: List<Point>,         // In the mesh's units.
-  scaled_points: List<Point>,  // In tolerances.
-  route: Route,                // The order of the ordinary coordinates.
-  cells: List<Cell>,           // The ordinary coordinates, for each position on the route.
+pub type Survey {
+  pub readonly tolerance: Tolerance,
+  pub readonly seams: Seams,
+  pub readonly topology: Topology,
+  pub readonly points: List<Point>,  // In the mesh's units.
+  pub readonly scaled_points: List<Point>,  // In tolerances.
+  pub readonly route: Route,  // The order of the ordinary coordinates.
+  pub readonly cells: List<Cell>,  // The ordinary coordinates, for each position on the route.
 }
+  // Ordinary coordinates are within tolerance.
+  claim @cells.size == @route.points.size
+  claim every at, point in @route.points {
+    point < @points.size
+      and is_within(@tolerance, @points[point], center_of(@cells[at]) * @tolerance)
+  }
 
 // 64-bit floats can't round this vertex to within the tolerance.
 pub data OutOfReach { vertex: Point }
 
 pub fn Survey.new(mesh: Mesh, tolerance: Tolerance) -> Survey fails OutOfReach {
+  // The points that are measured against are the mesh's own vertices.
+  claim if succeeds {
+    result.tolerance == tolerance and every i, vertex in mesh.vertices {
+      if vertex.is_finite() { result.points[result.seams.point_of_vertex[i]] == vertex }
+    }
+  }
+
   (seams, points) = Seams.find(mesh.vertices)
   topology = seams.join(mesh.triangles)
   route = through_all(topology)
-  cells = route.points.map(point => ordinary_cell(points[point], tolerance))
+  var cells = List<Cell>()
+  for point in route.points {
+    invariant every at, cell in cells {
+      route.points[at] < points.size
+        and is_within(tolerance, points[route.points[at]], center_of(cell) * tolerance)
+    }
+
+    cells.push(ordinary_cell(points[point], tolerance))
+  }
+
   scaled_points = points.map(point => point / tolerance)
   Survey { tolerance, seams, topology, points, scaled_points, route, cells }
 }
 
+spec fn is_in_reach(x: F64, tolerance: F64) -> Bool {
+  1e-12 <= tolerance <= 1e12 and x.abs() <= 1e12 * tolerance
+}
+
 fn ordinary_cell(vertex: Point, tolerance: Tolerance) -> Cell fails OutOfReach {
+  claim if succeeds { is_within(tolerance, vertex, center_of(result) * tolerance) }
+
+  // In any usual units, a vertex is only refused if it's over a trillion tolerances from 0.
+  claim if is_in_reach(vertex.x, tolerance)
+      and is_in_reach(vertex.y, tolerance)
+      and is_in_reach(vertex.z, tolerance) {
+    succeeds
+  }
+
+  proof rounds_closely(vertex.x, tolerance)
+  proof rounds_closely(vertex.y, tolerance)
+  proof rounds_closely(vertex.z, tolerance)
   cell = cell_at(vertex / tolerance) else fail OutOfReach { vertex }
+  proof inside_ball((center_of(cell) * tolerance - vertex) / tolerance)
   if not is_within(tolerance, vertex, center_of(cell) * tolerance) { fail OutOfReach { vertex } }
   cell
 }
