@@ -5,6 +5,10 @@
   the mesh's own units. Mesh files don't name their units, so the tolerance has no default.
 - **How unchanged are "unchanged" triangles?** We take the strictest reading: the same triangles in
   the same order, with the same corners and vertex numbers. Reordering would give smaller files.
+- **May a sliver turn over?** We take "unchanged" to be about a triangle's corners, so it may. If it's
+  at most two tolerances wide, moves that are within tolerance can flatten it or flip its normal. At
+  0.01, (0, 0, 0), (10, 0.26, 0), (5, 0.132, 0) faces +z and comes back facing -z. Preventing that
+  would need finer cells for some vertices, and so a new version of the format.
 - **Saves bits compared with what?** With the same file, but with that surface's vertices in
   ordinary coordinates. The surface pays for its dimensions, and for saying which area it covers.
 - **Which formats?** The spec names none. We read OBJ and STL. We write only OBJ, because STL's
@@ -13,7 +17,9 @@
 ## Rules that must always hold
 1. No vertex comes back further from where it was than the tolerance that I asked for.
 2. No cracks appear: corners that met in my mesh still meet exactly.
-3. I get the same triangles back, in the same order and facing the same way.
+3. I get the same triangles back, in the same order, each with its corners in the same order. One
+   that's more than two tolerances wide, measured from its longest side to the opposite corner, still
+   faces the same way: its normal turns by less than a right angle. A narrower one may not.
 4. A surface is used only if the file would be larger without it, and the report says truly which
    ones were used and what they saved.
 5. A damaged download is refused. It never gives a wrong part or crashes the decoder.

@@ -15,6 +15,10 @@ Build it with `stet build -o tmp/partcoder`, and try it on a sample part:
 tolerance is how far a vertex may move, in the mesh's units. The exit code is 1 for a mesh or a model
 that can't be used, and 2 for a wrong command line or a file that can't be read or written.
 
+Triangles keep their order and the order of their corners. But a sliver, at most two tolerances wide
+at its narrowest, can come back flat or facing the other way. If that matters, choose a tolerance
+under half the width of your narrowest triangle.
+
 `encode` prints a report, which is shortened here:
 
     surface   paid  triangles  vertices  description  positions  ordinary  saved  dimensions

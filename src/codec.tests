@@ -1,5 +1,7 @@
+import arrays
 import crc
 import vectors { vec3 }
+import ./mesh { Triangle }
 import ./parts { bush, casting, posed, scanned }
 
 // Checks the rules in plain arithmetic, and not by the program's own check.
@@ -14,6 +16,43 @@ fn expect_round_trip(mesh: Mesh, tolerance: Tolerance) {
     expect (now.x - was.x).hypot(now.y - was.y).hypot(now.z - was.z) <= tolerance
     expect decoded_at.get_or_insert("{was.x} {was.y} {was.z}", now) == now
   }
+
+  for triangle in mesh.triangles {
+    if narrowest_width(mesh, triangle) > 2.0 * tolerance {
+      expect normal_of(decoded, triangle).dot(normal_of(mesh, triangle)) > 0.0
+    }
+  }
+}
+
+// Its length is twice the triangle's area.
+fn normal_of(mesh: Mesh, triangle: Triangle) -> Point {
+  [a, b, c] = arrays.map(triangle, corner => mesh.vertices[corner])
+  (b - a).cross(c - a)
+}
+
+// The triangle's height above its longest side.
+fn narrowest_width(mesh: Mesh, triangle: Triangle) -> F64 {
+  [a, b, c] = arrays.map(triangle, corner => mesh.vertices[corner])
+  normal_of(mesh, triangle).length()
+    / max((b - a).length(), max((c - b).length(), (a - c).length()))
+}
+
+fn sliver(apex: Point) -> Mesh {
+  Mesh { vertices: [vec3(0.0, 0.0, 0.0), vec3(10.0, 0.26, 0.0), apex], triangles: [[0, 1, 2]] }
+}
+
+test "a triangle just over two tolerances wide faces the same way, in any pose" (seed: Int) {
+  mesh = posed(sliver(vec3(5.0, 0.1501, 0.0)), seed)
+  expect 0.02 < narrowest_width(mesh, [0, 1, 2]) < 0.0201
+  expect_round_trip(mesh, 0.01)
+}
+
+// If this ever stops being so, rule 3 in NOTES.md can promise more.
+test "a narrower one keeps the order of its corners, but may turn over" {
+  mesh = sliver(vec3(5.0, 0.132, 0.0))
+  expect_round_trip(mesh, 0.01)
+  expect normal_of(mesh, [0, 1, 2]).z > 0.0
+  expect normal_of(decode(encode(mesh, 0.01).model), [0, 1, 2]).z < 0.0
 }
 
 // With so few places, vertices are often copies, and triangles often collapse or overlap.

@@ -17,6 +17,23 @@ def read_obj(path):
     return vertices, [line for line in lines if line[0] == "f"]
 
 
+def normal_of(a, b, c):
+    """Its length is twice the triangle's area."""
+    ux, uy, uz, vx, vy, vz = b[0] - a[0], b[1] - a[1], b[2] - a[2], c[0] - a[0], c[1] - a[1], c[2] - a[2]
+    return uy * vz - uz * vy, uz * vx - ux * vz, ux * vy - uy * vx
+
+
+def check_facing(faces, vertices, decoded, tolerance):
+    """Only a triangle that's at most two tolerances wide may turn over."""
+    for face in faces:
+        i, j, k = (int(word) - 1 for word in face.split()[1:])
+        a, b, c = vertices[i], vertices[j], vertices[k]
+        was, now = normal_of(a, b, c), normal_of(decoded[i], decoded[j], decoded[k])
+        if was[0] * now[0] + was[1] * now[1] + was[2] * now[2] <= 0:
+            longest = max(math.dist(a, b), math.dist(b, c), math.dist(c, a))
+            assert math.hypot(*was) <= 2 * tolerance * longest, f"{face.strip()} turned over"
+
+
 def check(part, detail, tolerance, min_saved_share):
     subprocess.run([sys.executable, SAMPLE_PARTS, part, "in.obj", str(detail)], check=True)
     encode = [PROGRAM, "encode", "in.obj", "model", "--tolerance", str(tolerance)]
@@ -30,6 +47,7 @@ def check(part, detail, tolerance, min_saved_share):
     for was, now in zip(vertices, decoded):
         assert math.dist(was, now) <= tolerance, f"{was} moved to {now}"
         assert decoded_at.setdefault(was, now) == now, f"there's a crack at {was}"
+    check_facing(faces, vertices, decoded, tolerance)
 
     size = os.path.getsize("model")
     saved = int(re.search(r"^saved: +(\d+)", report, re.M)[1])
@@ -41,4 +59,5 @@ def check(part, detail, tolerance, min_saved_share):
 check("flange", 1, 0.01, min_saved_share=0.45)
 check("flange", 16, 0.001, min_saved_share=0.2)  # A million triangles.
 check("scan", 4, 0.01, min_saved_share=0.2)
+check("scan", 4, 0.1, min_saved_share=0.2)  # Some of its slivers turn over.
 check("casting", 3, 0.01, min_saved_share=0)
