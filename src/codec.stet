@@ -2,6 +2,7 @@
 //
 // The vertex stream has the seams, then each patch after a 1 bit, then a 0 bit, and then the
 // ordinary cells of the points that no patch stored, along a route through the whole mesh.
+import ./audit { Receipt, each_surface_pays }
 import ./cells { Cell, CellCoder, center_of, space }
 import ./container { Container, Tolerance }
 import ./entropy { Damaged, Decoder, Encoder }
@@ -11,7 +12,7 @@ import ./patch { Patch, Placed }
 import ./regions
 import ./route { Walker, through_all }
 import ./seams { Seams }
-import ./selection { Trial, try_surfaces }
+import ./selection { Bill, Trial, try_surfaces }
 import ./survey { OutOfReach, Survey }
 import ./topology { Topology }
 import ./triangles
@@ -28,13 +29,17 @@ pub fn encode(mesh: Mesh, tolerance: Tolerance) -> Encoded fails OutOfReach {
   // These hold because the model is decoded and checked below, on every call.
   claim if succeeds { is_faithful(mesh, decode(result.model), tolerance) }
   claim if succeeds { stay_together(mesh.vertices, decode(result.model).vertices) }
+  claim if succeeds { each_surface_pays returned true }
 
   survey = Survey(mesh, tolerance)
   trials = try_surfaces(survey, regions.find(survey.topology, survey.scaled_points))
   triangle_stream = triangles.encode(mesh.triangles, mesh.vertices.size)
-  model = write(survey, triangle_stream, used_patches(trials))
-  size_without_surfaces = write(survey, triangle_stream, []).size
+  (model, receipt) = write(survey, triangle_stream, used_patches(trials))
+  if not each_surface_pays(survey, receipt, used_bills(trials)) {
+    panic("a surface doesn't save what its bill says")
+  }
 
+  size_without_surfaces = write(survey, triangle_stream, []).0.size
   decoded = decode(model) catch _ { panic("the encoder wrote a model that doesn't decode") }
   if not is_faithful(mesh, decoded, tolerance) { panic("the encoder changed the mesh") }
   if model.size > size_without_surfaces { panic("the surfaces made the model larger") }
@@ -51,18 +56,26 @@ fn used_patches(trials: [Trial]) -> List<Patch> {
   trials.filter_map(trial => if trial.bill.pays() { trial.patch } else { none })
 }
 
-fn write(survey: Survey, triangle_stream: [u8], patches: [Patch]) -> List<u8> {
+fn used_bills(trials: [Trial]) -> List<Bill> {
+  trials.map(trial => trial.bill).filter(bill => bill.pays())
+}
+
+fn write(survey: Survey, triangle_stream: [u8], patches: [Patch]) -> (List<u8>, Receipt) {
   // No point is ever written on a surface that would put it out of tolerance.
   proved require every patch in patches { patch.fits(survey) }
 
   var encoder = Encoder(), placements = Placements(survey.points.size)
+  var patch_bits = List<F64>(), owner_of_point = List<u32?>.filled(survey.points.size, none)
   survey.seams.put(edit encoder)
-  for patch in patches {
+  for number, patch in patches {
+    bits_before = encoder.bits()
     encoder.put_bits(1, 1)
     patch.put_description(edit encoder)
     patch.put_cells(edit encoder)
+    patch_bits.push(encoder.bits() - bits_before)
     for placed in patch.placed() {
       placements.add(placed) catch _ { panic("a point is on one surface at most") }
+      owner_of_point[placed.point] = u32(number)
     }
   }
 
@@ -76,13 +89,16 @@ fn write(survey: Survey, triangle_stream: [u8], patches: [Patch]) -> List<u8> {
   }
 
   vertex_stream = encoder.finish()
-  container.pack(Container {
+  model = container.pack(Container {
     tolerance: survey.tolerance,
     vertex_count: survey.seams.point_of_vertex.size,
     triangle_count: survey.topology.triangles.size,
     triangle_stream,
     vertex_stream,
   })
+
+  owners = survey.route.points.map(point => owner_of_point[point])
+  (model, Receipt { patch_bits, owners, cells, coder })
 }
 
 pub fn decode(model: [u8]) -> Mesh fails Damaged {

@@ -2,7 +2,7 @@ import arrays
 import crc
 import vectors { vec3 }
 import ./mesh { Triangle }
-import ./parts { bush, casting, posed, scanned }
+import ./parts { bush, casting, posed, scanned, turned }
 
 // Checks the rules in plain arithmetic, and not by the program's own check.
 fn expect_round_trip(mesh: Mesh, tolerance: Tolerance) {
@@ -103,19 +103,90 @@ test "a part comes back, at any tolerance and finish" (seed: Int, finish: Finish
   expect_round_trip(scanned(posed(bush(20, 2), seed), finish.noise), each(1e-7, 0.01, 2.0))
 }
 
-test "each surface saves what its bill says, in the real file" (seed: Int, finish: Finish) {
-  mesh = scanned(posed(bush(24, 3), seed), finish.noise)
-  encoded = encode(mesh, 0.01)
-  survey = Survey(mesh, 0.01)
+// Writes the file again without each surface. Returns what the least useful one saved.
+fn expect_true_bills(mesh: Mesh, tolerance: Tolerance) -> F64? {
+  encoded = encode(mesh, tolerance)
+  survey = Survey(mesh, tolerance)
   triangle_stream = triangles.encode(mesh.triangles, mesh.vertices.size)
   used = encoded.trials.filter(trial => trial.bill.pays())
   for at, trial in used {
-    without = write(survey, triangle_stream, used_patches(used[..at] + used[at + 1..]))
+    (without, _) = write(survey, triangle_stream, used_patches(used[..at] + used[at + 1..]))
     expect without.size > encoded.model.size
     expect trial.bill.saving().is_near(8.0 * F64(without.size - encoded.model.size), 8.1)
   }
 
   expect (encoded.model.size < encoded.size_without_surfaces) == (used.size > 0)
+  used.map(trial => trial.bill.saving()).min()
+}
+
+test "each surface saves what its bill says, in the real file" (seed: Int, finish: Finish) {
+  _ = expect_true_bills(scanned(posed(bush(24, 3), seed), finish.noise), 0.01)
+}
+
+type Sample = shaft | ball | pointed | mixed
+
+fn Sample.mesh(self) -> Mesh {
+  match self {
+    :shaft => turned([(10.0, 0.0), (10.0, 20.0), (11.0, 50.0), (10.5, 50.5), (10.5, 60.0)], 20)
+    :ball => ball(10, 12)
+    :pointed => turned([(0.0, 0.0), (10.0, 0.0), (0.0, 8.0)], 70, 2)
+    :mixed => mixed_part()
+  }
+}
+
+// Each band is a cone that shares both of its rims, so whether it pays depends on its neighbors.
+fn ball(bands: Size, segments: Size) -> Mesh {
+  angles = List.filled_by(bands + 1, i => 3.0 * F64(i) / F64(bands) + 0.07)
+  turned(angles.map(angle => (9.0 * angle.sin(), 9.0 * angle.cos())), segments)
+}
+
+// The tolerance is 1 mm, halved this many times.
+type Halvings = Int where 0 <= it <= 20
+
+test "so it does on other parts, at any tolerance" (
+  sample: Sample,
+  halvings: Halvings,
+  seed: Int,
+  finish: Finish,
+) {
+  tolerance = 1.0.ldexp(-halvings)
+  mesh = scanned(posed(sample.mesh(), seed), 100.0 * tolerance * finish.noise)
+  _ = expect_true_bills(mesh, tolerance)
+  expect_round_trip(mesh, tolerance)
+}
+
+test "surfaces that only just pay still save a byte each" {
+  // Some of these balls' bands break even between these tolerances.
+  savings = List.filled_by(120, step => {
+    expect_true_bills(posed(ball(12, 10 + step % 4), step), 0.001 + 0.00005 * F64(step))
+  })
+
+  expect savings.count(least => least is some(saving) and saving < 16.0) >= 3
+}
+
+fn passes_audit(survey: Survey, trials: [Trial]) -> Bool {
+  (_, receipt) = write(survey, [], trials.map(trial => trial.patch))
+  each_surface_pays(survey, receipt, trials.map(trial => trial.bill))
+}
+
+test "the audit refuses one surface that doesn't pay, though all of them together do" {
+  mesh = posed(bush(24), 1)
+  survey = Survey(mesh, 0.001)
+  trials = encode(mesh, 0.001).trials
+  used = trials.filter(trial => trial.bill.pays())
+  unused = trials.first_where(trial => not trial.bill.pays()) else panic("the flats don't pay")
+  expect passes_audit(survey, used)
+  expect not passes_audit(survey, used + [unused])
+
+  wasteful = write(survey, [], (used + [unused]).map(trial => trial.patch)).0
+  expect wasteful.size < write(survey, [], []).0.size
+}
+
+test "the audit refuses a bill that's out of date" {
+  mesh = posed(bush(24), 1)
+  var used = encode(mesh, 0.001).trials.filter(trial => trial.bill.pays())
+  used[each(0..3)].bill.ordinary += each(-1.0, 1.0)
+  expect not passes_audit(Survey(mesh, 0.001), used)
 }
 
 test "surfaces halve a bush's vertices, and the flats leave their rims to the curved faces" {

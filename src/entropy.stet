@@ -90,6 +90,9 @@ pub type Encoder { bytes: List<u8> = [], low: Int = 0, range: Int = full_range }
 
 pub fn Encoder.new() -> Encoder { Encoder {} }
 
+// How many bits have been put, including those that aren't settled yet.
+pub fn Encoder.bits(self) -> F64 { 8.0 * F64(@bytes.size + window_bytes) - F64(@range).log2() }
+
 pub Encoder is Sink {
   fn put_symbol(edit self, edit counts: Counts, context: Int, symbol: Int) {
     var below = 0
