@@ -45,7 +45,7 @@ if they're all rough casting. They take under a second to decode.
 
 ## What's proved, checked and tested
 **Proved**
-- No file, however it was forged, decodes to a triangle with a missing corner, or to more than 1,024
+- No file, however it was forged, crashes the decoder or keeps it going forever. None decodes to a triangle with a missing corner, or to more than 1,024
   vertices and triangles for each of its bytes.
 - The step that turns decoded points into vertices puts all copies of a point in exactly the same
   place. Finding the copies, and storing which they are, is only tested.
@@ -62,7 +62,7 @@ two checks.
   writes the file again without each one.
 - The faces of sample parts are found, with the right dimensions, in any pose and under scanner noise.
   The samples are generated, and none came from a real CAD program or scanner.
-- Damaged models are refused, and forged ones don't crash the decoder.
+- Damaged models are refused.
 - Meshes are read and written correctly, and a failed run leaves no half-written file.
 
 ## The code

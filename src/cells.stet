@@ -84,6 +84,8 @@ fn Neighbors.predict(self, predictor: Predictor, axis: Int) -> Int {
 // A cell's symbols and contexts depend only on it and its gate's cells. The ledger relies on that
 // to know which cells to price again.
 pub type CellCoder { grid: Grid, predictors: Counts, errors: Counts }
+  claim @predictors.contexts == Turn.all.size and @predictors.alphabet == Predictor.all.size
+  claim @errors.contexts == @grid.dimensions * size_classes and @errors.alphabet == number_lengths
 
 const size_classes = number_lengths / 2
 
@@ -138,6 +140,9 @@ pub fn CellCoder.put(edit self, edit sink: any Sink, gate: Gate, cells: [Cell], 
 
 // Reads the cell that comes after `earlier` on its route.
 pub fn CellCoder.read(edit self, edit decoder: Decoder, gate: Gate, earlier: [Cell]) -> Cell {
+  proved require gate.is_before(earlier.size)
+  claim never panics
+
   neighbors = neighbors_of(gate, earlier)
   predictor = Predictor.all[decoder.symbol(edit @predictors, Int(gate.turn))]
 

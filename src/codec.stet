@@ -7,7 +7,7 @@ import ./cells { Cell, CellCoder, center_of, space }
 import ./container { Container, Tolerance }
 import ./entropy { Damaged, Decoder, Encoder }
 import ./fidelity { is_faithful, stay_together }
-import ./mesh { Mesh, Point, corners_exist }
+import ./mesh { Mesh, Point }
 import ./patch { Patch, Placed }
 import ./regions
 import ./route { Walker, through_all }
@@ -26,6 +26,8 @@ pub data Encoded {
 }
 
 pub fn encode(mesh: Mesh, tolerance: Tolerance) -> Encoded fails OutOfReach {
+  proved require mesh.is_valid()
+
   // These hold because the model is decoded and checked below, on every call.
   claim if succeeds { is_faithful(mesh, decode(result.model), tolerance) }
   claim if succeeds { stay_together(mesh.vertices, decode(result.model).vertices) }
@@ -102,8 +104,12 @@ fn write(survey: Survey, triangle_stream: [u8], patches: [Patch]) -> (List<u8>, 
 }
 
 pub fn decode(model: [u8]) -> Mesh fails Damaged {
+  // No file crashes the decoder or keeps it going forever, however it was forged.
+  claim never panics
+  claim terminates
+
   // Even a forged file gives triangles whose corners exist, and can't give a huge mesh.
-  claim if succeeds { corners_exist(result.triangles, result.vertices.size) }
+  claim if succeeds { result.is_valid() }
   claim if succeeds {
     result.vertices.size + result.triangles.size <= container.max_items_per_byte * model.size
   }
@@ -119,10 +125,18 @@ pub fn decode(model: [u8]) -> Mesh fails Damaged {
 
 // Returns the points, measured in tolerances.
 fn read_points(edit decoder: Decoder, topology: Topology) -> List<Point> fails Damaged {
+  claim never panics
+  claim if succeeds { result.size == topology.point_count }
+
   var placements = Placements(topology.point_count), walker = Walker(topology)
   var is_covered = List.filled(topology.triangles.size, false)
   while decoder.bits(1) == 1 {
+    invariant walker.is_for(topology) and walker.walk <= is_covered.count_of(true)
+    invariant placements.of_point.size == topology.point_count
+
     for placed in patch.read(edit decoder, topology, edit walker, edit is_covered) {
+      invariant placements.of_point.size == topology.point_count
+
       placements.add(placed)
     }
   }
@@ -154,6 +168,8 @@ fn Placements.find(self, point: u32) -> Placed? { @of_point[point] }
 
 // A point that regions share is stored by just one of them.
 fn Placements.add(edit self, placed: Placed) fails Damaged {
+  claim @of_point.size == old @of_point.size
+
   if @of_point[placed.point] is not none { fail Damaged {} }
   @of_point[placed.point] = placed
 }

@@ -232,11 +232,58 @@ test "a model from the first version still decodes" {
 
 // A checksum only stops accidents, so this mends it after changing some bytes.
 test "a forged model is refused, or gives a usable mesh" (changes: List<(u16, u8)>) {
-  var forged = copy first_version[..first_version.size - 4]
-  for (at, byte) in changes.first_items(3) { forged[Int(at) % forged.size] = byte }
-  forged.put_le32(crc.crc32(0, forged))
+  var model = copy first_version[..first_version.size - 4]
+  for (at, byte) in changes.first_items(3) { model[Int(at) % model.size] = byte }
+  model.put_le32(crc.crc32(0, model))
+  expect_refused_or_usable(model)
+}
 
-  mesh = decode(forged) catch _ { return }
+fn forged(tolerance: Tolerance, faces: [Triangle], vertex_count: Size, stream: [u8]) -> List<u8> {
+  container.pack(Container {
+    tolerance,
+    vertex_count,
+    triangle_count: faces.size,
+    triangle_stream: triangles.encode(faces, vertex_count),
+    vertex_stream: stream,
+  })
+}
+
+fn expect_refused_or_usable(model: [u8]) {
+  mesh = decode(model) catch _ { return }
   expect mesh.vertices.all(vertex => vertex.is_finite())
   expect mesh.triangles.all(triangle => triangle.all(corner => corner < mesh.vertices.size))
+}
+
+// The noise starts at a patch, so that it reaches the surface, the walk and the cells.
+test "so is noise in place of the patches of any tangle" (
+  corners: List<[Corner; 3]>,
+  noise: [u8; 200],
+  tolerance: Tolerance,
+) {
+  var encoder = Encoder()
+  Seams.find(List.filled_by(10, i => vec3(F64(i), 0.0, 0.0))).0.put(edit encoder)
+  encoder.put_bits(each(0, 1), 1)
+  for byte in noise { encoder.put_bits(byte, 8) }
+
+  faces: List<Triangle> = corners.map(([a, b, c]) => [u32(a), u32(b), u32(c)])
+  expect_refused_or_usable(forged(tolerance, faces, 10, encoder.finish()))
+}
+
+test "a model whose points would be infinite is refused" {
+  mesh = Mesh { vertices: [vec3(1000.0, 0.0, 0.0)], triangles: [[0, 0, 0]] }
+  model = encode(mesh, 1.0).model
+  stream = container.unpack(model).vertex_stream
+  expect forged(1.0, mesh.triangles, 1, stream) == model
+  expect decode(forged(1e308, mesh.triangles, 1, stream)) fails Damaged {}
+}
+
+test "a model with two patches on one triangle is refused" {
+  mesh = posed(bush(24), 1)
+  survey = Survey(mesh, 0.001)
+  var patch = used_patches(encode(mesh, 0.001).trials)[0]
+  patch.give_up(_ => true)
+
+  stream = triangles.encode(mesh.triangles, mesh.vertices.size)
+  expect is_faithful(mesh, decode(write(survey, stream, [patch]).0), 0.001)
+  expect decode(write(survey, stream, [patch, patch]).0) fails Damaged {}
 }

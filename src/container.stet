@@ -10,7 +10,7 @@ import crc
 import cursor
 import leb128
 import ./entropy { Damaged }
-import ./mesh { max_count }
+import ./mesh { Count }
 
 const signature: [u8] = ['M', 'P', 'C', 1]
 
@@ -19,7 +19,6 @@ const signature: [u8] = ['M', 'P', 'C', 1]
 pub const max_items_per_byte = 1024
 
 pub type Tolerance = F64 where it > 0.0 and it.is_finite(), "has to be a number above 0"
-pub type Count = Int where 0 <= it <= max_count
 
 pub data Container {
   tolerance: Tolerance,

@@ -5,6 +5,8 @@
 // can be taken back out of the total. That's how a surface's saving is found without coding the
 // whole mesh again, so don't make the counts decay.
 
+part proofs/entropy
+
 // The bytes aren't something that the encoder could have written.
 pub data Damaged {}
 
@@ -19,11 +21,24 @@ const min_range = 1 << 48
 // Taking few bits from the range at a time keeps its rounding error too small to matter.
 const max_bits_at_once = 16
 
-// How often each symbol has been seen in each context.
-pub type Counts { alphabet: Size, seen: List<u32>, totals: List<u32> }
+type Contexts = Int where 1 <= it <= 1024
+type Alphabet = Int where 1 <= it <= number_lengths
 
-pub fn Counts.new(contexts: Size, alphabet: Size) -> Counts {
+// How often each symbol has been seen in each context.
+pub type Counts {
+  pub readonly contexts: Contexts,
+  pub readonly alphabet: Alphabet,
+  seen: List<u32>,
+  totals: List<u32>,
+}
+  claim @totals.size == @contexts and @seen.size == @contexts * @alphabet
+  claim every context, total in @totals { total == row(@seen, @alphabet, context).sum() }
+
+pub fn Counts.new(contexts: Contexts, alphabet: Alphabet) -> Counts {
+  claim result.contexts == contexts and result.alphabet == alphabet
+
   Counts {
+    contexts,
     alphabet,
     seen: List.filled(contexts * alphabet, u32(0)),
     totals: List.filled(contexts, u32(0)),
@@ -36,18 +51,26 @@ fn Counts.weight(self, context: Int, symbol: Int) -> Int {
 
 fn Counts.total_weight(self, context: Int) -> Int { sighting * Int(@totals[context]) + @alphabet }
 
+// No mesh has this many symbols in one context, but a forged file could.
+fn Counts.is_full(self, context: Int) -> Bool { @totals[context] == u32.max_value() }
+
 fn Counts.probability(self, context: Int, symbol: Int) -> F64 {
   F64(@weight(context, symbol)) / F64(@total_weight(context))
 }
 
 fn Counts.add(edit self, context: Int, symbol: Int) {
-  require 0 <= symbol < @alphabet
+  require 0 <= context < @contexts and 0 <= symbol < @alphabet and not @is_full(context)
+  claim never panics
 
+  proof only_one_row_changes(@seen, @contexts, @alphabet, context, symbol, 1)
   @seen[context * @alphabet + symbol] += 1
   @totals[context] += 1
 }
 
 fn Counts.remove(edit self, context: Int, symbol: Int) {
+  require 0 <= context < @contexts and 0 <= symbol < @alphabet
+
+  proof only_one_row_changes(@seen, @contexts, @alphabet, context, symbol, -1)
   @seen[context * @alphabet + symbol] -= 1
   @totals[context] -= 1
 }
@@ -142,19 +165,36 @@ pub fn Encoder.finish(take self) -> List<u8> {
 }
 
 // `code` is how far the input's number is above the low end of the range.
-pub type Decoder { bytes: [u8], next: Size, code: Int, range: Int }
+pub type Decoder { bytes: [u8], next: Int, code: Int, range: Int }
+  claim 0 <= @code < @range and min_range <= @range <= full_range
 
 pub fn Decoder.new(bytes: [u8]) -> Decoder {
+  claim never panics
+
   var code = 0
-  for at in 0..window_bytes { code = (code << 8) + Int(bytes.get(at) else 0) }
+  for at in 0..window_bytes {
+    invariant 0 <= code < 1 << (8 * at)
+
+    code = (code << 8) + Int(bytes.get(at) else 0)
+  }
+
   Decoder { bytes, next: window_bytes, code, range: full_range }
 }
 
 pub fn Decoder.symbol(edit self, edit counts: Counts, context: Int) -> Int fails Damaged {
+  require 0 <= context < counts.contexts
+  claim never panics
+  claim if succeeds { 0 <= result < counts.alphabet }
+
+  if counts.is_full(context) { fail Damaged {} }
   unit = @range / counts.total_weight(context)
   var start = 0
   for symbol in 0..counts.alphabet {
+    invariant start == unit * counts.weight_below(context, symbol) and start <= @code
+
+    proof weights_add_up(counts, context, symbol)
     size = unit * counts.weight(context, symbol)
+    prove start + size == unit * counts.weight_below(context, symbol + 1) <= @range
     if @code < start + size {
       @narrow(start, size)
       counts.add(context, symbol)
@@ -167,9 +207,14 @@ pub fn Decoder.symbol(edit self, edit counts: Counts, context: Int) -> Int fails
   fail Damaged {}
 }
 
-pub fn Decoder.bits(edit self, width: Int) -> Int fails Damaged {
+pub fn Decoder.bits(edit self, width: Width) -> Int fails Damaged {
+  claim never panics
+  claim if succeeds { 0 <= result < 1 << width }
+
   var value = 0
   for shift in 0..width by max_bits_at_once {
+    invariant 0 <= value < 1 << min(shift, width)
+
     size = min(width - shift, max_bits_at_once)
     unit = @range >> size
     piece = @code / unit
@@ -182,21 +227,30 @@ pub fn Decoder.bits(edit self, width: Int) -> Int fails Damaged {
 }
 
 fn Decoder.narrow(edit self, start: Int, size: Int) fails Damaged {
-  @code -= start
-  @range = size
-  while @range < min_range {
-    if @next >= @bytes.size + window_bytes - 1 { fail Damaged {} }
-    @code = (@code << 8) + Int(@bytes.get(@next) else 0)
-    @next += 1
-    @range <<= 8
+  proved require 0 <= start <= @code < start + size and size <= @range
+  claim never panics
+  claim terminates
+
+  var code = @code - start, range = size, next = @next
+  while range < min_range {
+    invariant 0 <= code < range <= full_range
+    decreases full_range - range
+
+    if next >= @bytes.size + window_bytes - 1 { fail Damaged {} }
+    code = (code << 8) + Int(@bytes.get(next) else 0)
+    next += 1
+    range <<= 8
   }
+
+  (@code, @range, @next) = (code, range, next)
 }
 
 // A number is coded as a symbol for its length in bits, and then its sign and its lower bits.
 pub const number_lengths = 48
 pub type Number = Int where -(1 << (number_lengths - 1)) < it < 1 << (number_lengths - 1)
+pub type Width = Int where 0 <= it < number_lengths
 
-pub fn length_of(number: Number) -> Int { u64(number.abs()).bit_width() }
+pub fn length_of(number: Number) -> Width { u64(number.abs()).bit_width() }
 
 pub fn put_number(edit sink: any Sink, edit lengths: Counts, context: Int, number: Number) {
   length = length_of(number)
@@ -207,6 +261,9 @@ pub fn put_number(edit sink: any Sink, edit lengths: Counts, context: Int, numbe
 }
 
 pub fn Decoder.number(edit self, edit lengths: Counts, context: Int) -> Number fails Damaged {
+  require 0 <= context < lengths.contexts
+  claim never panics
+
   length = @symbol(edit lengths, context)
   if length == 0 { return 0 }
   rest = @bits(length)

@@ -68,3 +68,16 @@ test "the decoder stops at the end of its input" (bytes: List<u8>) {
   var decoder = Decoder(bytes)
   expect skip_bytes(edit decoder, bytes.size + 2) fails Damaged {}
 }
+
+test "a code in the sliver that rounding leaves to no symbol is refused" {
+  var decoder = Decoder([255; 7]), counts = Counts(1, 3)
+  expect decoder.symbol(edit counts, 0) fails Damaged {}
+}
+
+test "a context whose count can't go any higher is refused" {
+  most = u32.max_value()
+  var decoder = Decoder([0; 20])
+  var counts = Counts { contexts: 1, alphabet: 2, seen: [most - 1, 0], totals: [most - 1] }
+  expect decoder.symbol(edit counts, 0) == 0
+  expect decoder.symbol(edit counts, 0) fails Damaged {}
+}

@@ -8,6 +8,7 @@ pub type Triangle = [u32; 3]
 
 // Vertices and triangle edges are numbered in 31 bits, and a triangle has three edges.
 pub const max_count = (1 << 31) / 3
+pub type Count = Int where 0 <= it <= max_count
 
 pub data Mesh { vertices: List<Point>, triangles: List<Triangle> }
 
@@ -15,6 +16,12 @@ pub spec fn corners_exist(triangles: [Triangle], vertex_count: Int) -> Bool {
   every t in triangles {
     t[0] < vertex_count and t[1] < vertex_count and t[2] < vertex_count
   }
+}
+
+pub spec fn Mesh.is_valid(self) -> Bool {
+  @vertices.size <= max_count
+    and @triangles.size <= max_count
+    and corners_exist(@triangles, @vertices.size)
 }
 
 // Why a mesh file couldn't be read. Only text formats have line numbers.

@@ -6,6 +6,8 @@ import ./stl
 const byte_order_mark: [u8] = [0xef, 0xbb, 0xbf]
 
 pub fn parse(input: [u8]) -> Mesh fails Unreadable {
+  claim if succeeds { result.is_valid() }
+
   text = input.strip_prefix(byte_order_mark) else input
   mesh = if stl.is_binary(input) {
     stl.parse_binary(input)

@@ -1,12 +1,17 @@
 // Reads and writes Wavefront OBJ files. Only the vertices and the faces are kept.
-import ./mesh { Mesh, Point, Problem, Triangle, Unreadable, max_count, parse_point }
+import ./mesh { Mesh, Point, Problem, Triangle, Unreadable, corners_exist, max_count, parse_point }
 
 // These statements don't affect the shape of the triangles.
 const ignored: List<Text> = ["vn", "vt", "vp", "g", "o", "s", "l", "p", "usemtl", "mtllib"]
 
 pub fn parse(input: [u8]) -> Mesh fails Unreadable {
+  claim if succeeds { result.is_valid() }
+
   var vertices = List<Point>(), triangles = List<Triangle>(), number = 0
   for line in input.split('\n') {
+    invariant vertices.size <= max_count and triangles.size <= max_count
+    invariant corners_exist(triangles, vertices.size)
+
     number += 1
     parse_line(line, edit vertices, edit triangles) catch problem {
       fail Unreadable { line: number, problem }
@@ -17,6 +22,11 @@ pub fn parse(input: [u8]) -> Mesh fails Unreadable {
 }
 
 fn parse_line(line: [u8], edit vertices: List<Point>, edit triangles: List<Triangle>) {
+  proved require vertices.size <= max_count and triangles.size <= max_count
+  proved require corners_exist(triangles, vertices.size)
+  claim vertices.size <= max_count and triangles.size <= max_count
+  claim corners_exist(triangles, vertices.size)
+
   var words = line.cut('#').0.words()
   keyword = words.next() else return
   if keyword == "v" {
@@ -45,6 +55,9 @@ fn corner(word: [u8]?, vertex_count: Size) -> u32 {
 
 // Each coordinate has enough digits to be read back exactly, so printing adds no error.
 pub fn format(mesh: Mesh) -> Text {
+  proved require mesh.is_valid()
+  claim never panics
+
   var text = ""
   for vertex in mesh.vertices { text.add("v {vertex.x} {vertex.y} {vertex.z}\n") }
   for [a, b, c] in mesh.triangles { text.add("f {a + 1} {b + 1} {c + 1}\n") }

@@ -27,10 +27,11 @@ pub type Patch {
 }
   // The cells are on the surface that's written, and not on the shape before it was rounded.
   claim identical(@surface.chart(), @chart)
+  claim @cells.size == @walk.points.size
 
 // Each point that the patch stores is within tolerance of its cell on the rounded surface.
 pub spec fn Patch.fits(self, survey: Survey) -> Bool {
-  @cells.size == @walk.points.size and every at, cell in @cells {
+  every at, cell in @cells {
     if cell is some(stored) { is_close(survey, @walk.points[at], @chart.center_of(stored)) }
   }
 }
@@ -53,6 +54,8 @@ pub fn Patch.new(
   start: Size,
   is_inside: fn(Size) -> Bool,
 ) -> Patch? {
+  proved require walker.is_for(survey.topology)
+  claim walker.is_for(survey.topology)
   claim if result is some(patch) { patch.fits(survey) }
 
   var answers = List<Answer>()
@@ -118,6 +121,10 @@ const flag_contexts = 8
 
 // A point's flag is likely to match those of its gate's points.
 fn flag_context(gate: Gate, flags: [Bool]) -> Int {
+  proved require gate.is_before(flags.size)
+  claim never panics
+  claim 0 <= result < flag_contexts
+
   var context = 0
   for at in [gate.a, gate.b, gate.behind] { context = 2 * context + Int(at < 0 or flags[at]) }
   context
@@ -155,19 +162,39 @@ pub fn read(
   edit walker: Walker,
   edit is_covered: [Bool],
 ) -> List<Placed> fails Damaged {
+  proved require walker.is_for(topology) and is_covered.size == topology.triangles.size
+  proved require walker.walk <= is_covered.count_of(true)
+  claim never panics
+  claim if succeeds {
+    walker.is_for(topology)
+      and walker.walk == old walker.walk + 1
+      and walker.walk <= is_covered.count_of(true)
+  }
+
+  claim if succeeds {
+    every placed in result { placed.point < topology.point_count }
+  }
+
   chart = Surface.read(edit decoder).chart() else fail Damaged {}
   start = decoder.bits(start_bits(topology))
   cover(edit is_covered, start)
+  spec walks_before = walker.walk
+  prove walker.walk < is_covered.count_of(true) <= is_covered.size
 
   var answers = Counts(situation_count, 2)
   walk = walker.through_region(topology, start, (triangle, situation) => {
+    invariant answers.contexts == situation_count and is_covered.size == topology.triangles.size
+    invariant is_covered.count_of(true) > walks_before
+
     enters = decoder.symbol(edit answers, situation) == 1
     if enters { cover(edit is_covered, triangle) }
     enters
   })
 
   var flags = List<Bool>(), flag_counts = Counts(flag_contexts, 2)
-  for gate in walk.gates {
+  for at, gate in walk.gates {
+    invariant flags.size == at
+
     flags.push(decoder.symbol(edit flag_counts, flag_context(gate, flags)) == 1)
   }
 
@@ -182,6 +209,12 @@ pub fn read(
 }
 
 fn cover(edit is_covered: [Bool], triangle: Int) fails Damaged {
+  claim if succeeds {
+    is_covered.count_of(true) == (old is_covered).count_of(true) + 1
+  }
+
+  claim if succeeds { 0 <= triangle < is_covered.size }
+
   if is_covered.get(triangle) != false { fail Damaged {} }
   is_covered[triangle] = true
 }

@@ -1,12 +1,13 @@
 // Says which vertices are copies of one point. Only the points are rounded and stored, so copies
 // always come back in the same place.
 import ./entropy { Counts, Damaged, Decoder, Encoder, number_lengths, put_number }
-import ./mesh { Point, Triangle }
+import ./mesh { Count, Point, Triangle, corners_exist, max_count }
 import ./topology { Topology }
 import ./weld { Welder, key_of, keys_tell_places_apart }
 
 // Points are numbered in the order of their first vertices.
-pub data Seams { point_of_vertex: List<u32>, point_count: Size }
+pub type Seams { pub readonly point_of_vertex: List<u32>, pub readonly point_count: Count }
+  claim every point in @point_of_vertex { point < @point_count }
 
 // Also returns the points.
 pub fn Seams.find(vertices: [Point]) -> (Seams, List<Point>) {
@@ -52,6 +53,7 @@ pub fn Seams.find(vertices: [Point]) -> (Seams, List<Point>) {
 
 // Puts each vertex at its point.
 pub fn Seams.vertices(self, points: [Point]) -> List<Point> {
+  proved require points.size == @point_count
   claim result.size == @point_of_vertex.size
 
   // Copies of a point are in exactly the same place.
@@ -66,6 +68,10 @@ pub fn Seams.vertices(self, points: [Point]) -> List<Point> {
 
 // Returns how the triangles join up, counting those that meet at a seam.
 pub fn Seams.join(self, triangles: [Triangle]) -> Topology {
+  proved require triangles.size <= max_count and corners_exist(triangles, @point_of_vertex.size)
+  claim never panics
+  claim result.point_count == @point_count
+
   joined: List<Triangle> =
     triangles.map(([a, b, c]) => [@point_of_vertex[a], @point_of_vertex[b], @point_of_vertex[c]])
   Topology(joined, @point_count)
@@ -88,7 +94,8 @@ pub fn Seams.put(self, edit encoder: Encoder) {
   }
 }
 
-pub fn Seams.read(edit decoder: Decoder, vertex_count: Size) -> Seams fails Damaged {
+pub fn Seams.read(edit decoder: Decoder, vertex_count: Count) -> Seams fails Damaged {
+  claim never panics
   claim if succeeds { result.point_of_vertex.size == vertex_count }
 
   var flags = Counts(2, 2), distances = Counts(1, number_lengths)

@@ -1,6 +1,6 @@
 // Reads binary and text STL files. Corners that are in the same place become one vertex.
 import vectors { vec3 }
-import ./mesh { Mesh, Point, Problem, Triangle, Unreadable, max_count, parse_point }
+import ./mesh { Mesh, Point, Problem, Triangle, Unreadable, corners_exist, max_count, parse_point }
 import ./weld { Welder }
 
 const header_size = 84
@@ -12,6 +12,8 @@ pub fn is_binary(input: [u8]) -> Bool {
 }
 
 pub fn parse_binary(input: [u8]) -> Mesh fails Unreadable {
+  claim if succeeds { result.is_valid() }
+
   var builder = Builder {}
   for facet in header_size..input.size by facet_size {
     for at in facet + 12..facet + 48 by 12 {
@@ -28,6 +30,8 @@ pub fn parse_binary(input: [u8]) -> Mesh fails Unreadable {
 fn float_at(input: [u8], at: Int) -> F64 { F32.from_bits(input.load_le32(at)) }
 
 pub fn parse_text(input: [u8]) -> Mesh fails Unreadable {
+  claim if succeeds { result.is_valid() }
+
   var builder = Builder {}, number = 0, is_complete = false
   for line in input.split('\n') {
     number += 1
@@ -56,6 +60,9 @@ type Builder {
   triangles: List<Triangle> = [],
   corners: List<u32> = [],  // Those of the facet that's being read.
 }
+  claim @welder.points.size <= max_count and @triangles.size <= max_count
+  claim corners_exist(@triangles, @welder.points.size)
+  claim every corner in @corners { corner < @welder.points.size }
 
 fn Builder.add_corner(edit self, corner: Point) {
   if not corner.is_finite() { fail Problem.bad_vertex }

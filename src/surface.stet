@@ -108,6 +108,8 @@ pub fn Surface.put(self, edit sink: any Sink) {
 }
 
 pub fn Surface.read(edit decoder: Decoder) -> Surface fails Damaged {
+  claim never panics
+
   var lengths = Counts(1, number_lengths)
   code = decoder.bits(4)
   kind = Kind.all.get(code / 3) else fail Damaged {}

@@ -29,6 +29,8 @@ pub type Survey {
 pub data OutOfReach { vertex: Point }
 
 pub fn Survey.new(mesh: Mesh, tolerance: Tolerance) -> Survey fails OutOfReach {
+  proved require mesh.is_valid()
+
   // The points that are measured against are the mesh's own vertices.
   claim if succeeds {
     result.tolerance == tolerance and every i, vertex in mesh.vertices {

@@ -1,5 +1,5 @@
 // Which triangles are next to each other.
-import ./mesh { Triangle }
+import ./mesh { Count, Triangle, corners_exist, max_count }
 
 // Edge 3t + k runs from corner k of triangle t to that triangle's next corner.
 pub type Edge = Size
@@ -8,26 +8,42 @@ const no_twin = -1
 
 pub type Topology {
   pub readonly triangles: List<Triangle>,
-  pub readonly point_count: Size,
+  pub readonly point_count: Count,
   twins: List<i32>,
+}
+  claim @triangles.size <= max_count and corners_exist(@triangles, @point_count)
+  claim @twins.size == 3 * @triangles.size
+  claim every edge, twin in @twins { twin == no_twin or join_same_points(@triangles, edge, twin) }
+
+// Both edges exist, and they have the same ends, whichever way they run.
+pub spec fn join_same_points(triangles: [Triangle], edge: Int, other: Int) -> Bool {
+  0 <= edge < 3 * triangles.size
+    and 0 <= other < 3 * triangles.size
+    and ends_of(triangles, edge) == ends_of(triangles, other)
+}
+
+spec fn ends_of(triangles: [Triangle], edge: Int) -> (Int, Int) {
+  require 0 <= edge < 3 * triangles.size
+
+  (from, to) = (Int(triangles[edge / 3][edge % 3]), Int(triangles[edge / 3][(edge + 1) % 3]))
+  (min(from, to), max(from, to))
 }
 
 // Triangles are neighbors whichever way they face. If more than two share an edge, they're paired
 // off in their order. A collapsed triangle, as at a cone's apex, has no neighbors, so that it
 // doesn't come between real ones.
-pub fn Topology.new(take triangles: List<Triangle>, point_count: Size) -> Topology {
-  var edges = List<(Int, i32)>()
-  for at, corners in triangles {
-    if corners[0] == corners[1] or corners[1] == corners[2] or corners[2] == corners[0] { continue }
-    for k in 0..3 {
-      (from, to) = (Int(corners[k]), Int(corners[(k + 1) % 3]))
-      edges.push((min(from, to) * point_count + max(from, to), i32(3 * at + k)))
-    }
-  }
+pub fn Topology.new(take triangles: List<Triangle>, point_count: Count) -> Topology {
+  proved require triangles.size <= max_count and corners_exist(triangles, point_count)
+  claim never panics
+  claim result.triangles == old triangles and result.point_count == point_count
 
-  edges.sort_by_int(((ends, _)) => ends)
+  edges = sorted_edges(triangles, point_count)
   var twins = List.filled(3 * triangles.size, i32(no_twin)), at = 0
   while at + 1 < edges.size {
+    invariant every edge, twin in twins {
+      twin == no_twin or join_same_points(triangles, edge, twin)
+    }
+
     (ends, edge) = edges[at]
     (next_ends, next_edge) = edges[at + 1]
     if ends == next_ends {
@@ -40,6 +56,36 @@ pub fn Topology.new(take triangles: List<Triangle>, point_count: Size) -> Topolo
   }
 
   Topology { triangles, point_count, twins }
+}
+
+// Returns each edge, after a number that stands for its two ends.
+fn sorted_edges(triangles: [Triangle], point_count: Count) -> List<(Int, i32)> {
+  proved require triangles.size <= max_count and corners_exist(triangles, point_count)
+  claim never panics
+  claim every entry in result { is_entry(triangles, point_count, entry) }
+
+  var edges = List<(Int, i32)>()
+  for at, corners in triangles {
+    invariant every entry in edges { is_entry(triangles, point_count, entry) }
+
+    if corners[0] == corners[1] or corners[1] == corners[2] or corners[2] == corners[0] { continue }
+    for k in 0..3 {
+      invariant every entry in edges { is_entry(triangles, point_count, entry) }
+
+      (from, to) = (Int(corners[k]), Int(corners[(k + 1) % 3]))
+      edges.push((min(from, to) * point_count + max(from, to), i32(3 * at + k)))
+    }
+  }
+
+  edges.sort_by_int(((ends, _)) => ends)
+  edges
+}
+
+spec fn is_entry(triangles: [Triangle], point_count: Int, entry: (Int, i32)) -> Bool {
+  (ends, edge) = entry
+  if not 0 <= edge < 3 * triangles.size { return false }
+  (low, high) = ends_of(triangles, edge)
+  high < point_count and ends == low * point_count + high
 }
 
 // Returns the same edge as part of the triangle on its other side.

@@ -3,26 +3,32 @@
 // Exporters write triangles in strips, fans and rows, so a corner is usually one of a few guesses
 // from the triangles before it. Any other is coded as its distance from a recent corner.
 import ./entropy { Counts, Damaged, Decoder, Encoder, number_lengths, put_number }
-import ./mesh { Triangle, corners_exist }
+import ./mesh { Count, Triangle, corners_exist, max_count }
 
 const guess_count = 15
 const unguessed = guess_count
 const choice_count = guess_count + 1
 const no_vertex = -1
 
+type Corner = Int where 0 <= it < 3
+type Choice = Int where 0 <= it < choice_count
+
 // What the encoder and the decoder both know about the corners so far.
 type History {
-  recent: [Int; 12] = [0; 12],  // The corners of the last four triangles, latest triangle first.
-  current: [Int; 3] = [0; 3],
-  choices: [Int; 6] = [0; 6],  // How the last six corners were coded, latest first.
-  first_unused: Int = 0,
+  recent: [Count; 12] = [0; 12],  // The corners of the last four triangles, latest triangle first.
+  current: [Count; 3] = [0; 3],
+  choices: [Choice; 6] = [0; 6],  // How the last six corners were coded, latest first.
+  first_unused: Count = 0,
 
   // For each vertex, the other end of a recent edge that has a triangle on one side only.
   open_to: List<i32>,
   open_from: List<i32>,
 }
+  claim @open_to.size == @open_from.size and @open_to.size <= max_count
+  claim @recent[0] < max(@open_to.size, 1)
+  claim every vertex in @current { vertex < max(@open_to.size, 1) }
 
-fn History.new(vertex_count: Size) -> History {
+fn History.new(vertex_count: Count) -> History {
   History {
     open_to: List.filled(vertex_count, i32(no_vertex)),
     open_from: List.filled(vertex_count, i32(no_vertex)),
@@ -30,11 +36,11 @@ fn History.new(vertex_count: Size) -> History {
 }
 
 // The corner that an unguessed one is measured from.
-fn History.base(self, corner: Int) -> Int {
+fn History.base(self, corner: Corner) -> Int {
   if corner == 0 { @recent[0] } else { @current[corner - 1] }
 }
 
-fn History.guesses(self, corner: Int) -> [Int; guess_count] {
+fn History.guesses(self, corner: Corner) -> [Int; guess_count] {
   base = @base(corner)
   [
     2 * @recent[3 + corner] - @recent[9 + corner],  // A row of quads moves on by equal steps.
@@ -56,13 +62,16 @@ fn History.guesses(self, corner: Int) -> [Int; guess_count] {
 }
 
 // The choices for the previous corner, and for this corner of the previous quad.
-fn History.context(self, corner: Int) -> Int {
+fn History.context(self, corner: Corner) -> Int {
   (corner * choice_count + @choices[0]) * choice_count + @choices[5]
 }
 
 fn new_choice_counts() -> Counts { Counts(3 * choice_count * choice_count, choice_count) }
 
-fn History.record(edit self, corner: Int, vertex: Int, choice: Int) {
+fn History.record(edit self, corner: Corner, vertex: Count, choice: Choice) {
+  proved require vertex < @open_to.size
+  claim never panics
+
   for i in reverse 1..6 { @choices[i] = @choices[i - 1] }
   @choices[0] = choice
   @current[corner] = vertex
@@ -86,7 +95,9 @@ fn History.add_edge(edit self, from: Int, to: Int) {
   }
 }
 
-pub fn encode(triangles: [Triangle], vertex_count: Size) -> List<u8> {
+pub fn encode(triangles: [Triangle], vertex_count: Count) -> List<u8> {
+  proved require corners_exist(triangles, vertex_count)
+
   var encoder = Encoder(), history = History(vertex_count)
   var choices = new_choice_counts(), distances = Counts(3, number_lengths)
   for triangle in triangles {
@@ -105,7 +116,8 @@ pub fn encode(triangles: [Triangle], vertex_count: Size) -> List<u8> {
   encoder.finish()
 }
 
-pub fn decode(bytes: [u8], count: Size, vertex_count: Size) -> List<Triangle> fails Damaged {
+pub fn decode(bytes: [u8], count: Size, vertex_count: Count) -> List<Triangle> fails Damaged {
+  claim never panics
   claim if succeeds { result.size == count and corners_exist(result, vertex_count) }
 
   if count > 0 and vertex_count == 0 { fail Damaged {} }
