@@ -81,3 +81,18 @@ test "a context whose count can't go any higher is refused" {
   expect decoder.symbol(edit counts, 0) == 0
   expect decoder.symbol(edit counts, 0) fails Damaged {}
 }
+
+test "the low bits of any value read back, at each width" (first: Int, second: Int, width: Width) {
+  var encoder = Encoder()
+  for value in [first, second] { encoder.put_bits(value, width) }
+
+  bytes = encoder.finish()
+  var decoder = Decoder(bytes)
+  for value in [first, second] { expect decoder.bits(width) == value.floor_mod(1 << width) }
+}
+
+test "a carry runs through the 255s that were written" {
+  var bytes: List<u8> = [7, 254, 255, 255]
+  expect write_top_byte(edit bytes, full_range + 3 * min_range + 5) == 5
+  expect bytes == [7, 255, 0, 0, 3]
+}

@@ -40,3 +40,29 @@ proof fn weights_add_up(counts: Counts, context: Int, symbol: Int) {
   claim 0 <= counts.weight_below(context, symbol)
   claim counts.weight_below(context, symbol + 1) <= counts.total_weight(context)
 }
+
+proof fn weights_rise(counts: Counts, context: Int, first: Int, second: Int) {
+  require 0 <= context < counts.contexts, 0 <= first <= second <= counts.alphabet
+  decreases second
+  claim counts.weight_below(context, first) <= counts.weight_below(context, second)
+
+  if first < second {
+    weights_rise(counts, context, first, second - 1)
+    weights_add_up(counts, context, second - 1)
+  }
+}
+
+spec fn Counts.can_add(self, context: Int, symbol: Int) -> Bool {
+  0 <= context < @contexts and 0 <= symbol < @alphabet and not @is_full(context)
+}
+
+pub spec fn Counts.after(self, context: Int, symbol: Int) -> Counts {
+  if not @can_add(context, symbol) { return self }
+  proof only_one_row_changes(@seen, @contexts, @alphabet, context, symbol, 1)
+  at = context * @alphabet + symbol
+  Counts {
+    ..self,
+    seen: @seen.with_item_at(at, @seen[at] + 1),
+    totals: @totals.with_item_at(context, @totals[context] + 1),
+  }
+}
