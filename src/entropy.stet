@@ -35,7 +35,7 @@ pub type Counts {
   claim every context, total in @totals { total == row(@seen, @alphabet, context).sum() }
 
 pub fn Counts.new(contexts: Contexts, alphabet: Alphabet) -> Counts {
-  claim result.contexts == contexts and result.alphabet == alphabet
+  claim result.contexts == contexts and result.alphabet == alphabet and result.sightings() == 0
 
   Counts {
     contexts,
@@ -61,7 +61,7 @@ fn Counts.probability(self, context: Int, symbol: Int) -> F64 {
 fn Counts.add(edit self, context: Int, symbol: Int) {
   require 0 <= context < @contexts and 0 <= symbol < @alphabet and not @is_full(context)
   claim never panics
-  claim self == (old self).after(context, symbol)
+  claim self == (old self).after(context, symbol) and @sightings() == (old self).sightings() + 1
 
   proof only_one_row_changes(@seen, @contexts, @alphabet, context, symbol, 1)
   @seen[context * @alphabet + symbol] += 1

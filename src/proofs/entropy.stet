@@ -52,6 +52,13 @@ proof fn weights_rise(counts: Counts, context: Int, first: Int, second: Int) {
   }
 }
 
+// How many symbols have been seen, in all the contexts.
+pub spec fn Counts.sightings(self) -> Int {
+  claim result >= 0 and every total in @totals { total <= result }
+
+  @totals.sum()
+}
+
 spec fn Counts.can_add(self, context: Int, symbol: Int) -> Bool {
   0 <= context < @contexts and 0 <= symbol < @alphabet and not @is_full(context)
 }
