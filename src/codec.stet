@@ -7,7 +7,7 @@ import ./cells { Cell, CellCoder, center_of, space }
 import ./container { Container, Tolerance }
 import ./entropy { Damaged, Decoder, Encoder }
 import ./fidelity { is_faithful, stay_together }
-import ./mesh { Mesh, Point }
+import ./mesh { Mesh, Point, Triangle }
 import ./patch { Patch, Placed }
 import ./regions
 import ./route { Walker, through_all }
@@ -42,8 +42,7 @@ pub fn encode(mesh: Mesh, tolerance: Tolerance) -> Encoded fails OutOfReach {
   }
 
   size_without_surfaces = write(survey, triangle_stream, []).0.size
-  decoded = decode(model) catch _ { panic("the encoder wrote a model that doesn't decode") }
-  if not is_faithful(mesh, decoded, tolerance) { panic("the encoder changed the mesh") }
+  check_model(model, mesh, tolerance)
   if model.size > size_without_surfaces { panic("the surfaces made the model larger") }
   Encoded {
     model,
@@ -52,6 +51,24 @@ pub fn encode(mesh: Mesh, tolerance: Tolerance) -> Encoded fails OutOfReach {
     size_without_surfaces,
     triangle_stream_size: triangle_stream.size,
   }
+}
+
+fn check_model(model: [u8], mesh: Mesh, tolerance: Tolerance) {
+  // This much is proved of every model before it's checked.
+  proved require if decode(model) returns decoded {
+    decoded.triangles == mesh.triangles and decoded.vertices.size == mesh.vertices.size
+  }
+
+  decoded = decode(model) catch _ { panic("the encoder wrote a model that doesn't decode") }
+  if not is_faithful(mesh, decoded, tolerance) { panic("the encoder changed the mesh") }
+}
+
+// The model's checksum and header are good, and its triangle stream is this mesh's.
+spec fn has_triangles_of(model: [u8], mesh: Mesh) -> Bool {
+  container.unpack(model) returns file
+    and file.vertex_count == mesh.vertices.size
+    and file.triangle_count == mesh.triangles.size
+    and triangles.spells(file.triangle_stream, mesh.triangles, file.vertex_count)
 }
 
 fn used_patches(trials: [Trial]) -> List<Patch> {
@@ -65,6 +82,12 @@ fn used_bills(trials: [Trial]) -> List<Bill> {
 fn write(survey: Survey, triangle_stream: [u8], patches: [Patch]) -> (List<u8>, Receipt) {
   // No point is ever written on a surface that would put it out of tolerance.
   proved require every patch in patches { patch.fits(survey) }
+  claim every mesh: Mesh {
+    if survey.is_of(mesh)
+        and triangles.spells(triangle_stream, mesh.triangles, mesh.vertices.size) {
+      has_triangles_of(result.0, mesh)
+    }
+  }
 
   var encoder = Encoder(), placements = Placements(survey.points.size)
   var patch_bits = List<F64>(), owner_of_point = List<u32?>.filled(survey.points.size, none)
@@ -90,17 +113,36 @@ fn write(survey: Survey, triangle_stream: [u8], patches: [Patch]) -> (List<u8>, 
     }
   }
 
-  vertex_stream = encoder.finish()
-  model = container.pack(Container {
+  model = pack(survey, triangle_stream, encoder.finish())
+  owners = survey.route.points.map(point => owner_of_point[point])
+  (model, Receipt { patch_bits, owners, cells, coder })
+}
+
+fn pack(survey: Survey, triangle_stream: [u8], vertex_stream: [u8]) -> List<u8> {
+  claim every mesh: Mesh {
+    if survey.is_of(mesh)
+        and triangles.spells(triangle_stream, mesh.triangles, mesh.vertices.size) {
+      has_triangles_of(result, mesh)
+    }
+  }
+
+  file = Container {
     tolerance: survey.tolerance,
     vertex_count: survey.seams.point_of_vertex.size,
     triangle_count: survey.topology.triangles.size,
     triangle_stream,
     vertex_stream,
-  })
+  }
 
-  owners = survey.route.points.map(point => owner_of_point[point])
-  (model, Receipt { patch_bits, owners, cells, coder })
+  prove every faces: List<Triangle> {
+    if triangles.spells(triangle_stream, faces, file.vertex_count) {
+      triangles.spells(triangle_stream + file.padding(), faces, file.vertex_count)
+    }
+  } by {
+    triangles.padding_spells_nothing(triangle_stream, file.padding(), faces, file.vertex_count)
+  }
+
+  container.pack(file)
 }
 
 pub fn decode(model: [u8]) -> Mesh fails Damaged {
@@ -112,6 +154,12 @@ pub fn decode(model: [u8]) -> Mesh fails Damaged {
   claim if succeeds { result.is_valid() }
   claim if succeeds {
     result.vertices.size + result.triangles.size <= container.max_items_per_byte * model.size
+  }
+
+  claim every mesh: Mesh {
+    if succeeds and has_triangles_of(model, mesh) {
+      result.triangles == mesh.triangles and result.vertices.size == mesh.vertices.size
+    }
   }
 
   file = container.unpack(model)

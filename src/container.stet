@@ -12,6 +12,8 @@ import leb128
 import ./entropy { Damaged }
 import ./mesh { Count }
 
+part proofs/container
+
 const signature: [u8] = ['M', 'P', 'C', 1]
 
 // A range coder can store a regular mesh in almost nothing. So that a tiny forged file can't fill
@@ -28,9 +30,20 @@ pub data Container {
   vertex_stream: [u8],
 }
 
+// Nothing has changed, except that the triangle stream may have been padded with zeros.
+pub spec fn Container.came_from(self, packed: Container) -> Bool {
+  @tolerance == packed.tolerance
+    and @vertex_count == packed.vertex_count
+    and @triangle_count == packed.triangle_count
+    and @triangle_stream == packed.triangle_stream + packed.padding()
+    and @vertex_stream == packed.vertex_stream
+}
+
 pub fn has_signature(bytes: [u8]) -> Bool { bytes.starts_with(signature) }
 
 pub fn pack(container: Container) -> List<u8> {
+  claim container.is_in(result)
+
   var bytes = copy signature
   bytes.put_le64(container.tolerance.bits())
   leb128.put(edit bytes, u64(container.vertex_count))
@@ -56,6 +69,10 @@ pub fn unpack(bytes: [u8]) -> Container fails Damaged {
     result.vertex_count + result.triangle_count <= max_items_per_byte * bytes.size
   }
 
+  claim every packed: Container {
+    if packed.is_in(bytes) { succeeds and result.came_from(packed) }
+  }
+
   if bytes.size < 4 { fail Damaged {} }
   body = bytes[..bytes.size - 4]
   if bytes.load_le32(body.size) != crc.crc32(0, body) { fail Damaged {} }
@@ -68,6 +85,10 @@ pub fn unpack(bytes: [u8]) -> Container fails Damaged {
 }
 
 fn read_fields(bytes: [u8]) -> Container {
+  claim every packed: Container {
+    if bytes == packed.fields() { succeeds and result.came_from(packed) }
+  }
+
   var fields = cursor.new(bytes)
   tolerance = Tolerance.of(F64.from_bits(fields.le64())) else fail Damaged {}
   vertex_count = Count.of(fields.varint_size()) else fail Damaged {}

@@ -70,7 +70,7 @@ pub fn Seams.vertices(self, points: [Point]) -> List<Point> {
 pub fn Seams.join(self, triangles: [Triangle]) -> Topology {
   proved require triangles.size <= max_count and corners_exist(triangles, @point_of_vertex.size)
   claim never panics
-  claim result.point_count == @point_count
+  claim result.point_count == @point_count and result.triangles.size == triangles.size
 
   joined: List<Triangle> =
     triangles.map(([a, b, c]) => [@point_of_vertex[a], @point_of_vertex[b], @point_of_vertex[c]])

@@ -25,11 +25,18 @@ pub type Survey {
       and is_within(@tolerance, @points[point], center_of(@cells[at]) * @tolerance)
   }
 
+pub spec fn Survey.is_of(self, mesh: Mesh) -> Bool {
+  mesh.is_valid()
+    and @seams.point_of_vertex.size == mesh.vertices.size
+    and @topology.triangles.size == mesh.triangles.size
+}
+
 // 64-bit floats can't round this vertex to within the tolerance.
 pub data OutOfReach { vertex: Point }
 
 pub fn Survey.new(mesh: Mesh, tolerance: Tolerance) -> Survey fails OutOfReach {
   proved require mesh.is_valid()
+  claim if succeeds { result.is_of(mesh) }
 
   // The points that are measured against are the mesh's own vertices.
   claim if succeeds {

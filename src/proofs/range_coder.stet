@@ -238,3 +238,16 @@ spec fn is_spelled(number: Number) -> Bool {
 proof fn spelling_is_whole(number: Number) {
   claim is_spelled(number) by { cases length_of(number) }
 }
+
+// Zeros after a stream change nothing, since the decoder reads zeros there anyway.
+pub proof fn padding_is_ignored(span: Span, bytes: [u8], zeros: [u8]) {
+  require span.has(bytes), every byte in zeros { byte == 0 }
+  claim span.has(bytes + zeros)
+
+  padding_leads_alike(bytes, zeros, span.shifts + window_bytes)
+}
+
+proof fn padding_leads_alike(bytes: [u8], zeros: [u8], count: Int) {
+  require every byte in zeros { byte == 0 }
+  claim leading(bytes + zeros, count) == leading(bytes, count)
+}
