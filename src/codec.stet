@@ -5,7 +5,7 @@
 import ./audit { Receipt, each_surface_pays }
 import ./cells { Cell, CellCoder, center_of, space }
 import ./container { Container, Tolerance }
-import ./entropy { Damaged, Decoder, Encoder }
+import ./entropy { Damaged, Decoder, Encoder, Span }
 import ./fidelity { is_faithful, stay_together }
 import ./mesh { Mesh, Point, Triangle }
 import ./patch { Patch, Placed }
@@ -56,7 +56,7 @@ pub fn encode(mesh: Mesh, tolerance: Tolerance) -> Encoded fails OutOfReach {
 fn check_model(model: [u8], mesh: Mesh, tolerance: Tolerance) {
   // This much is proved of every model before it's checked.
   proved require if decode(model) returns decoded {
-    decoded.triangles == mesh.triangles and decoded.vertices.size == mesh.vertices.size
+    decoded.triangles == mesh.triangles and stay_together(mesh.vertices, decoded.vertices)
   }
 
   decoded = decode(model) catch _ { panic("the encoder wrote a model that doesn't decode") }
@@ -71,6 +71,13 @@ spec fn has_triangles_of(model: [u8], mesh: Mesh) -> Bool {
     and triangles.spells(file.triangle_stream, mesh.triangles, file.vertex_count)
 }
 
+// Its vertex stream starts with these seams.
+spec fn has_seams(model: [u8], seams: Seams) -> Bool {
+  container.unpack(model) returns file
+    and file.vertex_count == seams.point_of_vertex.size
+    and seams.span_after(Span.whole()).has(file.vertex_stream)
+}
+
 fn used_patches(trials: [Trial]) -> List<Patch> {
   trials.filter_map(trial => if trial.bill.pays() { trial.patch } else { none })
 }
@@ -82,6 +89,7 @@ fn used_bills(trials: [Trial]) -> List<Bill> {
 fn write(survey: Survey, triangle_stream: [u8], patches: [Patch]) -> (List<u8>, Receipt) {
   // No point is ever written on a surface that would put it out of tolerance.
   proved require every patch in patches { patch.fits(survey) }
+  claim has_seams(result.0, survey.seams)
   claim every mesh: Mesh {
     if survey.is_of(mesh)
         and triangles.spells(triangle_stream, mesh.triangles, mesh.vertices.size) {
@@ -92,6 +100,7 @@ fn write(survey: Survey, triangle_stream: [u8], patches: [Patch]) -> (List<u8>, 
   var encoder = Encoder(), placements = Placements(survey.points.size)
   var patch_bits = List<F64>(), owner_of_point = List<u32?>.filled(survey.points.size, none)
   survey.seams.put(edit encoder)
+  encoder.mark()
   for number, patch in patches {
     bits_before = encoder.bits()
     encoder.put_bits(1, 1)
@@ -119,6 +128,10 @@ fn write(survey: Survey, triangle_stream: [u8], patches: [Patch]) -> (List<u8>, 
 }
 
 fn pack(survey: Survey, triangle_stream: [u8], vertex_stream: [u8]) -> List<u8> {
+  claim if survey.seams.span_after(Span.whole()).has(vertex_stream) {
+    has_seams(result, survey.seams)
+  }
+
   claim every mesh: Mesh {
     if survey.is_of(mesh)
         and triangles.spells(triangle_stream, mesh.triangles, mesh.vertices.size) {
@@ -160,6 +173,10 @@ pub fn decode(model: [u8]) -> Mesh fails Damaged {
     if succeeds and has_triangles_of(model, mesh) {
       result.triangles == mesh.triangles and result.vertices.size == mesh.vertices.size
     }
+  }
+
+  claim every seams: Seams {
+    if succeeds and has_seams(model, seams) { seams.are_closed_in(result.vertices) }
   }
 
   file = container.unpack(model)

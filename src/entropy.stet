@@ -112,15 +112,31 @@ pub Meter is Sink {
 }
 
 // `low` can pass the top of the window, which is a carry into the bytes that have been written.
-pub type Encoder { bytes: List<u8> = [], low: Int = 0, range: Int = full_range }
+pub type Encoder {
+  bytes: List<u8> = [],
+  low: Int = 0,
+  range: Int = full_range,
+  pub readonly marked: ProofOnly<Span> = proof_only(Span.whole()),
+}
   claim min_range <= @range <= full_range and 0 <= @low and @low + @range <= 2 * full_range
   // A carry never runs off the front.
   claim big_endian(@bytes) * full_range + @low + @range <= pow256(@bytes.size) * full_range
+  // Nothing that's put later spoils what was put before the mark.
+  claim every stream: List<u8> {
+    if @span().has(stream) { @marked.has(stream) }
+  }
 
 pub fn Encoder.new() -> Encoder {
   claim result.span() == Span.whole()
 
   Encoder {}
+}
+
+// This does nothing when it runs. It lets a proof use the start of a stream, whatever follows it.
+pub fn Encoder.mark(edit self) {
+  claim @span() == (old self).span() and @marked == @span()
+
+  @marked = proof_only(@span())
 }
 
 // How many bits have been put, including those that aren't settled yet.
@@ -174,6 +190,12 @@ fn Encoder.narrow(edit self, start: Int, size: Int) {
   proved require 0 <= start and 0 < size and start + size <= @range
   claim @span() == (old self).span().part(start, size)
 
+  prove every bytes: List<u8> {
+    if @span().part(start, size).has(bytes) { @span().has(bytes) }
+  } by {
+    part_narrows(@span(), start, size, bytes)
+  }
+
   @low += start
   @range = size
   while @range < min_range {
@@ -222,7 +244,7 @@ fn carry(edit bytes: [u8]) {
 
 // One more byte is enough, because the decoder reads zeros after it.
 pub fn Encoder.finish(take self) -> List<u8> {
-  claim (old self).span().has(result)
+  claim (old self).span().has(result) and (old self).marked.has(result)
 
   Encoder { bytes, low, .. } = take self
   var stream = bytes

@@ -1,13 +1,19 @@
 // Says which vertices are copies of one point. Only the points are rounded and stored, so copies
 // always come back in the same place.
-import ./entropy { Counts, Damaged, Decoder, Encoder, number_lengths, put_number }
+import ./entropy {
+  Counts, Damaged, Decoder, Encoder, Span, length_of, number_lengths, number_narrows, put_number,
+  symbol_narrows,
+}
 import ./mesh { Count, Point, Triangle, corners_exist, max_count }
 import ./topology { Topology }
 import ./weld { Welder, key_of, keys_tell_places_apart }
 
+part proofs/seams
+
 // Points are numbered in the order of their first vertices.
 pub type Seams { pub readonly point_of_vertex: List<u32>, pub readonly point_count: Count }
   claim every point in @point_of_vertex { point < @point_count }
+  claim is_in_order(@point_of_vertex) and @point_count == points_in(@point_of_vertex)
 
 // Also returns the points.
 pub fn Seams.find(vertices: [Point]) -> (Seams, List<Point>) {
@@ -27,6 +33,7 @@ pub fn Seams.find(vertices: [Point]) -> (Seams, List<Point>) {
 
   var welder = Welder(), point_of_vertex = List<u32>()
   for vertex in vertices {
+    invariant is_in_order(point_of_vertex) and welder.points.size == points_in(point_of_vertex)
     invariant every i, point in point_of_vertex {
       point < welder.points.size and key_of(welder.points[point]) == key_of(vertices[i])
     }
@@ -49,6 +56,15 @@ pub fn Seams.find(vertices: [Point]) -> (Seams, List<Point>) {
   }
 
   (Seams { point_of_vertex, point_count: welder.points.size }, welder.points)
+}
+
+// Copies of a point are in the same place.
+pub spec fn Seams.are_closed_in(self, vertices: [Point]) -> Bool {
+  vertices.size == @point_of_vertex.size and every i, first in @point_of_vertex {
+    every j, second in @point_of_vertex {
+      if first == second { vertices[i] == vertices[j] }
+    }
+  }
 }
 
 // Puts each vertex at its point.
@@ -77,40 +93,123 @@ pub fn Seams.join(self, triangles: [Triangle]) -> Topology {
   Topology(joined, @point_count)
 }
 
-// Each vertex is either the next new point, or a copy that's found from the copy before it.
 pub fn Seams.put(self, edit encoder: Encoder) {
-  var flags = Counts(2, 2), distances = Counts(1, number_lengths)
-  var point_count = 0, last_copied = 0, was_copy = false
-  for point in @point_of_vertex {
-    is_copy = point < point_count
-    encoder.put_symbol(edit flags, Int(was_copy), Int(is_copy))
-    was_copy = is_copy
-    if is_copy {
-      put_number(edit encoder, edit distances, 0, Int(point) - last_copied)
-      last_copied = point
-    } else {
-      point_count += 1
-    }
+  claim encoder.span() == @span_after((old encoder).span())
+
+  var coder = Coder()
+  for at, point in @point_of_vertex {
+    invariant coder.at(encoder.span()) == coding_of(@point_of_vertex[..at], (old encoder).span())
+    invariant coder.point_count == points_in(@point_of_vertex[..at])
+
+    coder.put(edit encoder, point)
   }
 }
 
 pub fn Seams.read(edit decoder: Decoder, vertex_count: Count) -> Seams fails Damaged {
   claim never panics
+  claim decoder.bytes == old decoder.bytes
   claim if succeeds { result.point_of_vertex.size == vertex_count }
 
-  var flags = Counts(2, 2), distances = Counts(1, number_lengths)
-  var point_of_vertex = List<u32>(), point_count = 0, last_copied = 0, is_copy = false
-  for _ in 0..vertex_count {
-    is_copy = decoder.symbol(edit flags, Int(is_copy)) == 1
-    if is_copy {
-      last_copied += decoder.number(edit distances, 0)
-      if not 0 <= last_copied < point_count { fail Damaged {} }
-      point_of_vertex.push(u32(last_copied))
-    } else {
-      point_of_vertex.push(u32(point_count))
-      point_count += 1
+  // It finds the seams that were put, and then it's where the encoder was.
+  spec start = (old decoder).span()
+  claim every put: Seams {
+    if put.point_of_vertex.size == vertex_count and put.span_after(start).has(decoder.bytes) {
+      succeeds and result == put and decoder.span() == put.span_after(start)
     }
   }
 
-  Seams { point_of_vertex, point_count }
+  var coder = Coder(), point_of_vertex = List<u32>()
+  for at in 0..vertex_count {
+    invariant decoder.bytes == old decoder.bytes and point_of_vertex.size == at
+    invariant is_in_order(point_of_vertex) and coder.point_count == points_in(point_of_vertex)
+    invariant every point in point_of_vertex { point < coder.point_count }
+    invariant every put: Seams {
+      if put.point_of_vertex.size == vertex_count and put.span_after(start).has(decoder.bytes) {
+        point_of_vertex == put.point_of_vertex[..at]
+          and coder.at(decoder.span()) == coding_of(put.point_of_vertex[..at], start)
+      }
+    }
+
+    prove every put: Seams {
+      if put.point_of_vertex.size == vertex_count and put.span_after(start).has(decoder.bytes) {
+        coder.at(decoder.span()).after(put.point_of_vertex[at]).span.has(decoder.bytes)
+      }
+    } by {
+      vertices_narrow(put.point_of_vertex, start, at + 1, decoder.bytes)
+    }
+
+    point_of_vertex.push(u32(coder.read(edit decoder)))
+  }
+
+  Seams { point_of_vertex, point_count: coder.point_count }
+}
+
+// Each vertex is either the next new point, or a copy that's found from the copy before it.
+type Coder {
+  flags: Counts,
+  distances: Counts,
+  point_count: Count = 0,
+  last_copied: Count = 0,
+  was_copy: Bool = false,
+}
+  claim @flags.contexts == 2 and @flags.alphabet == 2 and @distances.alphabet == number_lengths
+
+fn Coder.new() -> Coder {
+  claim never panics
+  claim terminates
+
+  Coder { flags: Counts(2, 2), distances: Counts(1, number_lengths) }
+}
+
+fn Coder.put(edit self, edit encoder: Encoder, point: Int) {
+  proved require 0 <= point <= @point_count
+  claim @at(encoder.span()) == (old self).at((old encoder).span()).after(point)
+
+  is_copy = point < @point_count
+  encoder.put_symbol(edit @flags, Int(@was_copy), Int(is_copy))
+  @was_copy = is_copy
+  if is_copy {
+    put_number(edit encoder, edit @distances, 0, point - @last_copied)
+    @last_copied = point
+  } else {
+    @point_count += 1
+  }
+}
+
+fn Coder.read(edit self, edit decoder: Decoder) -> Count fails Damaged {
+  proved require @point_count < max_count
+  claim never panics
+  claim decoder.bytes == old decoder.bytes
+  claim if succeeds {
+    result <= old @point_count and @point_count == max(old @point_count, result + 1)
+  }
+
+  claim every put: Int {
+    if (old self).at((old decoder).span()).after(put).span.has(decoder.bytes) {
+      succeeds
+        and result == put
+        and @at(decoder.span()) == (old self).at((old decoder).span()).after(put)
+    }
+  }
+
+  prove every put: Int {
+    if @at(decoder.span()).after(put).span.has(decoder.bytes) {
+      decoder.span()
+        .after_symbol(@flags, Int(@was_copy), Int(put < @point_count))
+        .has(decoder.bytes)
+    }
+  } by {
+    vertex_narrows(@at(decoder.span()), put, decoder.bytes)
+  }
+
+  @was_copy = decoder.symbol(edit @flags, Int(@was_copy)) == 1
+  if not @was_copy {
+    @point_count += 1
+    return @point_count - 1
+  }
+
+  point = @last_copied + decoder.number(edit @distances, 0)
+  if not 0 <= point < @point_count { fail Damaged {} }
+  @last_copied = point
+  point
 }

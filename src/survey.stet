@@ -29,6 +29,11 @@ pub spec fn Survey.is_of(self, mesh: Mesh) -> Bool {
   mesh.is_valid()
     and @seams.point_of_vertex.size == mesh.vertices.size
     and @topology.triangles.size == mesh.triangles.size
+    and every i, first in mesh.vertices {
+      every j, second in mesh.vertices {
+        if first == second { @seams.point_of_vertex[i] == @seams.point_of_vertex[j] }
+      }
+    }
 }
 
 // 64-bit floats can't round this vertex to within the tolerance.
