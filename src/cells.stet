@@ -2,7 +2,7 @@
 //
 // Lengths here and in the surfaces are measured in tolerances, so the allowed error is always 1.
 import vectors { vec3 }
-import ./entropy { Counts, Damaged, Decoder, Sink, length_of, number_lengths, put_number }
+import ./entropy { Counts, Damaged, Decoder, Number, Sink, length_of, number_lengths, put_number }
 import ./mesh { Point }
 import ./route { Gate, Turn }
 
@@ -37,6 +37,10 @@ pub data Grid { dimensions: Int where 2 <= it <= 3, period: Period? = none }
 pub type Period = Int where 1 <= it <= max_coordinate
 
 pub const space = Grid { dimensions: 3 }
+
+pub spec fn Grid.has(self, cell: Cell) -> Bool {
+  (@dimensions == 3 or cell[2] == 0) and if @period is some(period) { 0 <= cell[0] < period }
+}
 
 // Returns the shorter way round, if the coordinate wraps.
 fn Grid.difference(self, axis: Int, to: Int, from: Int) -> Int {
@@ -77,6 +81,22 @@ fn cell_or_origin(cells: [Cell], position: Int) -> Cell {
 
 fn Neighbors.predict(self, predictor: Predictor, axis: Int) -> Int {
   predictor.a * @a[axis] + predictor.b * @b[axis] + predictor.behind * @behind[axis]
+}
+
+// However bad a prediction is, its error can be coded, and leads back to the cell. That holds
+// across the place where an angle wraps round, too.
+pub proof fn errors_lead_back(
+  grid: Grid,
+  cell: Cell,
+  neighbors: Neighbors,
+  predictor: Predictor,
+  axis: Int,
+) {
+  require grid.has(cell), 0 <= axis < 3
+
+  spec predicted = neighbors.predict(predictor, axis)
+  spec error = grid.difference(axis, cell[axis], predicted)
+  claim Number.of(error) is not none and grid.advanced(axis, predicted, error) == cell[axis]
 }
 
 // The statistics for the cells of one grid.

@@ -146,6 +146,8 @@ pub fn Surface.chart(self) -> Chart? {
 
 // Returns the nearest cell, however far the point is from the surface.
 pub fn Chart.cell_at(self, point: Point) -> Cell? {
+  claim if result is some(cell) { @grid.has(cell) }
+
   p = @frame.to_local(point - @shape.origin)
   period = @grid.period else return [try coordinate_at(p.x), try coordinate_at(p.y), 0]
   around = try (p.y.atan2(p.x) / tau * F64(period)).round().to_int()
