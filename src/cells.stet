@@ -135,6 +135,7 @@ fn Grid.best_predictor(self, neighbors: Neighbors, cell: Cell) -> Predictor {
     var bits = 0
     for axis in 0..@dimensions {
       bits += length_of(@difference(axis, cell[axis], neighbors.predict(predictor, axis)))
+      if bits >= fewest_bits { break }
     }
 
     if bits < fewest_bits { (best, fewest_bits) = (predictor, bits) }
