@@ -44,28 +44,49 @@ On one core, a million triangles take 3 to 4 seconds and 300 MB to encode, or up
 if they're all rough casting. They take under a second to decode.
 
 ## What's proved, checked and tested
-**Proved**
-- No file, however it was forged, crashes the decoder or keeps it going forever. None decodes to a triangle with a missing corner, or to more than 1,024
-  vertices and triangles for each of its bytes.
-- The step that turns decoded points into vertices puts all copies of a point in exactly the same
-  place. Finding the copies, and storing which they are, is only tested.
-- A run saves only to a path that it has found to be a different file from its input.
+**Proved,** without relying on the final check below.
+- *Tolerance.* A point is only written on a rounded surface if its cell there is within tolerance of
+  the vertex. The encoder measures each one, and a point that's too far keeps its ordinary cell. That
+  is within tolerance too, or else the mesh is refused. A vertex within a trillion tolerances of 0 is
+  never the reason for that, if the tolerance is from 1e-12 to 1e12. For those tolerances, and
+  distances up to 1e15, the measure is the straight-line distance, to a part in a trillion.
+  The proof stops at the cells: that the decoder arrives at the same ones is checked on every run.
+- *Triangles and cracks.* If a model that the encoder wrote decodes at all, it has the same triangles,
+  in the same order and with the same corners. It has as many vertices, and those that were in one
+  place still are. That it does decode is checked on every run.
+- *Reading back.* The range coder reads back each symbol, number and run of bits that it wrote, given
+  the same counts and context. The triangle coder accepts any triangles whose corners exist, and reads
+  them back. So do the file's layout and the list of which vertices are copies. A cell's difference
+  from its prediction always fits, and leads back to the cell, even where an angle wraps round.
+- *Forged files.* No file crashes the decoder or keeps it going forever, unless memory runs out. None
+  decodes to a triangle with a missing corner, or to more than 1,024 vertices and triangles for each of
+  its bytes. That limit is loose: a forged megabyte could still ask for a billion.
+- *Saving.* A run saves only to a path that it has found to be a different file from its input.
 
-**Checked on every run.** Before `encode` saves a model, it decodes it. It stops, and saves nothing,
-unless every vertex is within tolerance, the triangles are identical, and the model is no larger than
-it would be with no surfaces. It's proved that the encoder never returns a model that fails the first
-two checks.
+**Checked on every run.** `encode` stops, and saves nothing, unless all of these hold. It's proved that
+it returns no model without passing the first two.
+- The model decodes, every vertex is within tolerance, there are no cracks, and the triangles are
+  identical. This is what covers the rest of the vertex stream, which isn't proved to read back: each
+  surface's dimensions, the walk over its triangles, and the sequence of cells.
+- Each surface saves more than a byte, given all the others. The check prices again the cells that
+  would change without it. It doesn't write the file again, and its own arithmetic isn't proved.
+- The model is no larger than it would be with no surfaces.
 
 **Only tested**
-- Valid meshes pass those checks, and no cracks appear.
-- Each surface in use makes the file smaller, by what the report says to within a byte. The test
-  writes the file again without each one.
+- Valid meshes pass those checks.
+- The real file is larger without any one of its surfaces, by what the report says to within a byte.
+  The tests write it again without each one, for five parts and 21 tolerances, and for surfaces that
+  only just pay.
+- A triangle that's more than two tolerances wide faces the same way. That follows from the tolerance
+  by geometry, but no claim or check is about it.
 - The faces of sample parts are found, with the right dimensions, in any pose and under scanner noise.
   The samples are generated, and none came from a real CAD program or scanner.
-- Damaged models are refused.
+- Damaged models are refused, and a model from the first version still decodes.
 - Meshes are read and written correctly, and a failed run leaves no half-written file.
 
 ## The code
 `src/codec.stet` is the place to start. `regions`, `grower` and `fit` propose shapes, `surface` rounds
 them, and `patch` stores points on one. `selection` decides which pay, using `ledger`. `route`,
 `cells`, `triangles`, `seams` and `entropy` do the coding, and `container` has the file's layout.
+`fidelity` and `audit` are the checks on every run. `src/proofs/` has the lemmas, and describes what
+each coder writes, so a change to a coder's steps has to be made there too.
