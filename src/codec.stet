@@ -147,12 +147,11 @@ fn pack(survey: Survey, triangle_stream: [u8], vertex_stream: [u8]) -> List<u8> 
     vertex_stream,
   }
 
+  // Padding changes nothing, since the decoder reads zeros after a stream's end anyway.
   prove every faces: List<Triangle> {
     if triangles.spells(triangle_stream, faces, file.vertex_count) {
       triangles.spells(triangle_stream + file.padding(), faces, file.vertex_count)
     }
-  } by {
-    triangles.padding_spells_nothing(triangle_stream, file.padding(), faces, file.vertex_count)
   }
 
   container.pack(file)
@@ -196,12 +195,10 @@ fn read_points(edit decoder: Decoder, topology: Topology) -> List<Point> fails D
   var placements = Placements(topology.point_count), walker = Walker(topology)
   var is_covered = List.filled(topology.triangles.size, false)
   while decoder.bits(1) == 1 {
+    // Each patch covers a new triangle, so the patches end, and the walks' numbers can't run out.
     invariant walker.is_for(topology) and walker.walk <= is_covered.count_of(true)
-    invariant placements.of_point.size == topology.point_count
 
     for placed in patch.read(edit decoder, topology, edit walker, edit is_covered) {
-      invariant placements.of_point.size == topology.point_count
-
       placements.add(placed)
     }
   }

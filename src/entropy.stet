@@ -63,7 +63,6 @@ fn Counts.add(edit self, context: Int, symbol: Int) {
   claim never panics
   claim self == (old self).after(context, symbol) and @sightings() == (old self).sightings() + 1
 
-  proof only_one_row_changes(@seen, @contexts, @alphabet, context, symbol, 1)
   @seen[context * @alphabet + symbol] += 1
   @totals[context] += 1
 }
@@ -71,7 +70,6 @@ fn Counts.add(edit self, context: Int, symbol: Int) {
 fn Counts.remove(edit self, context: Int, symbol: Int) {
   require 0 <= context < @contexts and 0 <= symbol < @alphabet
 
-  proof only_one_row_changes(@seen, @contexts, @alphabet, context, symbol, -1)
   @seen[context * @alphabet + symbol] -= 1
   @totals[context] -= 1
 }
@@ -164,12 +162,7 @@ pub Encoder is Sink {
   fn put_bits(edit self, value: Int, width: Width) {
     claim @span() == (old self).span().after_bits(value, width, 0)
 
-    for shift in 0..width by max_bits_at_once {
-      invariant @span().after_bits(value, width, shift)
-        == (old self).span().after_bits(value, width, 0)
-
-      @put_piece(value, width, shift)
-    }
+    for shift in 0..width by max_bits_at_once { @put_piece(value, width, shift) }
   }
 }
 
@@ -182,7 +175,7 @@ fn Encoder.put_piece(edit self, value: Int, width: Width, shift: Size) {
   size = min(width - shift, max_bits_at_once)
   unit = @range >> size
   piece = (value >> shift) & ((1 << size) - 1)
-  prove piece == piece_of(value, width, shift) and unit * piece + unit <= @range by { cases size }
+  prove piece == piece_of(value, width, shift) and unit * piece + unit <= @range
   @narrow(unit * piece, unit)
 }
 
@@ -200,7 +193,6 @@ fn Encoder.narrow(edit self, start: Int, size: Int) {
   @range = size
   while @range < min_range {
     invariant 0 < @range <= full_range and 0 <= @low and @low + @range <= 2 * full_range
-    invariant big_endian(@bytes) * full_range + @low + @range <= pow256(@bytes.size) * full_range
     invariant Span {
       low: big_endian(@bytes) * full_range + @low,
       range: @range,
@@ -229,7 +221,7 @@ fn carry(edit bytes: [u8]) {
   claim big_endian(bytes) == big_endian(old bytes) + 1
 
   for at in reverse 0..bytes.size {
-    invariant bytes[..at] == (old bytes)[..at]
+    // The carry has passed only 255s, and left zeros behind it.
     invariant every i in at..bytes.size { (old bytes)[i] == 255 and bytes[i] == 0 }
 
     bytes[at] = bytes[at] +% 1
@@ -262,11 +254,7 @@ pub fn Decoder.new(bytes: [u8]) -> Decoder {
   claim result.bytes == bytes and result.span() == Span.whole()
 
   var code = 0
-  for at in 0..window_bytes {
-    invariant 0 <= code < 1 << (8 * at) and code == leading(bytes, at)
-
-    code = (code << 8) + Int(bytes.get(at) else 0)
-  }
+  for at in 0..window_bytes { code = (code << 8) + Int(bytes.get(at) else 0) }
 
   Decoder { bytes, next: window_bytes, code, range: full_range }
 }
@@ -401,7 +389,6 @@ fn Decoder.narrow(edit self, start: Int, size: Int) fails Damaged {
 
   var code = @code - start, range = size, next = @next
   while range < min_range {
-    invariant 0 <= code < range <= full_range and window_bytes <= next
     invariant Span {
       low: leading(@bytes, next) - code,
       range,

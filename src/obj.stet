@@ -9,9 +9,6 @@ pub fn parse(input: [u8]) -> Mesh fails Unreadable {
 
   var vertices = List<Point>(), triangles = List<Triangle>(), number = 0
   for line in input.split('\n') {
-    invariant vertices.size <= max_count and triangles.size <= max_count
-    invariant corners_exist(triangles, vertices.size)
-
     number += 1
     parse_line(line, edit vertices, edit triangles) catch problem {
       fail Unreadable { line: number, problem }

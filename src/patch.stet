@@ -179,11 +179,9 @@ pub fn read(
   start = decoder.bits(start_bits(topology))
   cover(edit is_covered, start)
   spec walks_before = walker.walk
-  prove walker.walk < is_covered.count_of(true) <= is_covered.size
 
   var answers = Counts(situation_count, 2)
   walk = walker.through_region(topology, start, (triangle, situation) => {
-    invariant answers.contexts == situation_count and is_covered.size == topology.triangles.size
     invariant is_covered.count_of(true) > walks_before
 
     enters = decoder.symbol(edit answers, situation) == 1

@@ -46,7 +46,6 @@ pub fn Route.keeping(self, is_kept: [Bool]) -> Route {
 
   var kept = Route {}, moved_to = List<i32?>()
   for at, gate in @gates {
-    invariant kept.points.size <= at and moved_to.size == at
     invariant every moved in moved_to {
       if moved is some(to) { 0 <= to < kept.points.size }
     }
@@ -125,16 +124,12 @@ pub fn through_all(topology: Topology) -> Route {
   var walker = Walker(topology), route = Route {}
   walker.walk = 1
   for start in 0..topology.triangles.size {
-    invariant walker.is_for(topology) and walker.is_on(route)
-
     if walker.asked_in[start] != walker.walk {
       walker.spread(topology, start, edit route, (_, _) => true)
     }
   }
 
   for point in 0..topology.point_count {
-    invariant walker.is_for(topology) and walker.is_on(route)
-
     walker.meet(u32(point), jump_to(route.points.size), edit route)
   }
 

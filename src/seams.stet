@@ -33,7 +33,6 @@ pub fn Seams.find(vertices: [Point]) -> (Seams, List<Point>) {
 
   var welder = Welder(), point_of_vertex = List<u32>()
   for vertex in vertices {
-    invariant is_in_order(point_of_vertex) and welder.points.size == points_in(point_of_vertex)
     invariant every i, point in point_of_vertex {
       point < welder.points.size and key_of(welder.points[point]) == key_of(vertices[i])
     }

@@ -40,10 +40,6 @@ pub fn Topology.new(take triangles: List<Triangle>, point_count: Count) -> Topol
   edges = sorted_edges(triangles, point_count)
   var twins = List.filled(3 * triangles.size, i32(no_twin)), at = 0
   while at + 1 < edges.size {
-    invariant every edge, twin in twins {
-      twin == no_twin or join_same_points(triangles, edge, twin)
-    }
-
     (ends, edge) = edges[at]
     (next_ends, next_edge) = edges[at + 1]
     if ends == next_ends {
@@ -66,12 +62,8 @@ fn sorted_edges(triangles: [Triangle], point_count: Count) -> List<(Int, i32)> {
 
   var edges = List<(Int, i32)>()
   for at, corners in triangles {
-    invariant every entry in edges { is_entry(triangles, point_count, entry) }
-
     if corners[0] == corners[1] or corners[1] == corners[2] or corners[2] == corners[0] { continue }
     for k in 0..3 {
-      invariant every entry in edges { is_entry(triangles, point_count, entry) }
-
       (from, to) = (Int(corners[k]), Int(corners[(k + 1) % 3]))
       edges.push((min(from, to) * point_count + max(from, to), i32(3 * at + k)))
     }

@@ -3,8 +3,8 @@
 // Exporters write triangles in strips, fans and rows, so a corner is usually one of a few guesses
 // from the triangles before it. Any other is coded as its distance from a recent corner.
 import ./entropy {
-  Counts, Damaged, Decoder, Encoder, Span, length_of, number_lengths, number_narrows,
-  padding_is_ignored, put_number, symbol_narrows,
+  Counts, Damaged, Decoder, Encoder, Span, length_of, number_lengths, number_narrows, put_number,
+  symbol_narrows,
 }
 import ./mesh { Count, Triangle, corners_exist, max_count }
 

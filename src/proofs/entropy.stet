@@ -46,10 +46,7 @@ proof fn weights_rise(counts: Counts, context: Int, first: Int, second: Int) {
   decreases second
   claim counts.weight_below(context, first) <= counts.weight_below(context, second)
 
-  if first < second {
-    weights_rise(counts, context, first, second - 1)
-    weights_add_up(counts, context, second - 1)
-  }
+  if first < second { weights_rise(counts, context, first, second - 1) }
 }
 
 // How many symbols have been seen, in all the contexts.

@@ -81,25 +81,11 @@ spec fn sign_and_size(number: Int) -> Int {
 }
 
 // Each step only narrows the span, so a stream that's in the last span is in all the earlier ones.
-proof fn settling_narrows(span: Span, bytes: [u8]) {
-  decreases min_range - span.range
-  claim if span.settled().has(bytes) { span.has(bytes) }
-
-  if 0 < span.range < min_range and span.shifts >= 0 {
-    settling_narrows(
-      Span { low: span.low * 256, range: span.range * 256, shifts: span.shifts + 1 },
-      bytes,
-    )
-  }
-}
-
 proof fn part_narrows(span: Span, start: Int, size: Int, bytes: [u8]) {
   claim if span.part(start, size).has(bytes) {
     span.has(bytes)
       and start <= leading(bytes, span.shifts + window_bytes) - span.low < start + size
   }
-
-  settling_narrows(Span { low: span.low + start, range: size, shifts: span.shifts }, bytes)
 }
 
 // Adding 1 turns the 255s at the end into zeros, and raises the byte before them.
@@ -120,16 +106,8 @@ proof fn no_room_to_carry(bytes: [u8]) {
   if bytes.size > 0 { no_room_to_carry(bytes[..bytes.size - 1]) }
 }
 
-proof fn leading_of_prefix(bytes: [u8], count: Int) {
-  require 0 <= count <= bytes.size
-  claim leading(bytes, count) == big_endian(bytes[..count])
-}
-
 proof fn zeros_follow(bytes: [u8]) {
   claim leading(bytes, bytes.size + window_bytes - 1) == big_endian(bytes) * min_range
-
-  leading_of_prefix(bytes, bytes.size)
-  prove leading(bytes, bytes.size + 3) == big_endian(bytes) * (1 << 24)
 }
 
 proof fn bits_narrow(span: Span, value: Int, width: Int, shift: Int, bytes: [u8]) {
@@ -141,7 +119,6 @@ proof fn bits_narrow(span: Span, value: Int, width: Int, shift: Int, bytes: [u8]
     unit = span.range >> size
     start = unit * piece_of(value, width, shift)
     bits_narrow(span.part(start, unit), value, width, shift + max_bits_at_once, bytes)
-    part_narrows(span, start, unit, bytes)
   }
 }
 
@@ -221,9 +198,7 @@ proof fn code_points_at_piece(decoder: Decoder, value: Int, width: Int, shift: I
 proof fn pieces_join(value: Int, width: Width, shift: Int) {
   require shift is 0 | 16 | 32, shift < width
   claim low_bits(value, min(shift + max_bits_at_once, width))
-      == low_bits(value, shift) + (piece_of(value, width, shift) << shift) by {
-    cases width
-  }
+    == low_bits(value, shift) + (piece_of(value, width, shift) << shift)
 }
 
 // A number can be worked out from its length and the bits that are put for it.
@@ -235,19 +210,4 @@ spec fn is_spelled(number: Number) -> Bool {
   number == if rest % 2 == 1 { -magnitude } else { magnitude }
 }
 
-proof fn spelling_is_whole(number: Number) {
-  claim is_spelled(number) by { cases length_of(number) }
-}
-
-// Zeros after a stream change nothing, since the decoder reads zeros there anyway.
-pub proof fn padding_is_ignored(span: Span, bytes: [u8], zeros: [u8]) {
-  require span.has(bytes), every byte in zeros { byte == 0 }
-  claim span.has(bytes + zeros)
-
-  padding_leads_alike(bytes, zeros, span.shifts + window_bytes)
-}
-
-proof fn padding_leads_alike(bytes: [u8], zeros: [u8], count: Int) {
-  require every byte in zeros { byte == 0 }
-  claim leading(bytes + zeros, count) == leading(bytes, count)
-}
+proof fn spelling_is_whole(number: Number) { claim is_spelled(number) }

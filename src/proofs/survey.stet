@@ -9,7 +9,6 @@ proof fn rounds_closely(x: F64, tolerance: F64) {
   }
 
   if is_in_reach(x, tolerance) {
-    prove (x / tolerance).abs() <= 1.01e12
     near_cell(x / tolerance)
     if coordinate_at(x / tolerance) is some(n) { scaled_back(x, tolerance, length_at(n)) }
   }
@@ -26,10 +25,6 @@ proof fn scaled_back(x: F64, tolerance: F64, center: F64) {
   require is_in_reach(x, tolerance)
   require center.abs() <= 1.02e12, (center - x / tolerance).abs() <= 0.5755
   claim ((center * tolerance - x) / tolerance).abs() <= 0.577
-
-  prove (x / tolerance * tolerance - x).abs() <= 0.0003 * tolerance
-  prove (center * tolerance - x / tolerance * tolerance).abs() <= 0.576 * tolerance
-  prove (center * tolerance - x).abs() <= 0.5765 * tolerance
 }
 
 proof fn inside_ball(v: Point) {

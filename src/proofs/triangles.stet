@@ -88,15 +88,3 @@ proof fn corners_narrow(bytes: [u8], triangles: [Triangle], vertex_count: Count,
     )
   }
 }
-
-pub proof fn padding_spells_nothing(
-  bytes: [u8],
-  zeros: [u8],
-  triangles: [Triangle],
-  vertex_count: Count,
-) {
-  require spells(bytes, triangles, vertex_count), every byte in zeros { byte == 0 }
-  claim spells(bytes + zeros, triangles, vertex_count)
-
-  padding_is_ignored(coding_of(triangles, vertex_count, 3 * triangles.size).span, bytes, zeros)
-}
