@@ -1,4 +1,3 @@
-import arrays
 import crc
 import vectors { vec3 }
 import ./mesh { Triangle }
@@ -24,15 +23,19 @@ fn expect_round_trip(mesh: Mesh, tolerance: Tolerance) {
   }
 }
 
+fn corners_of(mesh: Mesh, triangle: Triangle) -> [Point; 3] {
+  [mesh.vertices[triangle[0]], mesh.vertices[triangle[1]], mesh.vertices[triangle[2]]]
+}
+
 // Its length is twice the triangle's area.
 fn normal_of(mesh: Mesh, triangle: Triangle) -> Point {
-  [a, b, c] = arrays.map(triangle, corner => mesh.vertices[corner])
+  [a, b, c] = corners_of(mesh, triangle)
   (b - a).cross(c - a)
 }
 
 // The triangle's height above its longest side.
 fn narrowest_width(mesh: Mesh, triangle: Triangle) -> F64 {
-  [a, b, c] = arrays.map(triangle, corner => mesh.vertices[corner])
+  [a, b, c] = corners_of(mesh, triangle)
   normal_of(mesh, triangle).length()
     / max((b - a).length(), max((c - b).length(), (a - c).length()))
 }
