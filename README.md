@@ -75,8 +75,8 @@ it returns no model without passing the first two.
 **Only tested**
 - Valid meshes pass those checks.
 - The real file is larger without any one of its surfaces, by what the report says to within a byte.
-  The tests write it again without each one, for five parts and 21 tolerances, and for surfaces that
-  only just pay.
+  The tests write it again without each one, for five parts, at tolerances from 1 to 1e-6, and for
+  surfaces that only just pay.
 - A triangle that's more than two tolerances wide faces the same way. That follows from the tolerance
   by geometry, but no claim or check is about it.
 - The faces of sample parts are found, with the right dimensions, in any pose and under scanner noise.

@@ -211,3 +211,17 @@ spec fn is_spelled(number: Number) -> Bool {
 }
 
 proof fn spelling_is_whole(number: Number) { claim is_spelled(number) }
+
+// `put_number` takes any sink, so it can't say what it does to an Encoder. Nothing calls this,
+// which is here to claim that for every number, however long.
+pub fn put_number_in_stream(
+  edit encoder: Encoder,
+  edit lengths: Counts,
+  context: Int,
+  number: Number,
+) {
+  claim encoder.span() == (old encoder).span().after_number(old lengths, context, number)
+  claim lengths == (old lengths).after(context, length_of(number))
+
+  put_number(edit encoder, edit lengths, context, number)
+}
