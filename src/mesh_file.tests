@@ -40,6 +40,17 @@ test "every format gives the same mesh, with shared corners joined" {
   expect parse(concat([byte_order_mark, obj.format(square)])) == square
 }
 
+test "a facet that's written on one line isn't lost" {
+  first = facet(["0 0 0", "1 0 0", "1 2.5 0"])
+  second = facet(["0 0 0", "1 2.5 0", "0 2.5 0"]).replace("\n", " ")
+  expect parse("solid a\n{first}endsolid a\nsolid b\n{second}\nendsolid b\n") == square
+}
+
+test "nor is a face on a line that ends with a lone CR" {
+  corners = "v 0 0 0\nv 1 0 0\nv 1 2.5 0\nv 0 2.5 0\n"
+  expect parse(corners + "f 1 2 3\ng lid\rf 1 3 4\r") == square
+}
+
 test "an STL file that's cut short is refused" {
   binary = binary_square()
   for size in 0..binary.size { expect parse(binary[..size]) fails Unreadable { .. } }
