@@ -51,6 +51,40 @@ test "nor is a face on a line that ends with a lone CR" {
   expect parse(corners + "f 1 2 3\ng lid\rf 1 3 4\r") == square
 }
 
+table Gap | text: Str {
+  lf      | "\n"
+  cr_lf   | "\r\n"
+  cr      | "\r"
+  space   | " "
+}
+
+// Puts the gaps after the statements, and LFs when they run out.
+fn laid_out(statements: Str, gaps: [Gap]) -> Text {
+  var text = ""
+  for at, statement in statements.lines() { text.add(statement + (gaps.get(at) else Gap.lf).text) }
+  text
+}
+
+test "an OBJ file gives all of its mesh, however its lines end" (gaps: [Gap; 12]) {
+  statements = "# a square\n" + obj.format(square).replace("f ", "g side\nf ")
+  expect parse(laid_out(statements, gaps.filter(gap => gap is not :space))) == square
+}
+
+test "an STL file gives all of its mesh, however it's split into lines" (gaps: [Gap; 18]) {
+  first = facet(["0 0 0", "1 0 0", "1 2.5 0"])
+  second = facet(["0 0 0", "1 2.5 0", "0 2.5 0"])
+  text = laid_out("solid vertex\n{first}endsolid vertex\nsolid b\n{second}endsolid b", gaps)
+
+  // A solid's name is the rest of its line, so a file that goes on there may be refused.
+  has_clear_names = [0, 8, 9].all(at => gaps[at] is not :space)
+  mesh = parse(text) catch _ {
+    expect not has_clear_names
+    return
+  }
+
+  expect mesh == square
+}
+
 test "an STL file that's cut short is refused" {
   binary = binary_square()
   for size in 0..binary.size { expect parse(binary[..size]) fails Unreadable { .. } }
