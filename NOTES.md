@@ -34,6 +34,8 @@
   repeated triangles, are kept.
 - A face with more than three corners is refused, and so are an unknown OBJ statement and a file with
   no triangles. So is a mesh with more than 715 million vertices or triangles.
+- Lines may end with LF, CR LF or CR. A text STL's statements may share a line, but a solid's name is
+  the rest of its line, so a facet there is refused.
 - A tolerance that 64-bit floats can't meet is refused. That's one below about a trillionth of the
   largest coordinate.
 - A vertex belongs to an area if it's within 0.55 tolerances of the fitted shape, so a scan's surfaces

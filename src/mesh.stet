@@ -32,6 +32,7 @@ pub table Problem | message: Str {
   bad_corner      | "a face names a vertex that isn't defined above it"
   not_a_triangle  | "a face needs exactly three corners, so triangulate the mesh first"
   unknown_line    | "this isn't part of an OBJ or STL triangle mesh"
+  facet_in_name   | "a facet can't be on the same line as a solid's name"
   no_triangles    | "there are no triangles"
   cut_short       | "the file ends in the middle of a solid"
   too_large       | "there are too many vertices or triangles"
@@ -40,6 +41,17 @@ pub table Problem | message: Str {
 Unreadable is Shown {
   fn text(self) -> Text {
     if @line is some(number) { "line {number}: {@problem.message}" } else { @problem.message }
+  }
+}
+
+// A line ends with LF, CR LF or a lone CR, and one file may mix them.
+pub inline fn each_line(text: [u8], read_line: fn([u8]) fails Problem) fails Unreadable {
+  var number = 0
+  for up_to_lf in text.split('\n') {
+    for line in up_to_lf.trim_end().split('\r') {
+      number += 1
+      read_line(line) catch problem { fail Unreadable { line: number, problem } }
+    }
   }
 }
 

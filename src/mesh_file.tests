@@ -104,6 +104,14 @@ test "a facet needs three finite corners" {
   expect parse(binary) fails Unreadable { line: none, problem: :bad_vertex }
 }
 
+test "a facet isn't taken for part of a name" {
+  on_one_line = facet(["0 0 0", "1 0 0", "0 1 0"]).replace("\n", " ")
+  expect parse("{text_square()}solid b {on_one_line}\rendsolid b") fails Unreadable {
+    line: 17,
+    problem: :facet_in_name,
+  }
+}
+
 test "a file with no triangles is refused" {
   expect parse(each("", "v 1 2 3", "solid\nendsolid")) fails Unreadable {
     problem: :no_triangles,

@@ -1,5 +1,7 @@
 // Reads and writes Wavefront OBJ files. Only the vertices and the faces are kept.
-import ./mesh { Mesh, Point, Problem, Triangle, Unreadable, corners_exist, max_count, parse_point }
+import ./mesh {
+  Mesh, Point, Problem, Triangle, Unreadable, corners_exist, each_line, max_count, parse_point,
+}
 
 // These statements don't affect the shape of the triangles.
 const ignored: List<Text> = ["vn", "vt", "vp", "g", "o", "s", "l", "p", "usemtl", "mtllib"]
@@ -7,14 +9,8 @@ const ignored: List<Text> = ["vn", "vt", "vp", "g", "o", "s", "l", "p", "usemtl"
 pub fn parse(input: [u8]) -> Mesh fails Unreadable {
   claim if succeeds { result.is_valid() }
 
-  var vertices = List<Point>(), triangles = List<Triangle>(), number = 0
-  for line in input.split('\n') {
-    number += 1
-    parse_line(line, edit vertices, edit triangles) catch problem {
-      fail Unreadable { line: number, problem }
-    }
-  }
-
+  var vertices = List<Point>(), triangles = List<Triangle>()
+  each_line(input, line => parse_line(line, edit vertices, edit triangles))
   Mesh { vertices, triangles }
 }
 

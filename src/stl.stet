@@ -1,6 +1,8 @@
 // Reads binary and text STL files. Corners that are in the same place become one vertex.
 import vectors { vec3 }
-import ./mesh { Mesh, Point, Problem, Triangle, Unreadable, corners_exist, max_count, parse_point }
+import ./mesh {
+  Mesh, Point, Problem, Triangle, Unreadable, corners_exist, each_line, max_count, parse_point,
+}
 import ./weld { Welder }
 
 const header_size = 84
@@ -32,27 +34,38 @@ fn float_at(input: [u8], at: Int) -> F64 { F32.from_bits(input.load_le32(at)) }
 pub fn parse_text(input: [u8]) -> Mesh fails Unreadable {
   claim if succeeds { result.is_valid() }
 
-  var builder = Builder {}, number = 0, is_complete = false
-  for line in input.split('\n') {
-    number += 1
-    var words = line.words()
-    keyword = (words.next() else continue).lower_ascii()
-    is_complete = keyword == "endsolid"
-    match keyword[..] {
-      "solid" | "facet" | "outer" | "endloop" | "endsolid" => {}
-      "vertex" => builder.add_corner(parse_point(words.next(), words.next(), words.next()))
-      "endfacet" => builder.end_facet()
-      else => fail Problem.unknown_line
-    } catch problem {
-      fail Unreadable { line: number, problem }
+  var builder = Builder {}, is_complete = false
+  each_line(input, line => {
+    var words = line.words(), is_first = true
+    while words.next() is some(word) {
+      keyword = word.lower_ascii()
+      is_complete = keyword == "endsolid"
+      match keyword[..] {
+        "solid" | "endsolid" => skip_name(edit words)
+        "vertex" => builder.add_corner(parse_point(words.next(), words.next(), words.next()))
+        "endfacet" => builder.end_facet()
+        "facet" | "outer" | "endloop" => {}
+
+        // Normals aren't kept, so it doesn't matter how they're written.
+        else => if is_first { fail Problem.unknown_line }
+      }
+
+      is_first = false
     }
-  }
+  })
 
   if not is_complete or not builder.corners.is_empty() {
     fail Unreadable { line: none, problem: :cut_short }
   }
 
   builder.finish()
+}
+
+// A name is the rest of its line. If it takes in only part of a facet, that's short of corners.
+fn skip_name(edit words: ByteWordParts) {
+  while words.next() is some(word) {
+    if word.equals_no_case_ascii("endfacet") { fail Problem.facet_in_name }
+  }
 }
 
 type Builder {
