@@ -55,3 +55,27 @@ test "a narrow chamfer in a fine scan is one cone" {
   chamfer = turned([(12.0, 0.0), (12.2, 0.2)], 600, 10)
   expect found_in(scanned(posed(chamfer, each(1, 2, 3)), 0.001)) == ["cone 12000"]
 }
+
+// A step in a shaft, as (radius, height): a cylinder, a taper and a cylinder.
+fn stepped(radius: F64, drop: F64, length: F64) -> List<(F64, F64)> {
+  [(radius, -10.0), (radius, 0.0), (radius - drop, length), (radius - drop, length + 10.0)]
+}
+
+// A step in a plate: a flat, a taper and a flat.
+fn countersunk(radius: F64, drop: F64, length: F64) -> List<(F64, F64)> {
+  [(radius + 5.0, 0.0), (radius, 0.0), (radius - drop, length), ((radius - drop) / 2.0, length)]
+}
+
+test "a countersink with twelve sides is found" {
+  expect found_in(turned(countersunk(10.0, 2.6, 1.5), 12)) == ["cone 24", "plane 24", "plane 24"]
+}
+
+test "a lead-in of 15 degrees is found" {
+  expect found_in(turned(stepped(250.0, 2.7, 10.0), 96))
+    == ["cone 192", "cylinder 192", "cylinder 192"]
+}
+
+test "a shaft with very narrow sides isn't taken for many flats" {
+  expect found_in(turned(stepped(2.0, 0.27, 1.0), 500))
+    == ["cone 1000", "cylinder 1000", "cylinder 1000"]
+}
