@@ -1,3 +1,4 @@
+import random
 import ./mesh { Mesh }
 import ./parts { bush, casting, posed, scanned, turned }
 import ./seams { Seams }
@@ -78,4 +79,26 @@ test "a lead-in of 15 degrees is found" {
 test "a shaft with very narrow sides isn't taken for many flats" {
   expect found_in(turned(stepped(2.0, 0.27, 1.0), 500))
     == ["cone 1000", "cylinder 1000", "cylinder 1000"]
+}
+
+// Each of these is spread evenly over the logarithm of its range.
+fn drawn(edit rng: random.Rng, low: F64, high: F64) -> F64 { low * (high / low).pow(rng.float()) }
+
+test "the faces of any exact step are found, from eight sides up" (seed: Int) {
+  var rng = random.new(seed)
+  for _ in 0..20 {
+    sides = drawn(edit rng, 8.0, 600.0).to_int() else panic("it's in range")
+    radius = drawn(edit rng, 2.0, 500.0)
+
+    // The taper is at least ten tolerances each way, so that no other shape fits it.
+    drop = drawn(edit rng, 0.1, radius / 2.0)
+    length = drawn(edit rng, max(0.1, drop / 6.0), 20.0 * drop)
+    for (profile, kind) in [
+      (stepped(radius, drop, length), "cylinder"),
+      (countersunk(radius, drop, length), "plane"),
+    ] {
+      expected = ["cone", kind, kind].map(name => "{name} {2 * sides}")
+      expect found_in(posed(turned(profile, sides), seed)) == expected
+    }
+  }
 }
