@@ -41,6 +41,7 @@
 - A vertex belongs to an area if it's within 0.55 tolerances of the fitted shape, so a scan's surfaces
   are only found if its noise is well under the tolerance.
 - The report lists areas of 16 triangles or more, and flats of 2 or more that have creases all round.
+  A bore or a taper needs at least eight sides to a full turn, or its sides are taken for flats.
 - A vertex that several surfaces share goes to the one that stores vertices most cheaply. The hub of a
   very large fan always has ordinary coordinates.
 - An existing output file is replaced. The model is saved before the report is printed.

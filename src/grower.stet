@@ -127,15 +127,18 @@ fn Grower.flood(
   found
 }
 
-// Follows a band of quads, like a ladder whose first rung is the given edge. Returns none if the
-// band ends too soon.
+// Follows a band of quads for up to `size` triangles, like a ladder whose first rung is the given
+// edge. Returns none if the band ends too soon.
 //
 // A CAD program draws a bore or a taper as one such band. A sample that spread out evenly would
 // cross into the next band, and fit neither.
-pub fn Grower.strip(self, first_rung: Edge) -> List<u32>? {
+pub fn Grower.strip(edit self, first_rung: Edge, size: Int = strip_size) -> List<u32>? {
+  @search += 1
+  @triangle_marks[first_rung / 3] = @search
+
   var triangles: List<u32> = [u32(first_rung / 3)]
   var entrance = first_rung, rung = @direction(first_rung)
-  while triangles.size < strip_size {
+  while triangles.size < size {
     left = @direction(previous(entrance)).dot(rung).abs()
     right = @direction(next(entrance)).dot(rung).abs()
     exit = if left > right { previous(entrance) } else { next(entrance) }
@@ -143,14 +146,51 @@ pub fn Grower.strip(self, first_rung: Edge) -> List<u32>? {
     // A taper's rungs turn as they go round it.
     if max(left, right) > facing_along_shape { rung = @direction(exit) }
 
-    entrance = try @topology.twin(exit)
+    entrance = @topology.twin(exit) else break
     triangle = entrance / 3
-    if @is_taken[triangle] or not @bends_within(strip_bend, exit / 3, triangle) { return none }
-    if triangles.has(u32(triangle)) { return none }
+    if @triangle_marks[triangle] == @search or @is_taken[triangle] { break }
+    if not @bends_within(strip_bend, exit / 3, triangle) { break }
+    @triangle_marks[triangle] = @search
     triangles.push(u32(triangle))
   }
 
+  if triangles.size >= strip_size { triangles } else { none }
+}
+
+// Follows a band whose quads are flat, and bend only at the rungs.
+//
+// If a taper has few sides, its rungs turn too far for `strip` to tell them from the diagonals.
+pub fn Grower.faceted_strip(self, first_rung: Edge) -> List<u32>? {
+  var triangles = List<u32>(), rung = first_rung
+  while triangles.size < strip_size {
+    (closer, other) = @exits(rung, @direction(rung))
+    diagonal = try @topology.twin(if @is_flat_across(closer) { closer } else { other })
+    (exit, _) = @exits(diagonal, @direction(rung))
+    if not @is_flat_across(diagonal) or @is_flat_across(exit) { return none }
+    for triangle in [u32(rung / 3), u32(diagonal / 3)] {
+      if @is_taken[triangle] or triangles.has(triangle) { return none }
+      triangles.push(triangle)
+    }
+
+    rung = try @topology.twin(exit)
+    if not @bends_within(strip_bend, exit / 3, rung / 3) { return none }
+  }
+
   triangles
+}
+
+// Returns a triangle's other two edges, with the one that's more nearly along `direction` first.
+fn Grower.exits(self, entrance: Edge, direction: Point) -> (Edge, Edge) {
+  (left, right) = (previous(entrance), next(entrance))
+  is_left = @direction(left).dot(direction).abs() > @direction(right).dot(direction).abs()
+  if is_left { (left, right) } else { (right, left) }
+}
+
+// Whether the triangle on the edge's other side is in the same plane as its own.
+fn Grower.is_flat_across(self, edge: Edge) -> Bool {
+  twin = @topology.twin(edge) else return false
+  step = @points[@topology.tip(twin)] - @points[@topology.start(edge)]
+  step.dot(@normals[edge / 3]).abs() <= max_gap
 }
 
 fn Grower.direction(self, edge: Edge) -> Point {

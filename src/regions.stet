@@ -2,7 +2,7 @@
 import ./grower { Grower }
 import ./mesh { Point }
 import ./shape { Kind, Shape }
-import ./topology { Topology }
+import ./topology { Edge, Topology }
 
 // The triangles are connected. Regions may share points, but never a triangle.
 pub data Region { shape: Shape, triangles: List<u32> }
@@ -75,7 +75,11 @@ fn best_around(edit grower: Grower, seed: u32) -> Region? {
   var best = try grown(edit grower, flat, seed)
 
   for edge in 3 * Int(seed)..3 * Int(seed) + 3 {
-    if grower.strip(edge) is some(strip) { try_sample(edit grower, strip, edit best) }
+    if strip_from(edit grower, edge, best) is some(strip) {
+      try_sample(edit grower, strip, edit best)
+    }
+
+    if grower.faceted_strip(edge) is some(strip) { try_sample(edit grower, strip, edit best) }
   }
 
   // On a fine mesh, a curve only shows in a sample that's wider than what passes for flat.
@@ -93,11 +97,25 @@ fn best_around(edit grower: Grower, seed: u32) -> Region? {
   best
 }
 
+// On a fine band, a short strip passes for flat, and only a longer one shows the curve.
+fn strip_from(edit grower: Grower, edge: Edge, best: Region) -> List<u32>? {
+  short = try grower.strip(edge)
+  is_flat = best.shape.kind is :plane and best.fits(grower, short)
+  if is_flat { grower.strip(edge, 3 * best.triangles.size) } else { short }
+}
+
+fn Region.fits(self, grower: Grower, triangles: [u32]) -> Bool {
+  triangles.all(triangle => grower.lies_on(@shape, triangle))
+}
+
 // The sample's first triangle is the seed.
 fn try_sample(edit grower: Grower, sample: [u32], edit best: Region) {
-  if sample.all(triangle => grower.lies_on(best.shape, triangle)) { return }
-  shape = grower.fitted(:cylinder, sample) else grower.fitted(:cone, sample) else return
-  best.keep_better(grown(edit grower, shape, sample[0]))
+  // A tilted cylinder can come close to a piece of a taper, and yet cover none of it.
+  for kind in [Kind.cylinder, :cone] {
+    if best.fits(grower, sample) { return }
+    shape = grower.fitted(kind, sample) else continue
+    best.keep_better(grown(edit grower, shape, sample[0]))
+  }
 }
 
 // Covers what the shape fits, and fits it again to that, until the region stops growing.
