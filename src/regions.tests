@@ -102,3 +102,18 @@ test "the faces of any exact step are found, from eight sides up" (seed: Int) {
     }
   }
 }
+
+// Reverses the corners of about half of the triangles.
+fn wound_either_way(mesh: Mesh, seed: Int) -> Mesh {
+  var rng = random.new(seed), mixed = copy mesh
+  for edit triangle in mixed.triangles {
+    if rng.chance(0.5) { triangle.swap(1, 2) }
+  }
+
+  mixed
+}
+
+test "a chamfer is found though its triangles face both ways" {
+  mesh = wound_either_way(turned(stepped(10.0, 1.0, 1.0), 24), 1)
+  expect found_in(mesh) == ["cone 48", "cylinder 48", "cylinder 48"]
+}
