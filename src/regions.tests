@@ -117,3 +117,9 @@ test "a chamfer is found though its triangles face both ways" {
   mesh = wound_either_way(turned(stepped(10.0, 1.0, 1.0), 24), 1)
   expect found_in(mesh) == ["cone 48", "cylinder 48", "cylinder 48"]
 }
+
+test "which way triangles face makes no difference to what's found" (seed: Int) {
+  (segments, rows, noise) = each((12, 1, 0.0), (48, 1, 0.0), (40, 3, 0.0), (100, 4, 0.001))
+  mesh = scanned(posed(bush(segments, rows), seed), noise)
+  expect found_in(wound_either_way(mesh, seed)) == faces_of_bush(2 * segments * rows)
+}
