@@ -43,6 +43,7 @@ pub fn Grower.new(topology: Topology, points: [Point]) -> Grower {
     is_sliver.push(sides.any(side => area.length() <= sliver_width * side.length()))
   }
 
+  orient(topology, edit normals)
   Grower {
     topology,
     points,
@@ -51,6 +52,27 @@ pub fn Grower.new(topology: Topology, points: [Point]) -> Grower {
     is_taken: List.filled(topology.triangles.size, false),
     triangle_marks: List.filled(topology.triangles.size, 0),
     point_marks: List.filled(points.size, 0),
+  }
+}
+
+// Turns normals round until neighbors' point to the same side, whichever way their corners run.
+// A cone's axis is found by averaging them, and opposite ones would cancel.
+fn orient(topology: Topology, edit normals: [Point]) {
+  var is_reversed = List<Bool?>.filled(normals.size, none), waiting = List<(Size, Bool)>()
+  for start in 0..normals.size {
+    waiting.push((start, false))
+    while waiting.pop() is some((triangle, reverses)) {
+      if is_reversed[triangle] is not none { continue }
+      is_reversed[triangle] = reverses
+      if reverses { normals[triangle] = -normals[triangle] }
+      for edge in 3 * triangle..3 * triangle + 3 {
+        twin = topology.twin(edge) else continue
+
+        // Neighbors that face the same way run along their shared edge in opposite directions.
+        disagrees = topology.start(twin) == topology.start(edge)
+        waiting.push((twin / 3, reverses != disagrees))
+      }
+    }
   }
 }
 
