@@ -123,3 +123,13 @@ test "which way triangles face makes no difference to what's found" (seed: Int) 
   mesh = scanned(posed(bush(segments, rows), seed), noise)
   expect found_in(wound_either_way(mesh, seed)) == faces_of_bush(2 * segments * rows)
 }
+
+// What a noisy scan of a flat washer is mostly taken for.
+fn kind_of_washer(noise: F64, seed: Int) -> Kind? {
+  mesh = scanned(posed(turned([(1.0, 0.0), (3.0, 0.0)], 60, 10), seed), noise)
+  regions_of(mesh).max_by(region => region.triangles.size)?.shape.kind
+}
+
+test "a noisy flat isn't taken for a cylinder or a cone" {
+  expect kind_of_washer(0.002, each(0, 17, 49)) == :plane
+}
