@@ -133,3 +133,12 @@ fn kind_of_washer(noise: F64, seed: Int) -> Kind? {
 test "a noisy flat isn't taken for a cylinder or a cone" {
   expect kind_of_washer(0.002, each(0, 17, 49)) == :plane
 }
+
+type Hundredths = Int where 0 <= it <= 25
+
+test "nor is it in any pose, with noise up to a quarter of the tolerance" (
+  seed: Int,
+  noise: Hundredths,
+) {
+  expect kind_of_washer(0.0001 * F64(noise), seed) == :plane
+}
