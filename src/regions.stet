@@ -86,11 +86,16 @@ fn best_around(edit grower: Grower, seed: u32) -> Region? {
   wider = grower.widened(best.triangles, max(3 * best.triangles.size, min_sample_size))
   try_sample(edit grower, wider, edit best)
 
-  // A slight taper passes for a cylinder at first, and a small sample of a cylinder for a cone.
+  // A slight taper passes for a cylinder at first, a small sample of a cylinder for a cone, and a
+  // noisy piece of a flat for either.
   if best.shape.kind is not :plane {
     other: Kind = if best.shape.kind is :cone { :cylinder } else { :cone }
-    if grower.fitted(other, best.triangles) is some(shape) {
-      best.keep_better(grown(edit grower, shape, seed))
+    for kind in [other, :plane] {
+      shape = grower.fitted(kind, best.triangles) else continue
+
+      // Noise may have put the seed itself just off the true shape.
+      start = best.triangles.first_where(triangle => grower.lies_on(shape, triangle)) else continue
+      best.keep_better(grown(edit grower, shape, copy start))
     }
   }
 
