@@ -38,3 +38,9 @@ test decimal {
   100.0, 0    => "100"
   -0.00001, 3 => "0"
 }
+
+test "the triangles' bytes include their padding" {
+  var mesh = casting(1, 1)
+  mesh.triangles = List.filled(50_000, mesh.triangles[0])
+  expect report_on(mesh).contains("of which 49 are triangles")
+}
