@@ -33,6 +33,11 @@ pub fn encode(mesh: Mesh, tolerance: Tolerance) -> Encoded fails OutOfReach {
   claim if succeeds { stay_together(mesh.vertices, decode(result.model).vertices) }
   claim if succeeds { each_surface_pays returned true }
 
+  // The report's figure is the one in the file.
+  claim if succeeds {
+    result.triangle_stream_size == container.unpack(result.model).triangle_stream.size
+  }
+
   survey = Survey(mesh, tolerance)
   trials = try_surfaces(survey, regions.find(survey.topology, survey.scaled_points))
   triangle_stream = triangles.encode(mesh.triangles, mesh.vertices.size)
