@@ -22,7 +22,7 @@ pub data Encoded {
   trials: List<Trial>,
   point_count: Size,  // Copies of a vertex count as one.
   size_without_surfaces: Size,
-  triangle_stream_size: Size,
+  triangle_stream_size: Size,  // With its padding.
 }
 
 pub fn encode(mesh: Mesh, tolerance: Tolerance) -> Encoded fails OutOfReach {
@@ -49,12 +49,14 @@ pub fn encode(mesh: Mesh, tolerance: Tolerance) -> Encoded fails OutOfReach {
   size_without_surfaces = write(survey, triangle_stream, []).0.size
   check_model(model, mesh, tolerance)
   if model.size > size_without_surfaces { panic("the surfaces made the model larger") }
+  file = container.unpack(model) catch _ { panic("the model has just been decoded") }
+  triangle_stream_size = file.triangle_stream.size
   Encoded {
     model,
     trials,
     point_count: survey.points.size,
     size_without_surfaces,
-    triangle_stream_size: triangle_stream.size,
+    triangle_stream_size,
   }
 }
 
