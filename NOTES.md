@@ -7,8 +7,20 @@
   the same order, with the same corners and vertex numbers. Reordering would give smaller files.
 - **May a sliver turn over?** We take "unchanged" to be about a triangle's corners, so it may. If it's
   at most two tolerances wide, moves that are within tolerance can flatten it or flip its normal. At
-  0.01, (0, 0, 0), (10, 0.26, 0), (5, 0.132, 0) faces +z and comes back facing -z. Preventing that
-  would need finer cells for some vertices, and so a new version of the format.
+  0.01, (0, 0, 0), (10, 0.26, 0), (5, 0.132, 0) faces +z and comes back facing -z. On a fine mesh
+  that's common: at 0.1, it happens to 12% of the sample scan's triangles (detail 4), and at 0.01 to
+  none. Preventing it would need finer cells for some vertices, and so a new version of the format.
+- **Is a vertex "shared" if its copies differ by a rounding error?** We say only exact copies are.
+  If an exporter's faces disagree by even 1e-12, each rounds its own copy, and the seam can open by up
+  to two tolerances, with no warning. On a hub at 0.01, every seam opened, by up to 0.012, and the
+  model was nearly four times as large. The alternative is to join vertices that are within a small
+  part of the tolerance, which would also close real gaps that small.
+- **Will people decode models from strangers?** We assume not. A model that's forged with a good
+  checksum can exhaust memory: 100 KB took 4 GB and gave an 800 MB mesh. The alternatives are a limit
+  on the mesh's size when decoding, or a new version of the format with more padding.
+- **Do two-sided meshes matter?** We assume not. If each triangle is followed by its own back, the
+  pair are taken for each other's only neighbors, so no bore or taper is found. The mesh comes back
+  right, from a model about four times as large. Pairing them better needs a new version of the format.
 - **Saves bits compared with what?** With the same file, but with that surface's vertices in
   ordinary coordinates. The surface pays for its dimensions, and for saying which area it covers.
 - **Which formats?** The spec names none. We read OBJ and STL. We write only OBJ, because STL's
@@ -28,7 +40,7 @@
 ## Other rules that a user would notice
 - A surface has to save at least 9 bits, so that the file is at least a byte smaller.
 - Vertices in exactly the same place are stored once, and keep their own numbers in the OBJ that comes
-  back. Vertices that are merely close aren't joined, so a gap in the input may open or close a little.
+  back. Vertices that are merely close aren't joined, so a gap may change by up to two tolerances.
 - An STL file has no vertex numbers, so its vertices are numbered in the order that they first appear.
 - Normals, textures, colors, groups, lines and materials aren't kept. Unused vertices, and collapsed or
   repeated triangles, are kept.
@@ -44,4 +56,5 @@
   A bore or a taper needs at least eight sides to a full turn, or its sides are taken for flats.
 - A vertex that several surfaces share goes to the one that stores vertices most cheaply. The hub of a
   very large fan always has ordinary coordinates.
+- A model is written even if it's larger than the mesh, as it can be for just a few triangles.
 - An existing output file is replaced. The model is saved before the report is printed.

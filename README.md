@@ -19,6 +19,9 @@ Triangles keep their order and the order of their corners. But a sliver, at most
 at its narrowest, can come back flat or facing the other way. If that matters, choose a tolerance
 under half the width of your narrowest triangle.
 
+Corners that meet exactly still do. Corners that only nearly meet are rounded separately, and can end
+up two tolerances further apart. If your exporter leaves such seams, weld the mesh first.
+
 `encode` prints a report, which is shortened here:
 
     surface   paid  triangles  vertices  description  positions  ordinary  saved  dimensions
@@ -44,6 +47,8 @@ On one core, a million triangles take 3 to 4 seconds and 300 MB to encode, or up
 if they're all rough casting. They take under a second to decode.
 
 ## What's proved, checked and tested
+The proofs and checks start from the mesh as it was read. That a file is read rightly is only tested.
+
 **Proved,** without relying on the final check below.
 - *Tolerance.* A point is only written on a rounded surface if its cell there is within tolerance of
   the vertex. The encoder measures each one, and a point that's too far keeps its ordinary cell. That
@@ -52,15 +57,15 @@ if they're all rough casting. They take under a second to decode.
   distances up to 1e15, the measure is the straight-line distance, to a part in a trillion.
   The proof stops at the cells: that the decoder arrives at the same ones is checked on every run.
 - *Triangles and cracks.* If a model that the encoder wrote decodes at all, it has the same triangles,
-  in the same order and with the same corners. It has as many vertices, and those that were in one
-  place still are. That it does decode is checked on every run.
+  in the same order and with the same corners. It has as many vertices, and those that were in
+  exactly one place still are. That it does decode is checked on every run.
 - *Reading back.* The range coder reads back each symbol, number and run of bits that it wrote, given
   the same counts and context. The triangle coder accepts any triangles whose corners exist, and reads
   them back. So do the file's layout and the list of which vertices are copies. A cell's difference
   from its prediction always fits, and leads back to the cell, even where an angle wraps round.
 - *Forged files.* No file crashes the decoder or keeps it going forever, unless memory runs out. None
   decodes to a triangle with a missing corner, or to more than 1,024 vertices and triangles for each of
-  its bytes. That limit is loose: a forged megabyte could still ask for a billion.
+  its bytes. That limit is loose: a forged file of 100 KB can take 4 GB of memory.
 - *Saving.* A run saves only to a path that it has found to be a different file from its input.
 
 **Checked on every run.** `encode` stops, and saves nothing, unless all of these hold. It's proved that
@@ -80,9 +85,11 @@ it returns no model without passing the first two.
 - A triangle that's more than two tolerances wide faces the same way. That follows from the tolerance
   by geometry, but no claim or check is about it.
 - The faces of sample parts are found, with the right dimensions, in any pose and under scanner noise.
+  So are those of exact steps with 8 to 600 sides, and of parts whose triangles face both ways.
   The samples are generated, and none came from a real CAD program or scanner.
 - Damaged models are refused, and a model from the first version still decodes.
-- Meshes are read and written correctly, and a failed run leaves no half-written file.
+- Meshes are read and written correctly, however their lines end, and a failed run leaves no
+  half-written file.
 
 ## The code
 `src/codec.stet` is the place to start. `regions`, `grower` and `fit` propose shapes, `surface` rounds
