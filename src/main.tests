@@ -24,6 +24,25 @@ test "a mesh comes back rounded, with the same faces" with scenarios {
   })
 }
 
+// Two triangles share an edge, but its copies are on either side of a cell's boundary at 0.01.
+const seam = "v 0 0 0\nv 5.755749 0 0\nv 5.755749 5 0\n"
+  + "v 5.755751 0 0\nv 9 0 4\nv 5.755751 5 0\nf 1 2 3\nf 4 5 6\n"
+
+fn decoded_lines(model: Str) -> List<Text> {
+  expect run_command("decode {model} back.obj") == CommandResult {}
+  (read_file("back.obj") else panic("the mesh was just saved")).lines().map(line => "{line}")
+}
+
+test "a seam whose copies differ in their last digit stays closed" with scenarios {
+  with_tool(() => {
+    write_file("seam.obj", seam)
+    expect run_command("encode seam.obj seam.mpc --tolerance 0.01").exit_code == 0
+    lines = decoded_lines("seam.mpc")
+    expect lines[6..] == ["f 1 2 3", "f 4 5 6"]
+    expect lines[3] == lines[1] and lines[5] == lines[2]
+  })
+}
+
 test "an input that can't be used exits with 1, and nothing is written" with scenarios {
   with_tool(() => {
     write_file("quad.obj", corner + "f 1 2 3 4\n")
