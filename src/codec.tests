@@ -1,7 +1,7 @@
 import crc
 import vectors { vec3 }
 import ./mesh { Triangle }
-import ./parts { bush, casting, posed, scanned, turned }
+import ./parts { bush, casting, distance, frayed, plain_originals, posed, scanned, turned }
 
 // Checks the rules in plain arithmetic, and not by the program's own check.
 fn expect_round_trip(mesh: Mesh, tolerance: Tolerance) {
@@ -12,8 +12,12 @@ fn expect_round_trip(mesh: Mesh, tolerance: Tolerance) {
   var decoded_at = Map<Text, Point>()
   for i, was in mesh.vertices {
     now = decoded.vertices[i]
-    expect (now.x - was.x).hypot(now.y - was.y).hypot(now.z - was.z) <= tolerance
+    expect distance(was, now) <= tolerance
     expect decoded_at.get_or_insert("{was.x} {was.y} {was.z}", now) == now
+  }
+
+  for i, original in plain_originals(mesh.vertices, tolerance) {
+    expect decoded.vertices[i] == decoded.vertices[original]
   }
 
   for triangle in mesh.triangles {
@@ -104,6 +108,35 @@ table Finish | noise: F64 {
 
 test "a part comes back, at any tolerance and finish" (seed: Int, finish: Finish) {
   expect_round_trip(scanned(posed(bush(20, 2), seed), finish.noise), each(1e-7, 0.01, 2.0))
+}
+
+// How far each vertex is from its true place, at most, in tolerances. Some wide seams aren't
+// joined.
+table Fraying | error: F64 {
+  last_digit  | 1e-10
+  slight      | 0.0009
+  wide        | 0.003
+}
+
+// Copies share their original's place, and the model is the one that exact copies would give,
+// unless that leaves a vertex out of tolerance. Returns whether it does.
+fn expect_joined(mesh: Mesh, tolerance: Tolerance) -> Bool {
+  expect_round_trip(mesh, tolerance)
+
+  moved = plain_originals(mesh.vertices, tolerance).map(original => mesh.vertices[original])
+  model = encode(Mesh { ..mesh, vertices: moved }, tolerance).model
+  is_too_far = any i, now in decode(model).vertices { distance(mesh.vertices[i], now) > tolerance }
+  if not is_too_far { expect encode(mesh, tolerance).model == model }
+  is_too_far
+}
+
+test "near copies come back together, and cost no more than exact ones" (
+  seed: Int,
+  finish: Finish,
+  fraying: Fraying,
+) {
+  part = scanned(posed(bush(20, 2), seed), finish.noise)
+  _ = expect_joined(frayed(part, 0.01 * fraying.error, seed), 0.01)
 }
 
 // Writes the file again without each surface. Returns what the least useful one saved.

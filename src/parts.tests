@@ -85,3 +85,27 @@ pub fn scanned(mesh: Mesh, noise: F64) -> Mesh {
 
   Mesh { ..mesh, vertices }
 }
+
+// Moves each vertex by up to `error` on its own, as if each face had worked out its own corners.
+pub fn frayed(mesh: Mesh, error: F64, seed: Int) -> Mesh {
+  var rng = random.new(seed)
+  vertices = mesh.vertices.map(vertex => {
+    direction = vec3(rng.normal(), rng.normal(), rng.normal()).normalize_or_zero()
+    vertex + direction * (error * rng.float())
+  })
+
+  Mesh { ..mesh, vertices }
+}
+
+pub fn distance(a: Point, b: Point) -> F64 { (a.x - b.x).hypot(a.y - b.y).hypot(a.z - b.z) }
+
+// The rule for copies, slowly and plainly. Returns the number of each vertex's original, which for
+// an original is its own.
+pub fn plain_originals(vertices: [Point], tolerance: F64) -> List<Int> {
+  var originals = List<Int>()
+  List.filled_by(vertices.size, i => {
+    found = originals.find_where(at => distance(vertices[at], vertices[i]) <= tolerance / 500.0)
+    if found is none { originals.push(i) }
+    originals[found else originals.size - 1]
+  })
+}
