@@ -94,8 +94,8 @@ fn used_bills(trials: [Trial]) -> List<Bill> {
 }
 
 fn write(survey: Survey, triangle_stream: [u8], patches: [Patch]) -> (List<u8>, Receipt) {
-  // No point is ever written on a surface that would put it out of tolerance.
-  proved require every patch in patches { patch.fits(survey) }
+  // No point is ever written on a surface that would put it, or a copy of it, out of tolerance.
+  proved require every patch in patches { patch.fits(survey) and patch.fits_copies(survey) }
   claim has_seams(result.0, survey.seams)
   claim every mesh: Mesh {
     if survey.is_of(mesh)

@@ -1,7 +1,9 @@
 import crc
 import vectors { vec3 }
 import ./mesh { Triangle }
-import ./parts { bush, casting, distance, frayed, plain_originals, posed, scanned, turned }
+import ./parts {
+  box_corner, bush, casting, distance, frayed, plain_originals, posed, scanned, turned,
+}
 
 // Checks the rules in plain arithmetic, and not by the program's own check.
 fn expect_round_trip(mesh: Mesh, tolerance: Tolerance) {
@@ -137,6 +139,62 @@ test "near copies come back together, and cost no more than exact ones" (
 ) {
   part = scanned(posed(bush(20, 2), seed), finish.noise)
   _ = expect_joined(frayed(part, 0.01 * fraying.error, seed), 0.01)
+}
+
+// Moves a vertex of a box corner's flat at x = 0.5 until it's 0.999 from its cell there, and gives
+// it a near copy that's 0.0019 further, or nearer if `side` is -1.
+fn strain(edit mesh: Mesh, at: Int, side: F64) {
+  was = mesh.vertices[at]
+  center = vec3(0.5, 23.0 * (was.y / 23.0).round(), 23.0 * (was.z / 23.0).round())
+  error = vec3(0.5822, 0.574, 0.574)
+  for edit vertex in mesh.vertices {
+    if vertex == was { vertex = center + error }
+  }
+
+  mesh.vertices.push(center + error * (1.0 + 0.0019 * side))
+}
+
+fn stored_on_surfaces(mesh: Mesh) -> Int {
+  used_patches(encode(mesh, 1.0).trials).sum(patch => patch.stored_count())
+}
+
+test "a point leaves its surface only if a near copy would be out of tolerance there" {
+  var safe = box_corner(12), strained = box_corner(12)
+  strain(edit safe, 84, -1.0)
+  strain(edit strained, 84, 1.0)
+  expect not expect_joined(safe, 1.0) and expect_joined(strained, 1.0)
+  expect stored_on_surfaces(strained) == stored_on_surfaces(safe) - 1
+}
+
+// The smaller flats only just pay, and a point on a rim may be stored by the other flat.
+type FlatSize = Int where 6 <= it <= 12
+
+test "near copies stay within tolerance on surfaces, and the bills stay true" (
+  size: FlatSize,
+  strains: [(u8, Bool); 3],
+) {
+  var mesh = box_corner(size)
+  for (at, is_further) in strains {
+    strain(edit mesh, Int(at) % ((size + 1) * (size + 1)), if is_further { 1.0 } else { -1.0 })
+  }
+
+  _ = expect_joined(mesh, 1.0)
+  _ = expect_true_bills(mesh, 1.0)
+}
+
+type Sign = Int where -1 <= it <= 1
+
+// The original is at a cell's corner, out to the last cell, and the copy is as far away as any.
+test "a near copy never has a mesh refused" (cell: i32, signs: (Sign, Sign, Sign)) {
+  tolerance = each(500.0 * 5e-324, 867.0 * 5e-324, 1e-290, 0.01, 7.0, 1e290)
+  corner = (F64(cell) * each(1.0, 511.0) + 0.5) * 1.15 * tolerance
+  original = vec3(corner, corner, corner)
+  direction = vec3(F64(signs.0), F64(signs.1), F64(signs.2)).normalize_or_zero()
+  vertices: List<Point> = [original, original + direction * (0.001999 * tolerance)]
+  decoded = decode(encode(Mesh { vertices, triangles: [[0, 1, 1]] }, tolerance).model)
+  for i, was in vertices {
+    expect ((decoded.vertices[i] - was) / tolerance).length() <= 1.0
+  }
 }
 
 // Writes the file again without each surface. Returns what the least useful one saved.
@@ -297,7 +355,7 @@ test "so is noise in place of the patches of any tangle" (
   tolerance: Tolerance,
 ) {
   var encoder = Encoder()
-  Seams.find(List.filled_by(10, i => vec3(F64(i), 0.0, 0.0))).0.put(edit encoder)
+  Seams.find(List.filled_by(10, i => vec3(F64(i), 0.0, 0.0)), 1.0).0.put(edit encoder)
   encoder.put_bits(each(0, 1), 1)
   for byte in noise { encoder.put_bits(byte, 8) }
 

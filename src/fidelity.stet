@@ -13,6 +13,10 @@ pub fn is_within(tolerance: Tolerance, original: Point, decoded: Point) -> Bool 
   ((decoded - original) / tolerance).length_squared() <= 1.0
 }
 
+pub fn are_within(tolerance: Tolerance, copies: [Point], decoded: Point) -> Bool {
+  copies.all(vertex => is_within(tolerance, vertex, decoded))
+}
+
 // Vertices that were in the same place still are.
 pub spec fn stay_together(original: [Point], decoded: [Point]) -> Bool {
   original.size == decoded.size and every i, first in original {

@@ -4,7 +4,7 @@ import ./seams { Seams }
 // A shaft of 24 sides: 48 triangles of cylinder, 48 of a slight taper, and 48 of a flat end.
 fn with_shaft(scene: fn(edit Grower)) {
   mesh = turned([(500.0, 0.0), (500.0, 900.0), (450.0, 1500.0), (100.0, 1500.0)], 24)
-  (seams, points) = Seams.find(mesh.vertices)
+  (seams, points) = Seams.find(mesh.vertices, 1.0)
   topology = seams.join(mesh.triangles)
   var grower = Grower(topology, points)
   scene(edit grower)

@@ -46,6 +46,23 @@ pub fn casting(size: Size, seed: Int) -> Mesh {
   mesh
 }
 
+// Three flats that meet at a corner. At a tolerance of 1 they're stored at x, y or z = 0.5, and
+// their noise is on both sides of an ordinary cell's boundary, so that they pay. Every vertex is
+// near the center of a cell along its flat.
+pub fn box_corner(size: Size) -> Mesh {
+  var mesh = Mesh { vertices: [], triangles: [] }
+  for axis in 0..3 {
+    add_grid(edit mesh, size, size, (row, column) => {
+      var steps = [0.0; 3]
+      steps[(axis + 1) % 3] = F64(row)
+      steps[(axis + 2) % 3] = F64(column)
+      vec3(steps[0], steps[1], steps[2]).map(step => if step == 0.0 { 0.575 } else { 23.0 * step })
+    })
+  }
+
+  scanned(mesh, 0.01)
+}
+
 fn add_grid(edit mesh: Mesh, rows: Size, columns: Size, place: fn(Int, Int) -> Point) {
   first = mesh.vertices.size
   for row in 0..=rows {

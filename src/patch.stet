@@ -6,7 +6,7 @@
 // used.
 import ./cells { Cell, CellCoder, cell_at }
 import ./entropy { Counts, Damaged, Decoder, Sink }
-import ./fidelity { is_within }
+import ./fidelity { are_within, is_within }
 import ./mesh { Point }
 import ./route { Gate, Route, Walker, situation_count }
 import ./shape { Shape }
@@ -40,6 +40,17 @@ pub spec fn Patch.fits(self, survey: Survey) -> Bool {
 pub fn is_close(survey: Survey, point: u32, center: Point) -> Bool {
   point < survey.points.size
     and is_within(survey.tolerance, survey.points[point], center * survey.tolerance)
+}
+
+// Each point that the patch stores has its near copies within tolerance of its cell too.
+pub fn Patch.fits_copies(self, survey: Survey) -> Bool {
+  every at, cell in @cells {
+    cell is not some(stored) or are_copies_close(survey, @walk.points[at], @chart.center_of(stored))
+  }
+}
+
+fn are_copies_close(survey: Survey, point: u32, center: Point) -> Bool {
+  are_within(survey.tolerance, survey.near_copies.of(point), center * survey.tolerance)
 }
 
 data Answer { situation: u8, enters: Bool }
@@ -114,6 +125,18 @@ pub fn Patch.give_up(edit self, is_elsewhere: fn(u32) -> Bool) {
 
   for at, point in @walk.points {
     if is_elsewhere(point) { @cells[at] = none }
+  }
+}
+
+// Leaves out each point whose cell is too far from one of its near copies.
+pub fn Patch.give_up_for_copies(edit self, survey: Survey) {
+  claim @fits_copies(survey)
+  claim if (old self).fits(survey) { @fits(survey) }
+
+  for at, point in @walk.points {
+    if @cells[at] is some(cell) and not are_copies_close(survey, point, @chart.center_of(cell)) {
+      @cells[at] = none
+    }
   }
 }
 

@@ -9,7 +9,7 @@ fn found_in(mesh: Mesh) -> List<Text> {
 }
 
 fn regions_of(mesh: Mesh) -> List<Region> {
-  (seams, points) = Seams.find(mesh.vertices)
+  (seams, points) = Seams.find(mesh.vertices, 0.01)
   find(seams.join(mesh.triangles), points.map(point => point / 0.01))
 }
 

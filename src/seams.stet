@@ -1,10 +1,12 @@
-// Says which vertices are copies of one point. Only the points are rounded and stored, so copies
-// always come back in the same place.
+// Says which vertices are copies of one point, exact or near. Only the points are rounded and
+// stored, so copies always come back in the same place.
+import ./container { Tolerance }
 import ./entropy {
   Counts, Damaged, Decoder, Encoder, Span, length_of, number_lengths, number_narrows, put_number,
   symbol_narrows,
 }
 import ./mesh { Count, Point, Triangle, corners_exist, max_count }
+import ./originals { Originals, is_near }
 import ./topology { Topology }
 import ./weld { Welder, key_of, keys_tell_places_apart }
 
@@ -15,13 +17,16 @@ pub type Seams { pub readonly point_of_vertex: List<u32>, pub readonly point_cou
   claim every point in @point_of_vertex { point < @point_count }
   claim is_in_order(@point_of_vertex) and @point_count == points_in(@point_of_vertex)
 
-// Also returns the points.
-pub fn Seams.find(vertices: [Point]) -> (Seams, List<Point>) {
+// Also returns the points, which are where the originals are.
+pub fn Seams.find(vertices: [Point], tolerance: Tolerance) -> (Seams, List<Point>) {
   claim result.0.point_of_vertex.size == vertices.size and result.0.point_count == result.1.size
 
-  // A vertex's point is just where the vertex is.
+  // A vertex's point is just where the vertex is, or else it's near.
   claim every i, point in result.0.point_of_vertex {
-    point < result.1.size and if vertices[i].is_finite() { result.1[point] == vertices[i] }
+    point < result.1.size
+      and if vertices[i].is_finite() {
+        result.1[point] == vertices[i] or is_near(tolerance, result.1[point], vertices[i])
+      }
   }
 
   // Vertices in the same place have one point, so it's rounded just once.
@@ -31,30 +36,16 @@ pub fn Seams.find(vertices: [Point]) -> (Seams, List<Point>) {
     }
   }
 
-  var welder = Welder(), point_of_vertex = List<u32>()
+  // Exact copies have the same original, so it's only looked for once for each place.
+  var welder = Welder(), originals = Originals(tolerance)
+  var point_of_place = List<u32>(), point_of_vertex = List<u32>()
   for vertex in vertices {
-    invariant every i, point in point_of_vertex {
-      point < welder.points.size and key_of(welder.points[point]) == key_of(vertices[i])
-    }
-
-    point_of_vertex.push(welder.number(vertex))
+    place = welder.number(vertex)
+    if place == point_of_place.size { point_of_place.push(originals.number(vertex)) }
+    point_of_vertex.push(point_of_place[place])
   }
 
-  prove every i, point in point_of_vertex {
-    if vertices[i].is_finite() { welder.points[point] == vertices[i] }
-  } by {
-    keys_tell_places_apart(welder.points[point], vertices[i])
-  }
-
-  prove every i, first in vertices {
-    every j, second in vertices {
-      if first == second { point_of_vertex[i] == point_of_vertex[j] }
-    }
-  } by {
-    keys_tell_places_apart(first, second)
-  }
-
-  (Seams { point_of_vertex, point_count: welder.points.size }, welder.points)
+  (Seams { point_of_vertex, point_count: originals.points.size }, originals.points)
 }
 
 // Copies of a point are in the same place.

@@ -3,7 +3,7 @@ import vectors { vec3 }
 // With so few places, most vertices are copies.
 type Place = Int where 0 <= it < 6
 
-fn seams_of(places: [Place]) -> Seams { Seams.find(places.map(x => vec3(F64(x), 0.0, 0.0))).0 }
+fn seams_of(places: [Place]) -> Seams { Seams.find(places.map(x => vec3(F64(x), 0.0, 0.0)), 1.0).0 }
 
 test "points are numbered in the order of their first vertices" {
   seams = seams_of([5, 2, 5, 0, 2, 2])

@@ -24,6 +24,9 @@ pub data Trial { patch: Patch, triangle_count: Size, bill: Bill }
 
 pub fn try_surfaces(survey: Survey, regions: [Region]) -> List<Trial> {
   claim every trial in result { trial.patch.fits(survey) }
+  claim every trial in result {
+    if trial.bill.pays() { trial.patch.fits_copies(survey) }
+  }
 
   var ledger = Ledger(survey), trials = trials_for(survey, regions)
 
@@ -34,14 +37,40 @@ pub fn try_surfaces(survey: Survey, regions: [Region]) -> List<Trial> {
   )
   for edit trial in trials {
     trial.patch.give_up(point => not ledger.can_move(point))
-    placed = trial.patch.placed()
-    trial.bill = bill_for(trial.patch, ordinary: ledger.move_to_surface(placed))
-    if not trial.bill.pays() { _ = ledger.move_back(placed) }
+    trial.bill = use_if_it_pays(trial.patch, edit ledger)
   }
 
   // Each surface changes what the others save, so go on until all that are left pay together.
   while drop_unprofitable(edit trials, edit ledger) {}
+
+  // Near copies come last, so that they only change a model that would leave one out of tolerance.
+  if make_room_for_copies(survey, edit trials, edit ledger) {
+    while drop_unprofitable(edit trials, edit ledger) {}
+  }
+
   trials
+}
+
+fn use_if_it_pays(patch: Patch, edit ledger: Ledger) -> Bill {
+  placed = patch.placed()
+  bill = bill_for(patch, ordinary: ledger.move_to_surface(placed))
+  if not bill.pays() { _ = ledger.move_back(placed) }
+  bill
+}
+
+// Gives a point ordinary coordinates if its surface is too far from one of its near copies. Returns
+// whether there was any such point.
+fn make_room_for_copies(survey: Survey, edit trials: [Trial], edit ledger: Ledger) -> Bool {
+  var changed_any = false
+  for edit trial in trials {
+    if not trial.bill.pays() or trial.patch.fits_copies(survey) { continue }
+    _ = ledger.move_back(trial.patch.placed())
+    trial.patch.give_up_for_copies(survey)
+    trial.bill = use_if_it_pays(trial.patch, edit ledger)
+    changed_any = true
+  }
+
+  changed_any
 }
 
 fn trials_for(survey: Survey, regions: [Region]) -> List<Trial> {

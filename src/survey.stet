@@ -3,7 +3,7 @@ part proofs/survey
 
 import ./cells { Cell, cell_at, center_of, coordinate_at, length_at }
 import ./container { Tolerance }
-import ./fidelity { is_within }
+import ./fidelity { are_within, is_within }
 import ./mesh { Mesh, Point }
 import ./route { Route, through_all }
 import ./seams { Seams }
@@ -12,6 +12,7 @@ import ./topology { Topology }
 pub type Survey {
   pub readonly tolerance: Tolerance,
   pub readonly seams: Seams,
+  pub readonly near_copies: NearCopies,
   pub readonly topology: Topology,
   pub readonly points: List<Point>,  // In the mesh's units.
   pub readonly scaled_points: List<Point>,  // In tolerances.
@@ -23,7 +24,24 @@ pub type Survey {
   claim every at, point in @route.points {
     point < @points.size
       and is_within(@tolerance, @points[point], center_of(@cells[at]) * @tolerance)
+      and are_within(@tolerance, @near_copies.of(point), center_of(@cells[at]) * @tolerance)
   }
+
+// The vertices that aren't exactly where their points are.
+pub type NearCopies { of_point: Map<u32, List<Point>> }
+
+fn NearCopies.find(vertices: [Point], seams: Seams, points: [Point]) -> NearCopies {
+  var of_point = Map<u32, List<Point>>()
+  for i, point in seams.point_of_vertex {
+    if vertices[i] != points[point] { of_point.get_or_insert(point, []).push(vertices[i]) }
+  }
+
+  NearCopies { of_point }
+}
+
+pub fn NearCopies.of(self, point: u32) -> [Point] {
+  if @of_point.get(point) is some(copies) { copies } else { [] }
+}
 
 pub spec fn Survey.is_of(self, mesh: Mesh) -> Bool {
   mesh.is_valid()
@@ -46,11 +64,15 @@ pub fn Survey.new(mesh: Mesh, tolerance: Tolerance) -> Survey fails OutOfReach {
   // The points that are measured against are the mesh's own vertices.
   claim if succeeds {
     result.tolerance == tolerance and every i, vertex in mesh.vertices {
-      if vertex.is_finite() { result.points[result.seams.point_of_vertex[i]] == vertex }
+      point = result.seams.point_of_vertex[i]
+      if vertex.is_finite() {
+        result.points[point] == vertex or result.near_copies.of(point).has(vertex)
+      }
     }
   }
 
-  (seams, points) = Seams.find(mesh.vertices)
+  (seams, points) = Seams.find(mesh.vertices, tolerance)
+  near_copies = NearCopies.find(mesh.vertices, seams, points)
   topology = seams.join(mesh.triangles)
   route = through_all(topology)
   var cells = List<Cell>()
@@ -58,21 +80,23 @@ pub fn Survey.new(mesh: Mesh, tolerance: Tolerance) -> Survey fails OutOfReach {
     invariant every at, cell in cells {
       route.points[at] < points.size
         and is_within(tolerance, points[route.points[at]], center_of(cell) * tolerance)
+        and are_within(tolerance, near_copies.of(route.points[at]), center_of(cell) * tolerance)
     }
 
-    cells.push(ordinary_cell(points[point], tolerance))
+    cells.push(ordinary_cell(points[point], near_copies.of(point), tolerance))
   }
 
   scaled_points = points.map(point => point / tolerance)
-  Survey { tolerance, seams, topology, points, scaled_points, route, cells }
+  Survey { tolerance, seams, near_copies, topology, points, scaled_points, route, cells }
 }
 
 spec fn is_in_reach(x: F64, tolerance: F64) -> Bool {
   1e-12 <= tolerance <= 1e12 and x.abs() <= 1e12 * tolerance
 }
 
-fn ordinary_cell(vertex: Point, tolerance: Tolerance) -> Cell fails OutOfReach {
+fn ordinary_cell(vertex: Point, copies: [Point], tolerance: Tolerance) -> Cell fails OutOfReach {
   claim if succeeds { is_within(tolerance, vertex, center_of(result) * tolerance) }
+  claim if succeeds { are_within(tolerance, copies, center_of(result) * tolerance) }
 
   // In any usual units, a vertex is only refused if it's over a trillion tolerances from 0.
   claim if is_in_reach(vertex.x, tolerance)
@@ -87,5 +111,8 @@ fn ordinary_cell(vertex: Point, tolerance: Tolerance) -> Cell fails OutOfReach {
   cell = cell_at(vertex / tolerance) else fail OutOfReach { vertex }
   proof inside_ball((center_of(cell) * tolerance - vertex) / tolerance)
   if not is_within(tolerance, vertex, center_of(cell) * tolerance) { fail OutOfReach { vertex } }
+
+  // A cell's corner is 0.996 tolerances from its center, which leaves room for a copy's 0.002.
+  if not are_within(tolerance, copies, center_of(cell) * tolerance) { fail OutOfReach { vertex } }
   cell
 }
