@@ -21,6 +21,7 @@ pub data Encoded {
   model: List<u8>,
   trials: List<Trial>,
   point_count: Size,  // Copies of a vertex count as one.
+  near_copy_count: Size,
   size_without_surfaces: Size,
   triangle_stream_size: Size,  // With its padding.
 }
@@ -55,6 +56,7 @@ pub fn encode(mesh: Mesh, tolerance: Tolerance) -> Encoded fails OutOfReach {
     model,
     trials,
     point_count: survey.points.size,
+    near_copy_count: survey.near_copies.count(),
     size_without_surfaces,
     triangle_stream_size,
   }

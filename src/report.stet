@@ -81,8 +81,14 @@ fn summary(mesh: Mesh, input_size: Size, encoded: Encoded) -> Text {
   on_surfaces =
     encoded.trials.sum(trial => if trial.bill.pays() { trial.patch.stored_count() } else { 0 })
   size = encoded.model.size
-  """
-    mesh:      {mesh.vertices.size} vertices, {mesh.triangles.size} triangles, {input_size} bytes
+  vertex_count = mesh.vertices.size
+  var lines =
+    "mesh:      {vertex_count} vertices, {mesh.triangles.size} triangles, {input_size} bytes\n"
+  if encoded.near_copy_count > 0 {
+    lines.add("joined:    {encoded.near_copy_count} of {vertex_count} vertices, as near copies\n")
+  }
+
+  lines + """
     surfaces:  {encoded.trials.size} found, {paid} paid
     vertices:  {on_surfaces} stored on surfaces, {encoded.point_count - on_surfaces} ordinary
     model:     {size} bytes, of which {encoded.triangle_stream_size} are triangles

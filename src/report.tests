@@ -1,3 +1,4 @@
+import vectors { vec3 }
 import ./codec
 import ./parts { bush, casting }
 
@@ -43,4 +44,10 @@ test "the triangles' bytes include their padding" {
   var mesh = casting(1, 1)
   mesh.triangles = List.filled(50_000, mesh.triangles[0])
   expect report_on(mesh).contains("of which 49 are triangles")
+}
+
+test "each near copy is counted, even if it repeats another, and -0 is exactly 0" {
+  var mesh = casting(1, 1)
+  mesh.vertices.extend([0.0, -0.0, 1e-9, 1e-9].map(x => vec3(x, 5.0, 5.0)))
+  expect report_on(mesh).contains("\njoined:    2 of 8 vertices, as near copies\n")
 }

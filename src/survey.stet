@@ -39,6 +39,8 @@ fn NearCopies.find(vertices: [Point], seams: Seams, points: [Point]) -> NearCopi
   NearCopies { of_point }
 }
 
+pub fn NearCopies.count(self) -> Int { @of_point.map((_, copies) => copies.size).sum() }
+
 pub fn NearCopies.of(self, point: u32) -> [Point] {
   if @of_point.get(point) is some(copies) { copies } else { [] }
 }
