@@ -2,6 +2,7 @@
 """Runs the built program, $PROGRAM, on large parts, and checks the rules with code of its own."""
 import math
 import os
+import random
 import re
 import subprocess
 import sys
@@ -34,19 +35,35 @@ def check_facing(faces, vertices, decoded, tolerance):
             assert math.hypot(*was) <= 2 * tolerance * longest, f"{face.strip()} turned over"
 
 
-def check(part, detail, tolerance, min_saved_share):
+def read_sample(part, detail):
     subprocess.run([sys.executable, SAMPLE_PARTS, part, "in.obj", str(detail)], check=True)
+    return read_obj("in.obj")
+
+
+def write_input(vertices, faces):
+    with open("in.obj", "w") as file:
+        file.writelines("v %r %r %r\n" % vertex for vertex in vertices)
+        file.writelines(faces)
+
+
+def round_trip(vertices, faces, tolerance):
+    """The mesh is the one in in.obj. Returns the report and the decoded vertices."""
     encode = [PROGRAM, "encode", "in.obj", "model", "--tolerance", str(tolerance)]
-    report = subprocess.run(encode, check=True, capture_output=True, text=True).stdout
+    report = subprocess.run(encode, check=True, capture_output=True, text=True, timeout=60).stdout
     subprocess.run([PROGRAM, "decode", "model", "out.obj"], check=True)
 
-    vertices, faces = read_obj("in.obj")
     decoded, decoded_faces = read_obj("out.obj")
     assert decoded_faces == faces and len(decoded) == len(vertices), "the triangles changed"
     decoded_at = {}
     for was, now in zip(vertices, decoded):
         assert math.dist(was, now) <= tolerance, f"{was} moved to {now}"
         assert decoded_at.setdefault(was, now) == now, f"there's a crack at {was}"
+    return report, decoded
+
+
+def check(part, detail, tolerance, min_saved_share):
+    vertices, faces = read_sample(part, detail)
+    report, decoded = round_trip(vertices, faces, tolerance)
     check_facing(faces, vertices, decoded, tolerance)
 
     size = os.path.getsize("model")
@@ -56,8 +73,38 @@ def check(part, detail, tolerance, min_saved_share):
     assert saved >= min_saved_share * (size + saved)
 
 
+def check_frayed(part, detail, tolerance):
+    """With an error of 1e-12 in each seam's copies, a part comes back just as it did without."""
+    vertices, faces = read_sample(part, detail)
+    _, expected = round_trip(vertices, faces, tolerance)
+    size = os.path.getsize("model")
+
+    first_at = {}
+    for i, (x, y, z) in enumerate(vertices):
+        if first_at.setdefault((x, y, z), i) != i:
+            vertices[i] = (x + 1e-12, y - 1e-12, z + 1e-12)
+    write_input(vertices, faces)
+    report, decoded = round_trip(vertices, faces, tolerance)
+    assert decoded == expected and os.path.getsize("model") == size
+    assert f"joined:    {len(vertices) - len(first_at)} of {len(vertices)} vertices" in report
+
+
+def check_crowd(width):
+    """A million triangles in a cube that's `width` tolerances wide. Comparing pairs would time out."""
+    rng, side = random.Random(1), 709
+    vertices = [tuple(1 + width * rng.random() for _ in range(3)) for _ in range(side * side)]
+    corners = (side * i + j + 1 for i in range(side - 1) for j in range(side - 1))
+    faces = [f"f {a} {b} {a + side + 1}\n" for a in corners for b in (a + 1, a + side)]
+    write_input(vertices, faces)
+    report, _ = round_trip(vertices, faces, 1)
+    print(f"crowd {width} wide:", re.search(r"^joined: .*", report, re.M)[0])
+
+
 check("flange", 1, 0.01, min_saved_share=0.45)
 check("flange", 16, 0.001, min_saved_share=0.2)  # A million triangles.
 check("scan", 4, 0.01, min_saved_share=0.2)
 check("scan", 4, 0.1, min_saved_share=0.2)  # Some of its slivers turn over.
 check("casting", 3, 0.01, min_saved_share=0)
+check_frayed("flange", 4, 0.01)
+check_crowd(0.001)  # One original, with half a million near copies.
+check_crowd(0.2)  # As many originals as copies.
