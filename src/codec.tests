@@ -166,6 +166,14 @@ test "a point leaves its surface only if a near copy would be out of tolerance t
   expect stored_on_surfaces(strained) == stored_on_surfaces(safe) - 1
 }
 
+// This vertex is on a rim, and the other flat stores it. Leaving it out of the strained flat any
+// sooner would change that flat's price, and so the order of the surfaces.
+test "a near copy changes nothing if the surface that it's too far from doesn't store it" {
+  var mesh = box_corner(9)
+  strain(edit mesh, 6, 1.0)
+  expect not expect_joined(mesh, 1.0)
+}
+
 // The smaller flats only just pay, and a point on a rim may be stored by the other flat.
 type FlatSize = Int where 6 <= it <= 12
 
