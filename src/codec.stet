@@ -6,7 +6,7 @@ import ./audit { Receipt, each_surface_pays }
 import ./cells { Cell, CellCoder, center_of, space }
 import ./container { Container, Tolerance }
 import ./entropy { Damaged, Decoder, Encoder, Span }
-import ./fidelity { is_faithful, stay_together }
+import ./fidelity { are_reachable, is_faithful, stay_together }
 import ./mesh { Mesh, Point, Triangle }
 import ./patch { Patch, Placed }
 import ./regions
@@ -33,6 +33,14 @@ pub fn encode(mesh: Mesh, tolerance: Tolerance) -> Encoded fails OutOfReach {
   claim if succeeds { is_faithful(mesh, decode(result.model), tolerance) }
   claim if succeeds { stay_together(mesh.vertices, decode(result.model).vertices) }
   claim if succeeds { each_surface_pays returned true }
+
+  // A copy, exact or near, comes back in the same place as its original.
+  claim if succeeds {
+    Seams.find(mesh.vertices, tolerance).0.are_closed_in(decode(result.model).vertices)
+  }
+
+  // In any usual units, no mesh within a trillion tolerances of 0 is refused, joined or not.
+  claim if are_reachable(mesh.vertices, tolerance) { succeeds }
 
   // The report's figure is the one in the file.
   claim if succeeds {

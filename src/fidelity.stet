@@ -17,6 +17,21 @@ pub fn are_within(tolerance: Tolerance, copies: [Point], decoded: Point) -> Bool
   copies.all(vertex => is_within(tolerance, vertex, decoded))
 }
 
+// The units are usual ones, and the coordinate is within a trillion tolerances of 0.
+pub spec fn is_in_reach(x: F64, tolerance: F64) -> Bool {
+  1e-12 <= tolerance <= 1e12 and x.abs() <= 1e12 * tolerance
+}
+
+pub spec fn is_reachable(vertex: Point, tolerance: F64) -> Bool {
+  is_in_reach(vertex.x, tolerance)
+    and is_in_reach(vertex.y, tolerance)
+    and is_in_reach(vertex.z, tolerance)
+}
+
+pub spec fn are_reachable(vertices: [Point], tolerance: F64) -> Bool {
+  every vertex in vertices { is_reachable(vertex, tolerance) }
+}
+
 // Vertices that were in the same place still are.
 pub spec fn stay_together(original: [Point], decoded: [Point]) -> Bool {
   original.size == decoded.size and every i, first in original {

@@ -5,8 +5,9 @@ import ./entropy {
   Counts, Damaged, Decoder, Encoder, Span, length_of, number_lengths, number_narrows, put_number,
   symbol_narrows,
 }
+import ./fidelity { are_reachable }
 import ./mesh { Count, Point, Triangle, corners_exist, max_count }
-import ./originals { Originals, is_near }
+import ./originals { Originals, is_earliest_near, is_near, none_is_near, same_place_is_as_near }
 import ./topology { Topology }
 import ./weld { Welder, key_of, keys_tell_places_apart }
 
@@ -29,6 +30,14 @@ pub fn Seams.find(vertices: [Point], tolerance: Tolerance) -> (Seams, List<Point
       }
   }
 
+  // Each point is where its first vertex is, and each vertex has the earliest point that it's near.
+  claim if are_reachable(vertices, tolerance) {
+    are_reachable(result.1, tolerance) and every i, point in result.0.point_of_vertex {
+      is_earliest_near(tolerance, result.1, point, vertices[i])
+        and if point == points_in(result.0.point_of_vertex[..i]) { result.1[point] == vertices[i] }
+    }
+  }
+
   // Vertices in the same place have one point, so it's rounded just once.
   claim every i, first in vertices {
     every j, second in vertices {
@@ -39,10 +48,69 @@ pub fn Seams.find(vertices: [Point], tolerance: Tolerance) -> (Seams, List<Point
   // Exact copies have the same original, so it's only looked for once for each place.
   var welder = Welder(), originals = Originals(tolerance)
   var point_of_place = List<u32>(), point_of_vertex = List<u32>()
-  for vertex in vertices {
+  spec var places: [u32] = []
+  for at, vertex in vertices {
+    invariant point_of_place.size == welder.points.size and originals.tolerance == tolerance
+    invariant point_of_vertex.size == at and places.size == at
+    invariant is_in_order(point_of_vertex) and originals.points.size == points_in(point_of_vertex)
+    invariant every place, point in point_of_place {
+      point < originals.points.size
+        and (identical(originals.points[point], welder.points[place])
+          or is_near(tolerance, originals.points[point], welder.points[place]))
+        and none_is_near(tolerance, originals.points, point, welder.points[place])
+    }
+
+    invariant every i, place in places {
+      place < welder.points.size
+        and key_of(welder.points[place]) == key_of(vertices[i])
+        and point_of_vertex[i] == point_of_place[place]
+    }
+
+    invariant if are_reachable(vertices, tolerance) { are_reachable(originals.points, tolerance) }
+    invariant every i, point in point_of_vertex {
+      point < originals.points.size
+        and if point == points_in(point_of_vertex[..i]) {
+          identical(originals.points[point], vertices[i])
+        }
+    }
+
     place = welder.number(vertex)
+    spec places += [place]
     if place == point_of_place.size { point_of_place.push(originals.number(vertex)) }
     point_of_vertex.push(point_of_place[place])
+  }
+
+  prove every i, point in point_of_vertex {
+    if vertices[i].is_finite() {
+      originals.points[point] == vertices[i]
+        or is_near(tolerance, originals.points[point], vertices[i])
+    }
+  } by {
+    keys_tell_places_apart(welder.points[places[i]], vertices[i])
+    same_place_is_as_near(tolerance, originals.points[point], welder.points[places[i]], vertices[i])
+  }
+
+  prove every i, point in point_of_vertex {
+    if are_reachable(vertices, tolerance) {
+      is_earliest_near(tolerance, originals.points, point, vertices[i])
+    }
+  } by {
+    keys_tell_places_apart(welder.points[places[i]], vertices[i])
+    same_place_is_as_near(tolerance, originals.points[point], welder.points[places[i]], vertices[i])
+    prove every original in originals.points {
+      is_near(tolerance, original, welder.points[places[i]])
+        == is_near(tolerance, original, vertices[i])
+    } by {
+      same_place_is_as_near(tolerance, original, welder.points[places[i]], vertices[i])
+    }
+  }
+
+  prove every i, first in vertices {
+    every j, second in vertices {
+      if first == second { point_of_vertex[i] == point_of_vertex[j] }
+    }
+  } by {
+    keys_tell_places_apart(first, second)
   }
 
   (Seams { point_of_vertex, point_count: originals.points.size }, originals.points)

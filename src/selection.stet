@@ -61,6 +61,14 @@ fn use_if_it_pays(patch: Patch, edit ledger: Ledger) -> Bill {
 // Gives a point ordinary coordinates if its surface is too far from one of its near copies. Returns
 // whether there was any such point.
 fn make_room_for_copies(survey: Survey, edit trials: [Trial], edit ledger: Ledger) -> Bool {
+  claim every trial in trials {
+    if trial.bill.pays() { trial.patch.fits_copies(survey) }
+  }
+
+  claim if every trial in old trials { trial.patch.fits(survey) } {
+    every trial in trials { trial.patch.fits(survey) }
+  }
+
   var changed_any = false
   for edit trial in trials {
     if not trial.bill.pays() or trial.patch.fits_copies(survey) { continue }
@@ -103,6 +111,11 @@ fn bill_for(patch: Patch, ordinary: F64) -> Bill {
 
 // Brings the bill of each surface in use up to date. Returns whether any was dropped.
 fn drop_unprofitable(edit trials: [Trial], edit ledger: Ledger) -> Bool {
+  claim trials.size == old trials.size and every at, trial in trials {
+    identical(trial.patch, (old trials)[at].patch)
+      and if trial.bill.pays() { (old trials)[at].bill.pays() }
+  }
+
   var dropped_any = false
   for edit trial in trials {
     if not trial.bill.pays() { continue }

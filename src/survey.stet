@@ -3,8 +3,9 @@ part proofs/survey
 
 import ./cells { Cell, cell_at, center_of, coordinate_at, length_at }
 import ./container { Tolerance }
-import ./fidelity { are_within, is_within }
+import ./fidelity { are_reachable, are_within, is_in_reach, is_reachable, is_within }
 import ./mesh { Mesh, Point }
+import ./originals { is_near, near_in_tolerances }
 import ./route { Route, through_all }
 import ./seams { Seams }
 import ./topology { Topology }
@@ -31,6 +32,23 @@ pub type Survey {
 pub type NearCopies { of_point: Map<u32, List<Point>> }
 
 fn NearCopies.find(vertices: [Point], seams: Seams, points: [Point]) -> NearCopies {
+  proved require vertices.size == seams.point_of_vertex.size and points.size == seams.point_count
+  claim every i, point in seams.point_of_vertex {
+    if vertices[i].is_finite() {
+      points[point] == vertices[i] or result.of(point).has(vertices[i])
+    }
+  }
+
+  claim every tolerance: Tolerance {
+    if are_reachable(vertices, tolerance) and every i, point in seams.point_of_vertex {
+      is_near(tolerance, points[point], vertices[i])
+    } {
+      every point, copies in result.of_point {
+        point < points.size and are_copies_of(points[point], copies, tolerance)
+      }
+    }
+  }
+
   var of_point = Map<u32, List<Point>>()
   for i, point in seams.point_of_vertex {
     if vertices[i] != points[point] { of_point.get_or_insert(point, []).push(vertices[i]) }
@@ -62,6 +80,8 @@ pub data OutOfReach { vertex: Point }
 pub fn Survey.new(mesh: Mesh, tolerance: Tolerance) -> Survey fails OutOfReach {
   proved require mesh.is_valid()
   claim if succeeds { result.is_of(mesh) }
+  claim if succeeds { result.seams == Seams.find(mesh.vertices, tolerance).0 }
+  claim if are_reachable(mesh.vertices, tolerance) { succeeds }
 
   // The points that are measured against are the mesh's own vertices.
   claim if succeeds {
@@ -92,8 +112,10 @@ pub fn Survey.new(mesh: Mesh, tolerance: Tolerance) -> Survey fails OutOfReach {
   Survey { tolerance, seams, near_copies, topology, points, scaled_points, route, cells }
 }
 
-spec fn is_in_reach(x: F64, tolerance: F64) -> Bool {
-  1e-12 <= tolerance <= 1e12 and x.abs() <= 1e12 * tolerance
+spec fn are_copies_of(original: Point, copies: [Point], tolerance: Tolerance) -> Bool {
+  every vertex in copies {
+    is_reachable(vertex, tolerance) and is_near(tolerance, original, vertex)
+  }
 }
 
 fn ordinary_cell(vertex: Point, copies: [Point], tolerance: Tolerance) -> Cell fails OutOfReach {
@@ -101,11 +123,7 @@ fn ordinary_cell(vertex: Point, copies: [Point], tolerance: Tolerance) -> Cell f
   claim if succeeds { are_within(tolerance, copies, center_of(result) * tolerance) }
 
   // In any usual units, a vertex is only refused if it's over a trillion tolerances from 0.
-  claim if is_in_reach(vertex.x, tolerance)
-      and is_in_reach(vertex.y, tolerance)
-      and is_in_reach(vertex.z, tolerance) {
-    succeeds
-  }
+  claim if is_reachable(vertex, tolerance) and are_copies_of(vertex, copies, tolerance) { succeeds }
 
   proof rounds_closely(vertex.x, tolerance)
   proof rounds_closely(vertex.y, tolerance)
@@ -115,6 +133,14 @@ fn ordinary_cell(vertex: Point, copies: [Point], tolerance: Tolerance) -> Cell f
   if not is_within(tolerance, vertex, center_of(cell) * tolerance) { fail OutOfReach { vertex } }
 
   // A cell's corner is 0.996 tolerances from its center, which leaves room for a copy's 0.002.
+  prove if is_reachable(vertex, tolerance) and are_copies_of(vertex, copies, tolerance) {
+    every near in copies { is_within(tolerance, near, center_of(cell) * tolerance) }
+  } by {
+    prove every near in copies { is_within(tolerance, near, center_of(cell) * tolerance) } by {
+      copy_is_close(vertex, near, tolerance, center_of(cell) * tolerance)
+    }
+  }
+
   if not are_within(tolerance, copies, center_of(cell) * tolerance) { fail OutOfReach { vertex } }
   cell
 }
