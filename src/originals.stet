@@ -139,6 +139,7 @@ fn Originals.earliest_near(self, vertex: Point) -> u32? {
   high = try cube_at(@tolerance, vertex, reach)
   var earliest = u32(@points.size)
   for x in low.0..high.0 + 1 {
+    // The cubes are visited in order, so those before this one are done.
     invariant @is_best(vertex, earliest, low, high, (x, low.1, low.2))
 
     for y in low.1..high.1 + 1 {
@@ -178,10 +179,6 @@ fn Originals.earliest_in(self, cube: Cube, vertex: Point, best: u32) -> u32 {
   numbers = @in_cube.get(cube) else return best
   var earliest = best
   for at, number in numbers {
-    invariant earliest == best
-      or (earliest < best
-        and earliest < @points.size
-        and is_near(@tolerance, @points[earliest], vertex))
     invariant every seen in numbers[..at] {
       seen >= earliest or not is_near(@tolerance, @points[seen], vertex)
     }

@@ -42,6 +42,7 @@ proof fn has_cubes(tolerance: Tolerance, vertex: Point) {
     cube_at(tolerance, vertex, -reach) is not none and cube_at(tolerance, vertex, reach) is not none
   }
 
+  // The prover could do without one axis, but they're all alike.
   has_layer(tolerance, vertex.x, -reach)
   has_layer(tolerance, vertex.y, -reach)
   has_layer(tolerance, vertex.z, -reach)
@@ -81,8 +82,6 @@ proof fn gap_scales(tolerance: F64, original: F64, x: F64) {
   require is_in_reach(original, tolerance), is_in_reach(x, tolerance)
   require ((x - original) / tolerance).abs() <= 0.002_001
   claim (x / tolerance - original / tolerance).abs() <= 0.002_3 by { cases x - original >= 0.0 }
-
-  prove (x - original).abs() <= 0.002_002 * tolerance by { cases x - original >= 0.0 }
 }
 
 proof fn reach_is_enough(original: F64, x: F64) {

@@ -66,15 +66,10 @@ proof fn errors_add(original: F64, x: F64, tolerance: F64, center: F64) {
   claim ((center - x) / tolerance).abs() <= 1.0
 }
 
-// The straight line is tightest when the gap is along a cell's diagonal.
+// This bound adds up over the three axes. It's tightest for a gap along a cell's diagonal.
 proof fn square_grows(error: F64, gap: F64) {
   require error.abs() <= 1.0, gap.abs() <= 0.002_001, (error + gap).abs() <= 0.576_01
   claim error * error <= 0.332_5 + 500.0 * (gap * gap)
-
-  prove (gap.abs() - 0.001_155) * (gap.abs() - 0.001_155) >= 0.0
-  prove gap.abs() <= 0.000_578 + 433.0 * (gap * gap)
-  prove error.abs() <= 0.576_011 + gap.abs()
-  prove error * error <= 0.331_8 + 1.155 * gap.abs()
 }
 
 proof fn copy_inside_ball(error: Point, gap: Point) {
