@@ -1,34 +1,13 @@
 # Notes
 
 ## Open questions about the spec
-- **What is "within tolerance"?** We take the straight-line distance from the original vertex, in
-  the mesh's own units. Mesh files don't name their units, so the tolerance has no default.
-- **How unchanged are "unchanged" triangles?** We take the strictest reading: the same triangles in
-  the same order, with the same corners and vertex numbers. Reordering would give smaller files.
-- **May a sliver turn over?** We take "unchanged" to be about a triangle's corners, so it may. If it's
-  at most two tolerances wide, moves that are within tolerance can flatten it or flip its normal. At
-  0.01, (0, 0, 0), (10, 0.26, 0), (5, 0.132, 0) faces +z and comes back facing -z. On a fine mesh
-  that's common: at 0.1, it happens to 12% of the sample scan's triangles (detail 4), and at 0.01 to
-  none. Preventing it would need finer cells for some vertices, and so a new version of the format.
-- **Is a vertex "shared" if its copies differ by a rounding error?** We say only exact copies are.
-  If an exporter's faces disagree by even 1e-12, each rounds its own copy, and the seam can open by up
-  to two tolerances, with no warning. On a hub at 0.01, every seam opened, by up to 0.012, and the
-  model was nearly four times as large. The alternative is to join vertices that are within a small
-  part of the tolerance, which would also close real gaps that small.
-- **Will people decode models from strangers?** We assume not. A model that's forged with a good
-  checksum can exhaust memory: 100 KB took 4 GB and gave an 800 MB mesh. The alternatives are a limit
-  on the mesh's size when decoding, or a new version of the format with more padding.
-- **Do two-sided meshes matter?** We assume not. If each triangle is followed by its own back, the
-  pair are taken for each other's only neighbors, so no bore or taper is found. The mesh comes back
-  right, from a model about four times as large. Pairing them better needs a new version of the format.
-- **Saves bits compared with what?** With the same file, but with that surface's vertices in
-  ordinary coordinates. The surface pays for its dimensions, and for saying which area it covers.
-- **Which formats?** The spec names none. We read OBJ and STL. We write only OBJ, because STL's
-  32-bit numbers would round each vertex again, and could push it out of tolerance.
+None.
 
 ## Rules that must always hold
-1. No vertex comes back further from where it was than the tolerance that I asked for.
-2. No cracks appear: corners that met in my mesh still meet exactly.
+1. No vertex, joined or not, comes back further from where it was in my file than the tolerance that I
+   asked for, in a straight line, on a surface or off one.
+2. No cracks appear: a copy, exact or near, comes back in exactly the same place as its original.
+   README.md says which vertices are copies.
 3. I get the same triangles back, in the same order, each with its corners in the same order. One
    that's more than two tolerances wide, measured from its longest side to the opposite corner, still
    faces the same way: its normal turns by less than a right angle. A narrower one may not.
@@ -36,12 +15,20 @@
    ones were used and what they saved.
 5. A damaged download is refused. It never gives a wrong part or crashes the decoder.
 6. A run never overwrites its input, or leaves half a file behind.
+7. Joining never makes a mesh fail that would encode without it.
 
 ## Other rules that a user would notice
-- A surface has to save at least 9 bits, so that the file is at least a byte smaller.
-- Vertices in exactly the same place are stored once, and keep their own numbers in the OBJ that comes
-  back. Vertices that are merely close aren't joined, so a gap may change by up to two tolerances.
+- The tolerance has no default, since mesh files don't name their units.
+- A surface has to save at least 9 bits, so that the file is at least a byte smaller. That's against
+  the same file with that surface's vertices in ordinary coordinates.
+- A near copy costs no more than an exact one: the model is the one that the mesh would give with each
+  copy moved onto its original. But if a surface would then leave a copy out of tolerance, that vertex
+  gets ordinary coordinates, and any surface that no longer pays is dropped.
+- A triangle stays even if its corners are joined.
 - An STL file has no vertex numbers, so its vertices are numbered in the order that they first appear.
+  Corners in exactly the same place are one vertex, and a near copy has a number of its own.
+- A mesh in which each triangle is followed by its own back comes back right, but its bores and tapers
+  aren't found, so its model is larger.
 - Normals, textures, colors, groups, lines and materials aren't kept. Unused vertices, and collapsed or
   repeated triangles, are kept.
 - A face with more than three corners is refused, and so are an unknown OBJ statement and a file with

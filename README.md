@@ -19,8 +19,12 @@ Triangles keep their order and the order of their corners. But a sliver, at most
 at its narrowest, can come back flat or facing the other way. If that matters, choose a tolerance
 under half the width of your narrowest triangle.
 
-Corners that meet exactly still do. Corners that only nearly meet are rounded separately, and can end
-up two tolerances further apart. If your exporter leaves such seams, weld the mesh first.
+Corners that meet still do, even if their copies differ by a rounding error. Taking the vertices in
+order, one that's at most a five-hundredth of the tolerance from an earlier *original* is a *copy* of
+the earliest such original, and any other is an original. A copy keeps its number, and comes back in
+exactly the same place as its original, within tolerance of where it was itself. That has two limits.
+A real gap that small is closed too. And a seam whose ends aren't joined is rounded separately on each
+side, so it can still open by two tolerances. If your exporter leaves such seams, weld the mesh first.
 
 `encode` prints a report, which is shortened here:
 
@@ -35,6 +39,9 @@ up two tolerances further apart. If your exporter leaves such seams, weld the me
     model:     2727 bytes, of which 612 are triangles
     saved:     2749 bytes against ordinary coordinates alone
 
+The `vertices:` line counts originals only. If any copies aren't exactly where their originals are, a
+line after `mesh:` counts them, as in `joined:    2 of 6 vertices, as near copies`.
+
 | Column | What it is |
 |-|-|
 | vertices | Those that this surface would store. The plane has none left, as curved faces took its rims. |
@@ -44,21 +51,25 @@ up two tolerances further apart. If your exporter leaves such seams, weld the me
 | saved | `ordinary` less the other two. Each is for one surface given the others, so they don't add up to the total. |
 
 On one core, a million triangles take 3 to 4 seconds and 300 MB to encode, or up to about 15 seconds
-if they're all rough casting. They take under a second to decode.
+if they're all rough casting. Three million vertices that crowd into one spot take up to about 8
+seconds and 1 GB. A million triangles take under a second to decode.
 
 ## What's proved, checked and tested
 The proofs and checks start from the mesh as it was read. That a file is read rightly is only tested.
 
 **Proved,** without relying on the final check below.
 - *Tolerance.* A point is only written on a rounded surface if its cell there is within tolerance of
-  the vertex. The encoder measures each one, and a point that's too far keeps its ordinary cell. That
-  is within tolerance too, or else the mesh is refused. A vertex within a trillion tolerances of 0 is
-  never the reason for that, if the tolerance is from 1e-12 to 1e12. For those tolerances, and
-  distances up to 1e15, the measure is the straight-line distance, to a part in a trillion.
+  the vertex, and of each of its copies. The encoder measures each one, and a point that's too far
+  keeps its ordinary cell. That is within tolerance of them all too, or else the mesh is refused. No
+  mesh is refused for that, joined or not, if its vertices are within a trillion tolerances of 0 and
+  the tolerance is from 1e-12 to 1e12. For those tolerances, and distances up to 1e15, the measure is
+  the straight-line distance, to a part in a trillion.
   The proof stops at the cells: that the decoder arrives at the same ones is checked on every run.
+- *Copies.* For those same meshes and tolerances, each vertex is given the original that the rule above
+  names, with distances worked out in 64-bit floats.
 - *Triangles and cracks.* If a model that the encoder wrote decodes at all, it has the same triangles,
-  in the same order and with the same corners. It has as many vertices, and those that were in
-  exactly one place still are. That it does decode is checked on every run.
+  in the same order and with the same corners. It has as many vertices, those that were in exactly one
+  place still are, and each copy is where its original is. That it does decode is checked on every run.
 - *Reading back.* The range coder reads back each symbol, number and run of bits that it wrote, given
   the same counts and context. The triangle coder accepts any triangles whose corners exist, and reads
   them back. So do the file's layout and the list of which vertices are copies. A cell's difference
@@ -70,15 +81,18 @@ The proofs and checks start from the mesh as it was read. That a file is read ri
 
 **Checked on every run.** `encode` stops, and saves nothing, unless all of these hold. It's proved that
 it returns no model without passing the first two.
-- The model decodes, every vertex is within tolerance, there are no cracks, and the triangles are
-  identical. This is what covers the rest of the vertex stream, which isn't proved to read back: each
-  surface's dimensions, the walk over its triangles, and the sequence of cells.
+- The model decodes, every vertex is within tolerance, exact copies are together, and the triangles
+  are identical. This is what covers the rest of the vertex stream, which isn't proved to read back:
+  each surface's dimensions, the walk over its triangles, and the sequence of cells.
 - Each surface saves more than a byte, given all the others. The check prices again the cells that
   would change without it. It doesn't write the file again, and its own arithmetic isn't proved.
 - The model is no larger than it would be with no surfaces.
 
 **Only tested**
 - Valid meshes pass those checks.
+- Near copies give the very model that exact ones would, unless it leaves a vertex out of tolerance,
+  and the report counts them rightly.
+- In odder units, and out to the last cell, copies follow the same rule and never have a mesh refused.
 - The real file is larger without any one of its surfaces, by what the report says to within a byte.
   The tests write it again without each one, for five parts, at tolerances from 1 to 1e-6, and for
   surfaces that only just pay.
@@ -93,7 +107,8 @@ it returns no model without passing the first two.
 
 ## The code
 `src/codec.stet` is the place to start. `regions`, `grower` and `fit` propose shapes, `surface` rounds
-them, and `patch` stores points on one. `selection` decides which pay, using `ledger`. `route`,
-`cells`, `triangles`, `seams` and `entropy` do the coding, and `container` has the file's layout.
-`fidelity` and `audit` are the checks on every run. `src/proofs/` has the lemmas, and describes what
-each coder writes, so a change to a coder's steps has to be made there too.
+them, and `patch` stores points on one. `selection` decides which pay, using `ledger`. `weld` finds
+exact copies, and `originals` near ones. `route`, `cells`, `triangles`, `seams` and `entropy` do the
+coding, and `container` has the file's layout. `fidelity` and `audit` are the checks on every run.
+`src/proofs/` has the lemmas, and describes what each coder writes, so a change to a coder's steps has
+to be made there too.
