@@ -16,6 +16,12 @@ None.
 5. A damaged download is refused. It never gives a wrong part or crashes the decoder.
 6. A run never overwrites its input, or leaves half a file behind.
 7. Joining never makes a mesh fail that would encode without it.
+8. Unless I leave names out, every triangle comes back with the object, group and material that it had,
+   in the whole or in a part.
+9. A part taken out has each vertex exactly where the whole has it, so parts taken out separately still
+   meet.
+10. Damage to a model's names is refused like any other damage, and no model, even a forged one, can add
+    a vertex or a face through a name.
 
 ## Other rules that a user would notice
 - The tolerance has no default, since mesh files don't name their units.
@@ -29,8 +35,19 @@ None.
   Corners in exactly the same place are one vertex, and a near copy has a number of its own.
 - A mesh in which each triangle is followed by its own back comes back right, but its bores and tapers
   aren't found, so its model is larger.
-- Normals, textures, colors, groups, lines and materials aren't kept. Unused vertices, and collapsed or
+- Normals, textures, colors, smoothing groups and lines aren't kept. Unused vertices, and collapsed or
   repeated triangles, are kept.
+- A name is the rest of its line, byte for byte, without the spaces, tabs and form feeds at its ends. So
+  `g a b` is one group, `mtllib a.mtl b.mtl` is one name, and `o#2` names the object `#2`.
+- Names that no triangle has are dropped, but each distinct `mtllib` name is kept, in order.
+- A text STL's solids name its objects if there are two or more, counting empty ones. A facet that's
+  outside every solid has no object.
+- Names change no vertex, triangle or surface, and each is stored once, even if it's of several kinds.
+  With `--no-names`, or with none to keep, the model and the report have no trace of them.
+- An object, and a group of the same name that's in no object, are one part.
+- The `names:` line counts the part with no name too, and says `1 parts` as other lines say
+  `1 triangles`. The size on the `model:` line includes the names, and `saved:` doesn't depend on them.
+- `--part` takes only the spelling that `list` shows, so `\x41` isn't `A`.
 - A face with more than three corners is refused, and so are an unknown OBJ statement and a file with
   no triangles. So is a mesh with more than 715 million vertices or triangles.
 - Lines may end with LF, CR LF or CR. A text STL's statements may share a line, but a solid's name is
