@@ -1,4 +1,4 @@
-// partcoder encode MESH MODEL --tolerance DISTANCE
+// partcoder encode MESH MODEL --tolerance DISTANCE [--quiet]
 // partcoder decode MODEL MESH
 import cli
 import io
@@ -16,6 +16,7 @@ type Command =
 
 data Encode {
   tolerance: Tolerance,  // how far a vertex may move, in the mesh's units
+  quiet: Bool,           // print no report
 }
 
 Command is cli.Cli
@@ -32,16 +33,17 @@ claim never uses files except [io.read, io.is_same_file, io.save]
 data Refused { reason: Text }
 data OutputIsInput {}
 
-fn encode(input: Path, output: Path, tolerance: Tolerance) {
+fn encode(input: Path, output: Path, options: Encode) {
   bytes = read_input(input, output)
   mesh = mesh_file.parse(bytes) catch e { fail Refused { reason: "{e}" } }
-  encoded = codec.encode(mesh, tolerance) catch e {
+  encoded = codec.encode(mesh, options.tolerance) catch e {
     at = "{e.vertex.x} {e.vertex.y} {e.vertex.z}"
     fail Refused { reason: "64-bit floats can't round the vertex at {at} to this tolerance" }
   }
 
   io.save(output, encoded.model)
-  io.with_stdout(print => print(report.text(mesh, bytes.size, tolerance, encoded)))
+  if options.quiet { return }
+  io.with_stdout(print => print(report.text(mesh, bytes.size, options.tolerance, encoded)))
 }
 
 fn decode(input: Path, output: Path) {
@@ -66,7 +68,7 @@ fn read_input(input: Path, output: Path) -> List<u8> {
 fn main() -> u8 {
   command = cli.read<Command>("partcoder") catch e { return cli.report(e) }
   match command {
-    :encode(mesh, model, options) => encode(mesh.path(), model.path(), options.tolerance)
+    :encode(mesh, model, options) => encode(mesh.path(), model.path(), options)
     :decode(model, mesh) => decode(model.path(), mesh.path())
   } catch failure {
     return match failure {

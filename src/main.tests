@@ -24,6 +24,14 @@ test "a mesh comes back rounded, with the same faces" with scenarios {
   })
 }
 
+test "--quiet saves the same model, and prints no report" with scenarios {
+  with_tool(() => {
+    expect run_command("encode corner.obj loud.mpc -t 1").exit_code == 0
+    expect run_command("encode corner.obj quiet.mpc -t 1 --quiet") == CommandResult {}
+    expect read_file_bytes("quiet.mpc") == read_file_bytes("loud.mpc")
+  })
+}
+
 // Two triangles share an edge, but its copies are on either side of a cell's boundary at 0.01.
 const seam = "v 0 0 0\nv 5.755749 0 0\nv 5.755749 5 0\n"
   + "v 5.755751 0 0\nv 9 0 4\nv 5.755751 5 0\nf 1 2 3\nf 4 5 6\n"
