@@ -1,5 +1,6 @@
 // A triangle mesh, as it's read from a file and as it's decoded.
 import vectors { Vec3, vec3 }
+import ./names { Names }
 
 pub type Point = Vec3<F64>
 
@@ -10,7 +11,7 @@ pub type Triangle = [u32; 3]
 pub const max_count = (1 << 31) / 3
 pub type Count = Int where 0 <= it <= max_count
 
-pub data Mesh { vertices: List<Point>, triangles: List<Triangle> }
+pub data Mesh { vertices: List<Point>, triangles: List<Triangle>, names: Names = Names {} }
 
 pub spec fn corners_exist(triangles: [Triangle], vertex_count: Int) -> Bool {
   every t in triangles {
@@ -22,6 +23,7 @@ pub spec fn Mesh.is_valid(self) -> Bool {
   @vertices.size <= max_count
     and @triangles.size <= max_count
     and corners_exist(@triangles, @vertices.size)
+    and @names.are_for(@triangles.size)
 }
 
 // Why a mesh file couldn't be read. Only text formats have line numbers.

@@ -1,8 +1,15 @@
 import vectors { vec3 }
+import ./names { Label, Name, Names }
 
 const square = Mesh {
   vertices: [vec3(0.0, 0.0, 0.0), vec3(1.0, 0.0, 0.0), vec3(1.0, 2.5, 0.0), vec3(0.0, 2.5, 0.0)],
   triangles: [[0, 1, 2], [0, 2, 3]],
+}
+
+fn named_square(names: [Str], labels: [Label]) -> Mesh {
+  var spellings: List<Name> = [[]]
+  for name in names { spellings.push(copy name.bytes) }
+  Mesh { ..square, names: Names { spellings, labels } }
 }
 
 fn facet(corners: [Str]) -> Text {
@@ -48,7 +55,8 @@ test "a facet that's written on one line isn't lost" {
 
 test "nor is a face on a line that ends with a lone CR" {
   corners = "v 0 0 0\nv 1 0 0\nv 1 2.5 0\nv 0 2.5 0\n"
-  expect parse(corners + "f 1 2 3\ng lid\rf 1 3 4\r") == square
+  expect parse(corners + "f 1 2 3\ng lid\rf 1 3 4\r")
+    == named_square(["lid"], [[0, 0, 0], [0, 1, 0]])
 }
 
 table Gap | text: Str {
@@ -66,8 +74,9 @@ fn laid_out(statements: Str, gaps: [Gap]) -> Text {
 }
 
 test "an OBJ file gives all of its mesh, however its lines end" (gaps: [Gap; 12]) {
-  statements = "# a square\n" + obj.format(square).replace("f ", "g side\nf ")
-  expect parse(laid_out(statements, gaps.filter(gap => gap is not :space))) == square
+  statements = "# a square\n" + obj.format(square).utf8_lossy().replace("f ", "g side\nf ")
+  expect parse(laid_out(statements, gaps.filter(gap => gap is not :space)))
+    == named_square(["side"], [[0, 1, 0], [0, 1, 0]])
 }
 
 test "an STL file gives all of its mesh, however it's split into lines" (gaps: [Gap; 18]) {
