@@ -50,7 +50,8 @@ test "every format gives the same mesh, with shared corners joined" {
 test "a facet that's written on one line isn't lost" {
   first = facet(["0 0 0", "1 0 0", "1 2.5 0"])
   second = facet(["0 0 0", "1 2.5 0", "0 2.5 0"]).replace("\n", " ")
-  expect parse("solid a\n{first}endsolid a\nsolid b\n{second}\nendsolid b\n") == square
+  expect parse("solid a\n{first}endsolid a\nsolid b\n{second}\nendsolid b\n")
+    == named_square(["a", "b"], [[1, 0, 0], [2, 0, 0]])
 }
 
 test "nor is a face on a line that ends with a lone CR" {
@@ -91,7 +92,25 @@ test "an STL file gives all of its mesh, however it's split into lines" (gaps: [
     return
   }
 
-  expect mesh == square
+  expect mesh.vertices == square.vertices and mesh.triangles == square.triangles
+  if has_clear_names {
+    expect mesh == named_square(["vertex", "b"], [[1, 0, 0], [2, 0, 0]])
+  }
+}
+
+test "solids name objects if there are two or more, counting empty ones" {
+  first = facet(["0 0 0", "1 0 0", "1 2.5 0"])
+  second = facet(["0 0 0", "1 2.5 0", "0 2.5 0"])
+  expect parse(text_square() + "solid spare\nendsolid")
+    == named_square(["square"], [[1, 0, 0], [1, 0, 0]])
+  expect parse("solid\n{first}endsolid a\nsolid\n{second}endsolid b") == square
+
+  // A facet between solids is in neither.
+  expect parse("solid a\n{first}endsolid\n{second}solid b\nendsolid")
+    == named_square(["a"], [[1, 0, 0], [0, 0, 0]])
+
+  expect parse("solid\n{first.trim()} SOLID \t A solid  #2 \r{second}endsolid")
+    == named_square(["A solid  #2"], [[0, 0, 0], [1, 0, 0]])
 }
 
 test "an STL file that's cut short is refused" {

@@ -3,6 +3,7 @@ import vectors { vec3 }
 import ./mesh {
   Mesh, Point, Problem, Triangle, Unreadable, corners_exist, each_line, max_count, parse_point,
 }
+import ./names { Name, Namer, Names }
 import ./weld { Welder }
 
 const header_size = 84
@@ -34,14 +35,22 @@ fn float_at(input: [u8], at: Int) -> F64 { F32.from_bits(input.load_le32(at)) }
 pub fn parse_text(input: [u8]) -> Mesh fails Unreadable {
   claim if succeeds { result.is_valid() }
 
-  var builder = Builder {}, is_complete = false
+  var builder = Builder {}, is_complete = false, solid_count = 0
   each_line(input, line => {
     var words = line.words(), is_first = true
     while words.next() is some(word) {
       keyword = word.lower_ascii()
       is_complete = keyword == "endsolid"
       match keyword[..] {
-        "solid" | "endsolid" => skip_name(edit words)
+        "solid" => {
+          skip_name(edit words)
+          builder.namer.set(:object, solid_name(line))
+          solid_count += 1
+        }
+        "endsolid" => {
+          skip_name(edit words)
+          builder.namer.set(:object, [])
+        }
         "vertex" => builder.add_corner(parse_point(words.next(), words.next(), words.next()))
         "endfacet" => builder.end_facet()
         "facet" | "outer" | "endloop" => {}
@@ -58,7 +67,17 @@ pub fn parse_text(input: [u8]) -> Mesh fails Unreadable {
     fail Unreadable { line: none, problem: :cut_short }
   }
 
-  builder.finish()
+  // A lone solid's name tells no parts apart.
+  var mesh = builder.finish()
+  if solid_count < 2 { mesh.names = Names {} }
+  mesh
+}
+
+// Other statements may come before the solid's on its line.
+fn solid_name(line: [u8]) -> Name {
+  at = line.words().list().find_where(word => word.equals_no_case_ascii("solid"))
+    else panic("the line starts a solid")
+  if line.words_n(at + 2).get(at + 1) is some(rest) { copy rest.trim() } else { [] }
 }
 
 // A name is the rest of its line. If it takes in only part of a facet, that's short of corners.
@@ -70,6 +89,7 @@ fn skip_name(edit words: ByteWordParts) {
 
 type Builder {
   welder: Welder = Welder(),
+  namer: Namer = Namer(),
   triangles: List<Triangle> = [],
   corners: List<u32> = [],  // Those of the facet that's being read.
 }
@@ -87,7 +107,10 @@ fn Builder.end_facet(edit self) {
   [a, b, c] = @corners else fail Problem.not_a_triangle
   if @triangles.size >= max_count { fail Problem.too_large }
   @triangles.push([a, b, c])
+  @namer.add_triangle()
   @corners.clear()
 }
 
-fn Builder.finish(take self) -> Mesh { Mesh { vertices: @welder.points, triangles: @triangles } }
+fn Builder.finish(take self) -> Mesh {
+  Mesh { vertices: @welder.points, triangles: @triangles, names: @namer.finish() }
+}
