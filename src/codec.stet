@@ -8,6 +8,7 @@ import ./container { Container, Tolerance }
 import ./entropy { Damaged, Decoder, Encoder, Span }
 import ./fidelity { are_reachable, is_faithful, stay_together }
 import ./mesh { Mesh, Point, Triangle }
+import ./name_stream
 import ./patch { Patch, Placed }
 import ./regions
 import ./route { Walker, through_all }
@@ -50,12 +51,13 @@ pub fn encode(mesh: Mesh, tolerance: Tolerance) -> Encoded fails OutOfReach {
   survey = Survey(mesh, tolerance)
   trials = try_surfaces(survey, regions.find(survey.topology, survey.scaled_points))
   triangle_stream = triangles.encode(mesh.triangles, mesh.vertices.size)
-  (model, receipt) = write(survey, triangle_stream, used_patches(trials))
+  coded_names = name_stream.encode(mesh.names)
+  (model, receipt) = write(survey, triangle_stream, used_patches(trials), coded_names)
   if not each_surface_pays(survey, receipt, used_bills(trials)) {
     panic("a surface doesn't save what its bill says")
   }
 
-  size_without_surfaces = write(survey, triangle_stream, []).0.size
+  size_without_surfaces = write(survey, triangle_stream, [], coded_names).0.size
   check_model(model, mesh, tolerance)
   if model.size > size_without_surfaces { panic("the surfaces made the model larger") }
   file = container.unpack(model) catch _ { panic("the model has just been decoded") }
@@ -103,7 +105,12 @@ fn used_bills(trials: [Trial]) -> List<Bill> {
   trials.map(trial => trial.bill).filter(bill => bill.pays())
 }
 
-fn write(survey: Survey, triangle_stream: [u8], patches: [Patch]) -> (List<u8>, Receipt) {
+fn write(
+  survey: Survey,
+  triangle_stream: [u8],
+  patches: [Patch],
+  coded_names: [u8] = [],
+) -> (List<u8>, Receipt) {
   // No point is ever written on a surface that would put it, or a copy of it, out of tolerance.
   proved require every patch in patches { patch.fits(survey) and patch.fits_copies(survey) }
   claim has_seams(result.0, survey.seams)
@@ -139,12 +146,12 @@ fn write(survey: Survey, triangle_stream: [u8], patches: [Patch]) -> (List<u8>, 
     }
   }
 
-  model = pack(survey, triangle_stream, encoder.finish())
+  model = pack(survey, triangle_stream, coded_names, encoder.finish())
   owners = survey.route.points.map(point => owner_of_point[point])
   (model, Receipt { patch_bits, owners, cells, coder })
 }
 
-fn pack(survey: Survey, triangle_stream: [u8], vertex_stream: [u8]) -> List<u8> {
+fn pack(survey: Survey, triangle_stream: [u8], coded_names: [u8], vertex_stream: [u8]) -> List<u8> {
   claim if survey.seams.span_after(Span.whole()).has(vertex_stream) {
     has_seams(result, survey.seams)
   }
@@ -161,6 +168,7 @@ fn pack(survey: Survey, triangle_stream: [u8], vertex_stream: [u8]) -> List<u8> 
     vertex_count: survey.seams.point_of_vertex.size,
     triangle_count: survey.topology.triangles.size,
     triangle_stream,
+    name_stream: coded_names,
     vertex_stream,
   }
 
@@ -201,7 +209,8 @@ pub fn decode(model: [u8]) -> Mesh fails Damaged {
   seams = Seams.read(edit decoder, file.vertex_count)
   points = read_points(edit decoder, seams.join(faces)).map(point => point * file.tolerance)
   if not points.all(point => point.is_finite()) { fail Damaged {} }
-  Mesh { vertices: seams.vertices(points), triangles: faces }
+  names = name_stream.decode(file.name_stream, file.triangle_count)
+  Mesh { vertices: seams.vertices(points), triangles: faces, names }
 }
 
 // Returns the points, measured in tolerances.

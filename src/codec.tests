@@ -1,6 +1,7 @@
 import crc
 import vectors { vec3 }
 import ./mesh { Triangle }
+import ./names { Names }
 import ./parts {
   box_corner, bush, casting, distance, frayed, plain_originals, posed, scanned, turned,
 }
@@ -330,6 +331,25 @@ const first_version: [u8] = embed "../test/mixed_part_v1.mpc"
 
 test "a model from the first version still decodes" {
   expect is_faithful(mixed_part(), decode(first_version), 0.0001)
+}
+
+// Its names change in the middle of surfaces.
+fn named_part() -> Mesh {
+  mesh = mixed_part()
+  names = Names {
+    spellings: [[], ['a'], ['b', 0xff], ['c']],
+    libraries: [3, 1],
+    labels: List.filled_by(mesh.triangles.size, at => [u32(at / 50 % 3), 0, u32(at / 7 % 2)]),
+  }
+
+  Mesh { ..mesh, names }
+}
+
+test "names come back, and change no vertex, triangle or surface" {
+  named = encode(named_part(), 0.0001).model
+  plain = encode(mixed_part(), 0.0001).model
+  expect decode(named) == Mesh { ..decode(plain), names: named_part().names }
+  expect container.pack(Container { ..container.unpack(named), name_stream: [] }) == plain
 }
 
 // A checksum only stops accidents, so this mends it after changing some bytes.

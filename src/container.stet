@@ -1,9 +1,10 @@
 // The outer layout of a model file. Numbers are little-endian, and counts are LEB128 varints.
 //
-//   4 bytes   "MPC" and the version, 1
+//   4 bytes   "MPC" and the version, which is 2 if there are names, and otherwise 1
 //   8 bytes   the tolerance, as a 64-bit float
 //   varints   the numbers of vertices and of triangles
 //   varint    the size of the triangle stream, and then that stream (triangles.stet)
+//   varint    in version 2, the size of the name stream, and then that stream (name_stream.stet)
 //   the rest  the vertex stream (codec.stet)
 //   4 bytes   the CRC-32 of everything before it
 import crc
@@ -14,7 +15,8 @@ import ./mesh { Count }
 
 part proofs/container
 
-const signature: [u8] = ['M', 'P', 'C', 1]
+const plain_signature: [u8] = ['M', 'P', 'C', 1]
+const named_signature: [u8] = ['M', 'P', 'C', 2]
 
 // A range coder can store a regular mesh in almost nothing. So that a tiny forged file can't fill
 // the decoder's memory, the triangle stream is padded with zeros to one byte for this many items.
@@ -27,6 +29,7 @@ pub data Container {
   vertex_count: Count,
   triangle_count: Count,
   triangle_stream: [u8],
+  name_stream: [u8] = [],
   vertex_stream: [u8],
 }
 
@@ -36,15 +39,19 @@ pub spec fn Container.came_from(self, packed: Container) -> Bool {
     and @vertex_count == packed.vertex_count
     and @triangle_count == packed.triangle_count
     and @triangle_stream == packed.triangle_stream + packed.padding()
+    and @name_stream == packed.name_stream
     and @vertex_stream == packed.vertex_stream
 }
 
-pub fn has_signature(bytes: [u8]) -> Bool { bytes.starts_with(signature) }
+pub fn has_signature(bytes: [u8]) -> Bool {
+  bytes.starts_with(plain_signature) or bytes.starts_with(named_signature)
+}
 
 pub fn pack(container: Container) -> List<u8> {
   claim container.is_in(result)
 
-  var bytes = copy signature
+  has_names = not container.name_stream.is_empty()
+  var bytes = copy if has_names { named_signature } else { plain_signature }
   bytes.put_le64(container.tolerance.bits())
   leb128.put(edit bytes, u64(container.vertex_count))
   leb128.put(edit bytes, u64(container.triangle_count))
@@ -55,6 +62,10 @@ pub fn pack(container: Container) -> List<u8> {
     0,
   )
   cursor.put_length_prefixed(edit bytes, padded)
+
+  if has_names {
+    cursor.put_length_prefixed(edit bytes, container.name_stream)
+  }
 
   bytes.extend(container.vertex_stream)
   bytes.put_le32(crc.crc32(0, bytes))
@@ -77,16 +88,20 @@ pub fn unpack(bytes: [u8]) -> Container fails Damaged {
   body = bytes[..bytes.size - 4]
   if bytes.load_le32(body.size) != crc.crc32(0, body) { fail Damaged {} }
 
-  fields = body.strip_prefix(signature) else fail Damaged {}
-  container = read_fields(fields) catch _ { fail Damaged {} }
+  has_names = body.starts_with(named_signature)
+  fields = body.strip_prefix(if has_names { named_signature } else { plain_signature })
+    else fail Damaged {}
+  container = read_fields(fields, has_names) catch _ { fail Damaged {} }
   items = container.vertex_count + container.triangle_count
   if items > max_items_per_byte * container.triangle_stream.size { fail Damaged {} }
   container
 }
 
-fn read_fields(bytes: [u8]) -> Container {
+fn read_fields(bytes: [u8], has_names: Bool) -> Container {
   claim every packed: Container {
-    if bytes == packed.fields() { succeeds and result.came_from(packed) }
+    if bytes == packed.fields() and has_names == packed.has_names() {
+      succeeds and result.came_from(packed)
+    }
   }
 
   var fields = cursor.new(bytes)
@@ -94,5 +109,14 @@ fn read_fields(bytes: [u8]) -> Container {
   vertex_count = Count.of(fields.varint_size()) else fail Damaged {}
   triangle_count = Count.of(fields.varint_size()) else fail Damaged {}
   triangle_stream = fields.length_prefixed()
-  Container { tolerance, vertex_count, triangle_count, triangle_stream, vertex_stream: fields.rest }
+  name_stream: [u8] = if has_names { fields.length_prefixed() } else { [] }
+  if has_names and name_stream.is_empty() { fail Damaged {} }
+  Container {
+    tolerance,
+    vertex_count,
+    triangle_count,
+    triangle_stream,
+    name_stream,
+    vertex_stream: fields.rest,
+  }
 }

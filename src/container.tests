@@ -1,9 +1,10 @@
-fn sample(vertex_count: Count) -> List<u8> {
+fn sample(vertex_count: Count, name_stream: [u8] = []) -> List<u8> {
   pack(Container {
     tolerance: 0.5,
     vertex_count,
     triangle_count: 1,
     triangle_stream: "ab".bytes,
+    name_stream,
     vertex_stream: "cde".bytes,
   })
 }
@@ -20,8 +21,19 @@ test "the layout, worked by hand" {
   expect pack(unpack(bytes)) == bytes
 }
 
+test "the layout with names, which can't be empty" {
+  bytes = sample(3, "xy")
+  expect bytes[..bytes.size - 4]
+    == concat(["MPC", [2], [0, 0, 0, 0, 0, 0, 0xe0, 0x3f], [3, 1, 2], "ab", [2], "xycde"])
+  expect pack(unpack(bytes)) == bytes
+
+  var forged = copy bytes
+  forged[17] = 0
+  expect unpack(with_new_checksum(forged)) fails Damaged {}
+}
+
 test "any flipped bit, and any cut, is noticed" {
-  bytes = sample(3)
+  bytes = sample(3, each("", "xy"))
   for size in 0..bytes.size { expect unpack(bytes[..size]) fails Damaged {} }
   for bit in 0..8 * bytes.size {
     var flipped = copy bytes

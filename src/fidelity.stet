@@ -45,6 +45,7 @@ pub fn is_faithful(original: Mesh, decoded: Mesh, tolerance: Tolerance) -> Bool 
   claim if result { stay_together(original.vertices, decoded.vertices) }
 
   decoded.triangles == original.triangles
+    and decoded.names == original.names
     and decoded.vertices.size == original.vertices.size
     and every i, vertex in original.vertices { is_within(tolerance, vertex, decoded.vertices[i]) }
     and has_no_cracks(original.vertices, decoded.vertices)

@@ -1,4 +1,5 @@
 import vectors { vec3 }
+import ./names { Names }
 
 const original = Mesh {
   vertices: [vec3(0.0, 0.0, 0.0), vec3(9.0, 0.0, 0.0), vec3(0.0, 9.0, 0.0)],
@@ -22,6 +23,14 @@ test "a changed triangle or a lost vertex isn't faithful" {
   expect not is_faithful(original, Mesh { ..original, triangles: [[1, 2, 0]] }, 0.5)
   expect not is_faithful(original, Mesh { ..original, triangles: [] }, 0.5)
   expect not is_faithful(original, Mesh { ..original, vertices: original.vertices[..2] }, 0.5)
+}
+
+test "a lost or changed name isn't faithful" {
+  named = Mesh { ..original, names: Names { spellings: [[], ['a']], labels: [[1, 0, 0]] } }
+  var changed = copy named
+  changed.names.labels[0] = [0, 1, 0]
+  expect is_faithful(named, named, 0.5)
+  expect not is_faithful(named, original, 0.5) and not is_faithful(named, changed, 0.5)
 }
 
 test "copies of a vertex that come apart aren't faithful, though each is within tolerance" {

@@ -1,4 +1,4 @@
-// partcoder encode MESH MODEL --tolerance DISTANCE [--quiet]
+// partcoder encode MESH MODEL --tolerance DISTANCE [--no-names] [--quiet]
 // partcoder decode MODEL MESH
 import cli
 import io
@@ -6,6 +6,7 @@ import system
 import ./codec
 import ./container { Tolerance }
 import ./mesh_file
+import ./names { Names }
 import ./obj
 import ./report
 
@@ -16,6 +17,7 @@ type Command =
 
 data Encode {
   tolerance: Tolerance,  // how far a vertex may move, in the mesh's units
+  no_names: Bool,        // leave out the names of objects, groups and materials
   quiet: Bool,           // print no report
 }
 
@@ -35,7 +37,8 @@ data OutputIsInput {}
 
 fn encode(input: Path, output: Path, options: Encode) {
   bytes = read_input(input, output)
-  mesh = mesh_file.parse(bytes) catch e { fail Refused { reason: "{e}" } }
+  var mesh = mesh_file.parse(bytes) catch e { fail Refused { reason: "{e}" } }
+  if options.no_names { mesh.names = Names {} }
   encoded = codec.encode(mesh, options.tolerance) catch e {
     at = "{e.vertex.x} {e.vertex.y} {e.vertex.z}"
     fail Refused { reason: "64-bit floats can't round the vertex at {at} to this tolerance" }

@@ -161,6 +161,52 @@ test "a triangle whose corners are joined stays, and exact copies aren't counted
   })
 }
 
+const hub = "mtllib shop.mtl\nv 0 0 0\nv 9 0 0\nv 0 9 0\nv 0 0 9\nv 9 9 9\nv 5 -4 2\nv 7 7 7\n"
+  + "f 1 2 3\ng Shim\nf 1 2 4\no Spare\no Stud #2\nusemtl zinc\nf 2 5 4\no Hub\ng bore\n"
+  + "usemtl cast iron\nf 1 3 4\nf 3 5 4\nf 2 3 5\nmtllib shop.mtl\no   Stud #2  \ng\nf 6 5 2\n"
+
+fn with_hub(scene: fn()) {
+  with_tool(() => {
+    write_file("hub.obj", hub)
+    expect run_command("encode hub.obj hub.mpc --tolerance 0.01 --quiet") == CommandResult {}
+    scene()
+  })
+}
+
+fn saved_bytes(path: Str) -> List<u8> { read_file_bytes(path) else panic("it was just saved") }
+
+test "an assembly comes back with its names" with scenarios {
+  with_hub(() => {
+    lines = decoded_lines("hub.mpc")
+    expect lines[0] == "mtllib shop.mtl" and lines[1..8].all(line => line.starts_with("v "))
+    expect lines[8..] == [
+      "f 1 2 3", "g Shim", "f 1 2 4", "o Stud #2", "usemtl zinc", "f 2 5 4", "o Hub", "g bore",
+      "usemtl cast iron", "f 1 3 4", "f 3 5 4", "f 2 3 5", "o Stud #2", "g", "f 6 5 2",
+    ]
+
+    expect not saved_bytes("hub.mpc").contains("Spare")
+    expect saved_bytes("hub.mpc").find_all_bytes("Stud #2").size == 1
+  })
+}
+
+test "--no-names gives the model of a mesh that has none" with scenarios {
+  with_hub(() => {
+    expect report_of("encode hub.obj plain.mpc --tolerance 0.01 --no-names") == """
+      mesh:      7 vertices, 7 triangles, 228 bytes
+      surfaces:  0 found, 0 paid
+      vertices:  0 stored on surfaces, 7 ordinary
+      model:     59 bytes, of which 11 are triangles
+      saved:     0 bytes against ordinary coordinates alone
+
+      """
+
+    bare = hub.lines().filter(line => line.starts_with("v ") or line.starts_with("f "))
+    write_file("bare.obj", bare.join("\n"))
+    expect run_command("encode bare.obj bare.mpc -t 0.01").exit_code == 0
+    expect saved_bytes("plain.mpc") == saved_bytes("bare.mpc")
+  })
+}
+
 test "an input that can't be used exits with 1, and nothing is written" with scenarios {
   with_tool(() => {
     write_file("quad.obj", corner + "f 1 2 3 4\n")

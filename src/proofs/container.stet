@@ -8,6 +8,8 @@ pub spec fn Container.padding(self) -> [u8] {
   repeated_byte(0, max(least - @triangle_stream.size, 0))
 }
 
+spec fn Container.has_names(self) -> Bool { @name_stream.size > 0 }
+
 spec fn Container.fields(self) -> [u8] {
   padded = @triangle_stream + @padding()
   @tolerance.bits().le_bytes()[..]
@@ -15,11 +17,13 @@ spec fn Container.fields(self) -> [u8] {
     + leb128.encoding(@triangle_count)
     + leb128.encoding(padded.size)
     + padded
+    + (if @has_names() { leb128.encoding(@name_stream.size) + @name_stream } else { [] })
     + @vertex_stream
 }
 
 pub spec fn Container.is_in(self, bytes: [u8]) -> Bool {
   if bytes.size < 4 { return false }
   body = bytes[..bytes.size - 4]
+  signature = if @has_names() { named_signature } else { plain_signature }
   body == signature + @fields() and bytes.load_le32(body.size) == crc.crc32(0, body)
 }
