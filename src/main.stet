@@ -1,10 +1,13 @@
 // partcoder encode MESH MODEL --tolerance DISTANCE [--no-names] [--quiet]
 // partcoder decode MODEL MESH
+// partcoder list MODEL
 import cli
 import io
 import system
+import ./assembly
 import ./codec
 import ./container { Tolerance }
+import ./mesh { Mesh }
 import ./mesh_file
 import ./names { Names }
 import ./obj
@@ -13,7 +16,8 @@ import ./report
 // Makes a machined part's mesh smaller, by storing its vertices along its flats, bores and tapers.
 type Command =
   | encode(mesh: cli.File, model: cli.File, Encode)  // turn an OBJ or STL mesh into a model
-  | decode(model: cli.File, mesh: cli.File)          // turn a model into an OBJ mesh
+  | decode(model: cli.File, mesh: cli.File)  // turn a model into an OBJ mesh
+  | list(model: cli.File)  // print each part's count of triangles, and its name
 
 data Encode {
   tolerance: Tolerance,  // how far a vertex may move, in the mesh's units
@@ -50,16 +54,23 @@ fn encode(input: Path, output: Path, options: Encode) {
 }
 
 fn decode(input: Path, output: Path) {
-  model = read_input(input, output)
+  mesh = mesh_of(read_input(input, output))
+  io.save(output, obj.format(mesh))
+}
+
+fn list(input: Path) {
+  mesh = mesh_of(io.read(input))
+  io.with_stdout(print => print(assembly.listing(mesh)))
+}
+
+fn mesh_of(model: [u8]) -> Mesh {
   if not container.has_signature(model) {
     fail Refused { reason: "this isn't a model that this version of partcoder can read" }
   }
 
-  mesh = codec.decode(model) catch _ {
+  codec.decode(model) catch _ {
     fail Refused { reason: "the model is damaged or incomplete" }
   }
-
-  io.save(output, obj.format(mesh))
 }
 
 fn read_input(input: Path, output: Path) -> List<u8> {
@@ -73,6 +84,7 @@ fn main() -> u8 {
   match command {
     :encode(mesh, model, options) => encode(mesh.path(), model.path(), options)
     :decode(model, mesh) => decode(model.path(), mesh.path())
+    :list(model) => list(model.path())
   } catch failure {
     return match failure {
       Refused(e) => io.report(1, "partcoder: {system.unquoted_line(e.reason)}")

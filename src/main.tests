@@ -1,4 +1,5 @@
 // These tests run the real main on a simulated machine.
+import crc
 import server/scenarios {
   CommandResult, check_all_or_nothing, check_concurrent, read_file, read_file_bytes, run_command,
   start_command, write_file,
@@ -186,6 +187,69 @@ test "an assembly comes back with its names" with scenarios {
 
     expect not saved_bytes("hub.mpc").contains("Spare")
     expect saved_bytes("hub.mpc").find_all_bytes("Stud #2").size == 1
+  })
+}
+
+test "list shows the parts in the order of their first triangles" with scenarios {
+  with_hub(() => {
+    expect report_of("list hub.mpc") == "1\t\n1\tShim\n2\tStud #2\n3\tHub\n"
+    expect run_command("encode corner.obj corner.mpc -t 1").exit_code == 0
+    expect report_of("list corner.mpc") == "4\t\n"
+  })
+}
+
+fn solid(name: Str, corners: [Str]) -> Text {
+  vertices = corners.map(place => "vertex {place}\n").join("")
+  "solid{name}\nfacet normal 0 0 0\nouter loop\n{vertices}endloop\nendfacet\nendsolid{name}\n"
+}
+
+fn with_caliper(scene: fn()) {
+  caliper = solid(" Gehäuse", ["0 0 0", "9 0 0", "0 9 0"])
+    + solid(` pad\left`, ["9 0 0", "0 0 9", "0 9 0"])
+    + "solid Spare\nendsolid Spare\n"
+    + solid("", ["0 0 9", "9 9 9", "0 9 0"])
+    + solid(" Gehäuse", ["0 0 0", "0 9 0", "0 0 9"])
+  with_tool(() => {
+    write_file("caliper.stl", caliper)
+    expect run_command("encode caliper.stl caliper.mpc --tolerance 0.01 --quiet")
+      == CommandResult {}
+    scene()
+  })
+}
+
+test "an STL's solids are listed as parts" with scenarios {
+  with_caliper(() => {
+    expect report_of("list caliper.mpc") == "2\tGehäuse\n1\tpad\\x5cleft\n1\t\n"
+  })
+}
+
+// The checksum is mended, as a forger would.
+fn forged(model: [u8], from: [u8], to: [u8]) -> List<u8> {
+  var bytes = model[..model.size - 4].replace(from, to)
+  bytes.put_le32(crc.crc32(0, bytes))
+  bytes
+}
+
+test "list and decode refuse the same models" with scenarios {
+  with_hub(() => {
+    model = saved_bytes("hub.mpc")
+    write_file("renamed.mpc", forged(model, "cast iron", "a v 1 2 3"))
+    expect run_command("list renamed.mpc") == run_command("list hub.mpc")
+
+    damaged = failure(1, "the model is damaged or incomplete")
+    for bytes in [
+      model.replace("Shim", "Slim"),
+      forged(model, "cast iron", "a\nv 1 2 3"),
+      forged(model, "cast iron", "a\rf 1 2 3"),
+      forged(model, model[model.size - 14..model.size - 4], []),  // The vertices are cut short.
+    ] {
+      write_file("bad.mpc", bytes)
+      expect run_command("list bad.mpc") == damaged and run_command("decode bad.mpc out") == damaged
+    }
+
+    expect run_command("list hub.obj") == run_command("decode hub.obj out")
+    expect run_command("list x") == failure(2, "\"x\": no such file or folder")
+    expect read_file_bytes("out") is none
   })
 }
 
