@@ -25,6 +25,7 @@ pub data Encoded {
   near_copy_count: Size,
   size_without_surfaces: Size,
   triangle_stream_size: Size,  // With its padding.
+  names_size: Size,            // What the names added to the model.
 }
 
 pub fn encode(mesh: Mesh, tolerance: Tolerance) -> Encoded fails OutOfReach {
@@ -69,6 +70,7 @@ pub fn encode(mesh: Mesh, tolerance: Tolerance) -> Encoded fails OutOfReach {
     near_copy_count: survey.near_copies.count(),
     size_without_surfaces,
     triangle_stream_size,
+    names_size: model.size - container.pack(Container { ..file, name_stream: [] }).size,
   }
 }
 

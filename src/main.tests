@@ -253,6 +253,21 @@ test "list and decode refuse the same models" with scenarios {
   })
 }
 
+test "the report says what the names added" with scenarios {
+  with_hub(() => {
+    size = saved_bytes("hub.mpc").size
+    expect report_of("encode hub.obj hub.mpc --tolerance 0.01") == """
+      mesh:      7 vertices, 7 triangles, 228 bytes
+      surfaces:  0 found, 0 paid
+      vertices:  0 stored on surfaces, 7 ordinary
+      model:     {size} bytes, of which 11 are triangles
+      names:     4 parts, {size - 59} bytes
+      saved:     0 bytes against ordinary coordinates alone
+
+      """
+  })
+}
+
 test "--no-names gives the model of a mesh that has none" with scenarios {
   with_hub(() => {
     expect report_of("encode hub.obj plain.mpc --tolerance 0.01 --no-names") == """

@@ -1,5 +1,6 @@
 // Says which surfaces paid for their own descriptions.
 import unicode
+import ./assembly
 import ./codec { Encoded }
 import ./container { Tolerance }
 import ./mesh { Mesh, Point }
@@ -88,11 +89,16 @@ fn summary(mesh: Mesh, input_size: Size, encoded: Encoded) -> Text {
     lines.add("joined:    {encoded.near_copy_count} of {vertex_count} vertices, as near copies\n")
   }
 
-  lines + """
+  lines += """
     surfaces:  {encoded.trials.size} found, {paid} paid
     vertices:  {on_surfaces} stored on surfaces, {encoded.point_count - on_surfaces} ordinary
     model:     {size} bytes, of which {encoded.triangle_stream_size} are triangles
-    saved:     {encoded.size_without_surfaces - size} bytes against ordinary coordinates alone
 
     """
+  if not mesh.names.is_empty() {
+    lines.add("names:     {assembly.parts_of(mesh).size} parts, {encoded.names_size} bytes\n")
+  }
+
+  saved = encoded.size_without_surfaces - size
+  lines + "saved:     {saved} bytes against ordinary coordinates alone\n"
 }

@@ -1,5 +1,6 @@
 import vectors { vec3 }
 import ./codec
+import ./names { Names, unnamed }
 import ./parts { bush, casting }
 
 fn report_on(mesh: Mesh) -> Text { text(mesh, 9999, 0.001, codec.encode(mesh, 0.001)) }
@@ -50,4 +51,16 @@ test "each near copy is counted, even if it repeats another, and -0 is exactly 0
   var mesh = casting(1, 1)
   mesh.vertices.extend([0.0, -0.0, 1e-9, 1e-9].map(x => vec3(x, 5.0, 5.0)))
   expect report_on(mesh).contains("\njoined:    2 of 8 vertices, as near copies\n")
+}
+
+test "a library alone counts as names, and names don't change what the surfaces saved" {
+  plain = bush(64)
+  labels = List.filled(plain.triangles.size, unnamed)
+  names = Names { spellings: [[], List.filled(200, u8('a'))], libraries: [1], labels }
+  named = Mesh { ..plain, names }
+  added = codec.encode(named, 0.001).model.size - codec.encode(plain, 0.001).model.size
+
+  (was, now) = (report_on(plain), report_on(named))
+  expect now.lines()[..11] == was.lines()[..11]
+  expect now.lines()[12..] == ["names:     1 parts, {added} bytes", was.lines()[12]]
 }
