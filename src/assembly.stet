@@ -1,6 +1,6 @@
 // The parts of a mesh. A part goes by the number of its name, which is 0 for the one with no name.
-import ./mesh { Mesh }
-import ./names { Label }
+import ./mesh { Mesh, Point, Triangle }
+import ./names { Label, Names }
 
 fn part_of(label: Label) -> u32 {
   [object, group, _] = label
@@ -20,6 +20,11 @@ pub fn listing(mesh: Mesh) -> Text {
   text
 }
 
+// Finds each part by its name as it's listed.
+pub fn parts_by_name(mesh: Mesh) -> Map<List<u8>, u32> {
+  Map.of(parts_of(mesh).keys(), part => (shown(mesh.names.spellings[part]).into_bytes(), part))
+}
+
 // A backslash is escaped too, so that no two names are shown alike.
 fn shown(name: [u8]) -> Text {
   var text = "", at = 0
@@ -35,4 +40,39 @@ fn shown(name: [u8]) -> Text {
   }
 
   text
+}
+
+// Returns these parts' triangles, with their names and just the vertices that they use.
+pub fn take_out(mesh: Mesh, parts: Set<u32>) -> Mesh {
+  chosen = List
+    .filled_by(mesh.triangles.size, at => at)
+    .filter(at => parts.has(part_of(mesh.names.label(at))))
+  faces = chosen.map(at => mesh.triangles[at])
+  (vertices, numbers) = keep_used(mesh.vertices, faces)
+  labels: List<Label> = if mesh.names.is_empty() {
+    []
+  } else {
+    chosen.map(at => mesh.names.labels[at])
+  }
+
+  Mesh {
+    vertices,
+    triangles: faces.map(([a, b, c]) => [numbers[a], numbers[b], numbers[c]]),
+    names: Names { spellings: mesh.names.spellings, libraries: mesh.names.libraries, labels },
+  }
+}
+
+// Returns the vertices that are used, in order, and for each vertex how many of those are before
+// it.
+fn keep_used(vertices: [Point], faces: [Triangle]) -> (List<Point>, List<u32>) {
+  var is_used = List.filled(vertices.size, false)
+  for [a, b, c] in faces { (is_used[a], is_used[b], is_used[c]) = (true, true, true) }
+
+  var kept = List<Point>(), numbers = List<u32>()
+  for at, vertex in vertices {
+    numbers.push(u32(kept.size))
+    if is_used[at] { kept.push(vertex) }
+  }
+
+  (kept, numbers)
 }

@@ -1,5 +1,5 @@
 // partcoder encode MESH MODEL --tolerance DISTANCE [--no-names] [--quiet]
-// partcoder decode MODEL MESH
+// partcoder decode MODEL MESH [--part NAME]...
 // partcoder list MODEL
 import cli
 import io
@@ -16,7 +16,7 @@ import ./report
 // Makes a machined part's mesh smaller, by storing its vertices along its flats, bores and tapers.
 type Command =
   | encode(mesh: cli.File, model: cli.File, Encode)  // turn an OBJ or STL mesh into a model
-  | decode(model: cli.File, mesh: cli.File)  // turn a model into an OBJ mesh
+  | decode(model: cli.File, mesh: cli.File, Decode)  // turn a model into an OBJ mesh
   | list(model: cli.File)  // print each part's count of triangles, and its name
 
 data Encode {
@@ -25,8 +25,13 @@ data Encode {
   quiet: Bool,           // print no report
 }
 
+data Decode {
+  parts: List<cli.AnyText>,  // write only the parts that are named, as `list` shows them
+}
+
 Command is cli.Cli
 Encode is cli.Cli { tolerance as "-t --tolerance DISTANCE" }
+Decode is cli.Cli { parts as "--part NAME" }
 
 // A run never saves over its input, and changes files only by saving one whole.
 claim before io.save(saved, _) {
@@ -53,9 +58,30 @@ fn encode(input: Path, output: Path, options: Encode) {
   io.with_stdout(print => print(report.text(mesh, bytes.size, options.tolerance, encoded)))
 }
 
-fn decode(input: Path, output: Path) {
-  mesh = mesh_of(read_input(input, output))
+fn decode(input: Path, output: Path, options: Decode) {
+  var mesh = mesh_of(read_input(input, output))
+  if not options.parts.is_empty() {
+    mesh = assembly.take_out(mesh, find_parts(mesh, options.parts.map(name => name.text())))
+  }
+
   io.save(output, obj.format(mesh))
+}
+
+fn find_parts(mesh: Mesh, wanted: [Text]) -> Set<u32> {
+  by_name = assembly.parts_by_name(mesh)
+  var parts = Set<u32>(), unknown = List<Text>()
+  for name in wanted {
+    match by_name.get(system.raw_name_bytes(name)) {
+      some(part) => parts.add(part)
+      none => unknown.push("\"{name}\"")
+    }
+  }
+
+  if not unknown.is_empty() {
+    fail Refused { reason: "there's no part named " + unknown.join(" or ") }
+  }
+
+  parts
 }
 
 fn list(input: Path) {
@@ -83,7 +109,7 @@ fn main() -> u8 {
   command = cli.read<Command>("partcoder") catch e { return cli.report(e) }
   match command {
     :encode(mesh, model, options) => encode(mesh.path(), model.path(), options)
-    :decode(model, mesh) => decode(model.path(), mesh.path())
+    :decode(model, mesh, options) => decode(model.path(), mesh.path(), options)
     :list(model) => list(model.path())
   } catch failure {
     return match failure {

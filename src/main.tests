@@ -37,8 +37,8 @@ test "--quiet saves the same model, and prints no report" with scenarios {
 const seam = "v 0 0 0\nv 5.755749 0 0\nv 5.755749 5 0\n"
   + "v 5.755751 0 0\nv 9 0 4\nv 5.755751 5 0\nf 1 2 3\nf 4 5 6\n"
 
-fn decoded_lines(model: Str) -> List<Text> {
-  expect run_command("decode {model} back.obj") == CommandResult {}
+fn decoded_lines(model: Str, options: Str = "") -> List<Text> {
+  expect run_command("decode {model} back.obj {options}") == CommandResult {}
   (read_file("back.obj") else panic("the mesh was just saved")).lines().map(line => "{line}")
 }
 
@@ -220,6 +220,50 @@ fn with_caliper(scene: fn()) {
 test "an STL's solids are listed as parts" with scenarios {
   with_caliper(() => {
     expect report_of("list caliper.mpc") == "2\tGehäuse\n1\tpad\\x5cleft\n1\t\n"
+  })
+}
+
+test "a part comes out with its names, and its vertices are the whole's" with scenarios {
+  with_hub(() => {
+    whole = decoded_lines("hub.mpc")
+    stud = decoded_lines("hub.mpc", "--part 'Stud #2'")
+    expect stud[..5] == ["mtllib shop.mtl", whole[2], whole[4], whole[5], whole[6]]
+    expect stud[5..]
+      == ["o Stud #2", "g Shim", "usemtl zinc", "f 1 3 2", "g", "usemtl cast iron", "f 4 3 1"]
+
+    // The last vertex is in no triangle.
+    expect decoded_lines("hub.mpc", "--part Hub --part 'Stud #2' --part Shim --part Hub --part=")
+      == whole[..7] + whole[8..]
+  })
+}
+
+test "parts are named as list shows them, and keep the model's order" with scenarios {
+  with_caliper(() => {
+    whole = decoded_lines("caliper.mpc")
+    pads = decoded_lines("caliper.mpc", `--part '' --part 'pad\x5cleft'`)
+    expect pads[..4] == whole[1..5]
+    expect pads[4..] == [`o pad\left`, "f 1 3 2", "o", "f 3 4 2"]
+    expect run_command(`decode caliper.mpc out --part 'pad\left' --part 'Geh\xc3\xa4use'`)
+      == failure(1, `there's no part named "pad\left" or "Geh\xc3\xa4use"`)
+  })
+}
+
+test "a name that isn't a part exits with 1, and nothing is written" with scenarios {
+  with_hub(() => {
+    expect run_command("decode hub.mpc none.obj --part Hub --part bore")
+      == failure(1, `there's no part named "bore"`)
+    expect read_file_bytes("none.obj") is none
+  })
+}
+
+test "a part's name may look like an option, or like a file name's escaped byte" with scenarios {
+  with_tool(() => {
+    for name in ["-x", "--help", "--", "\u{10feff}"] {
+      write_file("odd.obj", corner + "o {name}\nf 1 2 3\n")
+      expect run_command("encode odd.obj odd.mpc -t 1").exit_code == 0
+      argument = system.decode_file_name(name)  // This is the form that a real one arrives in.
+      expect decoded_lines("odd.mpc", "--part {argument}")[3..] == ["o {name}", "f 1 2 3"]
+    }
   })
 }
 

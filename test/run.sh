@@ -28,6 +28,14 @@ expect_exit 2 "$PROGRAM" encode part.obj link --tolerance 1
 expect_text err 'would overwrite the input'
 diff part.obj back.obj
 
+# A name needn't be UTF-8, and whatever is listed can be taken out, with the option in any place.
+printf 'v 0 0 0\nv 23 0 0\nv 0 23 0\no -\377\364\217\273\277\nf 1 2 3\n' > named.obj
+expect_exit 0 "$PROGRAM" encode --quiet named.obj named.mpc --tolerance 1
+expect_exit 0 "$PROGRAM" list named.mpc
+printf '1\t-\\xff\364\217\273\277\n' | cmp - out
+expect_exit 0 "$PROGRAM" decode --part "$(cut -f 2 out)" named.mpc named_back.obj
+cmp named.obj named_back.obj
+
 expect_exit 2 "$PROGRAM" decode missing back.obj
 expect_text err 'no such file or folder'
 
