@@ -10,7 +10,6 @@ import ./container { Tolerance }
 import ./mesh { Mesh }
 import ./mesh_file
 import ./names { Names }
-import ./obj
 import ./report
 
 // Makes a machined part's mesh smaller, by storing its vertices along its flats, bores and tapers.
@@ -64,7 +63,7 @@ fn decode(input: Path, output: Path, options: Decode) {
     mesh = assembly.take_out(mesh, find_parts(mesh, options.parts.map(name => name.text())))
   }
 
-  io.save(output, obj.format(mesh))
+  io.save(output, mesh_file.format(mesh))
 }
 
 fn find_parts(mesh: Mesh, wanted: [Text]) -> Set<u32> {

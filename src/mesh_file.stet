@@ -1,4 +1,4 @@
-// Reads a mesh in whichever format it has, going by its contents.
+// Reads a mesh in whichever format it has, going by its contents, and writes one as OBJ.
 import ./mesh { Mesh, Unreadable }
 import ./obj
 import ./stl
@@ -19,4 +19,15 @@ pub fn parse(input: [u8]) -> Mesh fails Unreadable {
 
   if mesh.triangles.is_empty() { fail Unreadable { line: none, problem: :no_triangles } }
   mesh
+}
+
+// A name can put any bytes where a binary STL has its count of facets. If that count suits the
+// file's size, the names would be read as facets, so a blank line is added to change the size.
+pub fn format(mesh: Mesh) -> List<u8> {
+  proved require mesh.is_valid()
+  claim not stl.is_binary(result)
+
+  var text = obj.format(mesh)
+  if stl.is_binary(text) { text.push('\n') }
+  text
 }

@@ -146,3 +146,15 @@ test "a file with no triangles is refused" {
     ..,
   }
 }
+
+test "a name can't make an OBJ file pass for a binary STL" {
+  var mesh = named_square(["a"], [[0, 0, 0], [0, 0, 0]])
+  mesh.names.libraries = [1]
+  expect format(mesh) == obj.format(mesh)
+
+  var name = List.filled(84 + 3 * 50 - obj.format(mesh).size + 1, u8('a'))
+  name.store_le32(80 - "mtllib ".size, 3)
+  mesh.names.spellings[1] = name
+  expect parse(obj.format(mesh)).triangles.size == 3
+  expect parse(format(mesh)) == mesh
+}
