@@ -1,5 +1,7 @@
 #!/usr/bin/env python3
 """Runs the built program, $PROGRAM, on large parts, and checks the rules with code of its own."""
+import collections
+import filecmp
 import math
 import os
 import random
@@ -100,6 +102,59 @@ def check_crowd(width):
     print(f"crowd {width} wide:", re.search(r"^joined: .*", report, re.M)[0])
 
 
+def run(*arguments):
+    return subprocess.run([PROGRAM, *arguments], check=True, capture_output=True, text=True, timeout=60).stdout
+
+
+def read_named(path):
+    """Returns each triangle's object, group and material, and where its corners are."""
+    names, vertices, triangles = {"o": "", "g": "", "usemtl": ""}, [], []
+    with open(path) as file:
+        for line in file:
+            keyword, _, rest = line.rstrip("\n").partition(" ")
+            if keyword == "v":
+                vertices.append(rest)
+            elif keyword == "f":
+                triangles.append((*names.values(), *(vertices[int(n) - 1] for n in rest.split())))
+            else:
+                names[keyword] = rest
+    return triangles
+
+
+def check_assembly(part_count):
+    """A million triangles, in parts that each come twice, with a new material every third face."""
+    vertices, faces = read_sample("flange", 16)
+    labels = [(f"stud {at * 2 * part_count // len(faces) % part_count}", "", f"zinc {at // 3 % 2}")
+              for at in range(len(faces))]
+    write_input(vertices, (f"o {o}\nusemtl {m}\n{face}" for (o, _, m), face in zip(labels, faces)))
+    report = run("encode", "in.obj", "model", "--tolerance", "0.001")
+    added = int(re.search(rf"^names: +{part_count} parts, (\d+) bytes", report, re.M)[1])
+    print(f"assembly: {part_count} parts' names in {added} bytes")
+    assert added < 16 * part_count
+
+    counts = collections.Counter(label[0] for label in labels)
+    assert run("list", "model") == "".join(f"{count}\t{name}\n" for name, count in counts.items())
+
+    run("decode", "model", "out.obj")
+    whole = read_named("out.obj")
+    assert [triangle[:3] for triangle in whole] == labels, "the names changed"
+
+    wanted = set(list(counts)[::20])
+    run("decode", "model", "out.obj", *(f"--part={name}" for name in wanted))
+    assert read_named("out.obj") == [triangle for triangle in whole if triangle[0] in wanted]
+
+
+def check_long_name():
+    """Copying or comparing the object's name for each face would time out."""
+    name = "x" * 4_000_000
+    faces = [f"o {name}\n"] + ["g a\nf 1 2 3\ng b\nf 1 2 3\n"] * 100_000
+    write_input([(0, 0, 0), (23, 0, 0), (0, 23, 0)], faces)
+    run("encode", "in.obj", "model", "--tolerance", "1")
+    assert run("list", "model") == f"200000\t{name}\n"
+    run("decode", "model", "out.obj")
+    assert filecmp.cmp("in.obj", "out.obj", shallow=False)
+
+
 check("flange", 1, 0.01, min_saved_share=0.45)
 check("flange", 16, 0.001, min_saved_share=0.2)  # A million triangles.
 check("scan", 4, 0.01, min_saved_share=0.2)
@@ -108,3 +163,5 @@ check("casting", 3, 0.01, min_saved_share=0)
 check_frayed("flange", 4, 0.01)
 check_crowd(0.001)  # One original, with half a million near copies.
 check_crowd(0.2)  # As many originals as copies.
+check_assembly(100_000)
+check_long_name()
