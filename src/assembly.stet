@@ -1,5 +1,5 @@
 // The parts of a mesh. A part goes by the number of its name, which is 0 for the one with no name.
-import ./mesh { Mesh, Point, Triangle }
+import ./mesh { Mesh, Point, Triangle, corners_exist, max_count }
 import ./names { Label, Names }
 
 fn part_of(label: Label) -> u32 {
@@ -44,6 +44,9 @@ fn shown(name: [u8]) -> Text {
 
 // Returns these parts' triangles, with their names and just the vertices that they use.
 pub fn take_out(mesh: Mesh, parts: Set<u32>) -> Mesh {
+  proved require mesh.is_valid()
+  claim result.is_valid()
+
   chosen = List
     .filled_by(mesh.triangles.size, at => at)
     .filter(at => parts.has(part_of(mesh.names.label(at))))
@@ -65,11 +68,32 @@ pub fn take_out(mesh: Mesh, parts: Set<u32>) -> Mesh {
 // Returns the vertices that are used, in order, and for each vertex how many of those are before
 // it.
 fn keep_used(vertices: [Point], faces: [Triangle]) -> (List<Point>, List<u32>) {
+  proved require vertices.size <= max_count and corners_exist(faces, vertices.size)
+  claim result.0.size <= vertices.size and result.1.size == vertices.size
+  claim every face in faces {
+    every corner in face {
+      result.1[corner] < result.0.size and identical(result.0[result.1[corner]], vertices[corner])
+    }
+  }
+
   var is_used = List.filled(vertices.size, false)
-  for [a, b, c] in faces { (is_used[a], is_used[b], is_used[c]) = (true, true, true) }
+  for at, [a, b, c] in faces {
+    invariant every face in faces[..at] {
+      is_used[face[0]] and is_used[face[1]] and is_used[face[2]]
+    }
+
+    (is_used[a], is_used[b], is_used[c]) = (true, true, true)
+  }
 
   var kept = List<Point>(), numbers = List<u32>()
   for at, vertex in vertices {
+    invariant kept.size <= at and numbers.size == at
+    invariant every earlier in 0..at {
+      if is_used[earlier] {
+        numbers[earlier] < kept.size and identical(kept[numbers[earlier]], vertices[earlier])
+      }
+    }
+
     numbers.push(u32(kept.size))
     if is_used[at] { kept.push(vertex) }
   }

@@ -89,6 +89,8 @@ fn list(input: Path) {
 }
 
 fn mesh_of(model: [u8]) -> Mesh {
+  claim if succeeds { result.is_valid() }
+
   if not container.has_signature(model) {
     fail Refused { reason: "this isn't a model that this version of partcoder can read" }
   }

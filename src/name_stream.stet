@@ -7,7 +7,7 @@ import cursor { Cursor }
 import leb128
 import ./entropy { Counts, Damaged, Decoder, Encoder, number_lengths, put_number }
 import ./mesh { Count }
-import ./names { Label, Name, Names, unnamed }
+import ./names { Label, Name, Names, are_numbered, names_exist, unnamed }
 
 pub fn encode(names: Names) -> List<u8> {
   var bytes = List<u8>()
@@ -18,6 +18,9 @@ pub fn encode(names: Names) -> List<u8> {
 }
 
 pub fn decode(bytes: [u8], triangle_count: Count) -> Names fails Damaged {
+  claim never panics
+  claim if succeeds { result.are_for(triangle_count) }
+
   if bytes.is_empty() { return Names {} }
   var fields = cursor.new(bytes)
   spellings = read_spellings(edit fields) catch _ { fail Damaged {} }
@@ -32,6 +35,8 @@ fn put_spellings(edit bytes: List<u8>, spellings: [Name]) {
 }
 
 fn read_spellings(edit fields: Cursor) -> List<Name> {
+  claim if succeeds { are_numbered(result) }
+
   var spellings = Set<Name>.of([[]])
   for _ in 0..fields.varint_size() {
     name = Name.of(copy fields.length_prefixed()) else fail Damaged {}
@@ -47,6 +52,10 @@ fn put_libraries(edit bytes: List<u8>, libraries: [u32]) {
 }
 
 fn read_libraries(edit fields: Cursor, name_count: Size) -> List<u32> {
+  claim if succeeds {
+    every library in result { 0 < library < name_count }
+  }
+
   var libraries = Set<u32>()
   for _ in 0..fields.varint_size() {
     library = name_number(fields.varint_size(), name_count)
@@ -71,6 +80,11 @@ fn encode_labels(labels: [Label]) -> List<u8> {
 }
 
 fn decode_labels(bytes: [u8], count: Count, name_count: Size) -> List<Label> fails Damaged {
+  claim never panics
+  claim if succeeds {
+    result.size == count and every label in result { names_exist(label, name_count) }
+  }
+
   var decoder = Decoder(bytes), lengths = Counts(3, number_lengths)
   var labels = List<Label>(), label = unnamed
   for _ in 0..count {

@@ -28,17 +28,21 @@ pub fn Names.label(self, triangle: Size) -> Label {
   if @is_empty() { unnamed } else { @labels[triangle] }
 }
 
-pub spec fn names_exist(labels: [Label], name_count: Int) -> Bool {
-  every label in labels {
-    label[0] < name_count and label[1] < name_count and label[2] < name_count
+pub spec fn names_exist(label: Label, name_count: Int) -> Bool {
+  label[0] < name_count and label[1] < name_count and label[2] < name_count
+}
+
+// The empty name comes first, and no name comes twice.
+pub spec fn are_numbered(spellings: [Name]) -> Bool {
+  spellings.size > 0 and spellings[0].size == 0 and every i in 0..spellings.size {
+    every j in 0..i { spellings[i] != spellings[j] }
   }
 }
 
 pub spec fn Names.are_for(self, triangle_count: Int) -> Bool {
-  @spellings.size > 0
-    and @spellings[0].is_empty()
+  are_numbered(@spellings)
     and @labels.size == (if @is_empty() { 0 } else { triangle_count })
-    and names_exist(@labels, @spellings.size)
+    and every label in @labels { names_exist(label, @spellings.size) }
     and every library in @libraries { 0 < library < @spellings.size }
 }
 
@@ -50,6 +54,10 @@ pub type Namer {
   latest: Label = unnamed,
   unused: [Name?; 3] = [none, none, none],  // A name gets no number until a triangle has it.
 }
+  claim @spellings.size > 0 and @spellings.key_at(0).size == 0
+  claim names_exist(@latest, @spellings.size)
+  claim every label in @labels { names_exist(label, @spellings.size) }
+  claim every library in @libraries { 0 < library < @spellings.size }
 
 pub fn Namer.new() -> Namer { Namer {} }
 
@@ -60,6 +68,8 @@ pub fn Namer.add_library(edit self, name: Name) {
 }
 
 pub fn Namer.add_triangle(edit self) {
+  claim @labels.size == old @labels.size + 1
+
   for kind in 0..3 {
     if @unused[kind].take() is some(name) { @latest[kind] = @number(name) }
   }
@@ -73,6 +83,8 @@ fn Namer.number(edit self, name: Name) -> u32 {
 }
 
 pub fn Namer.finish(take self) -> Names {
+  claim result.are_for(old @labels.size)
+
   if @spellings.size == 1 { return Names {} }
   Namer { spellings, libraries, labels, .. } = take self
   Names { spellings: spellings.into_list(), libraries: libraries.into_list(), labels }

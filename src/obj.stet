@@ -28,9 +28,9 @@ fn parse_line(
   edit namer: Namer,
 ) {
   proved require vertices.size <= max_count and triangles.size <= max_count
-  proved require corners_exist(triangles, vertices.size)
+  proved require corners_exist(triangles, vertices.size) and namer.labels.size == triangles.size
   claim vertices.size <= max_count and triangles.size <= max_count
-  claim corners_exist(triangles, vertices.size)
+  claim corners_exist(triangles, vertices.size) and namer.labels.size == triangles.size
 
   var words = line.cut('#').0.words()
   keyword = words.next() else return

@@ -94,7 +94,7 @@ type Builder {
   corners: List<u32> = [],  // Those of the facet that's being read.
 }
   claim @welder.points.size <= max_count and @triangles.size <= max_count
-  claim corners_exist(@triangles, @welder.points.size)
+  claim corners_exist(@triangles, @welder.points.size) and @namer.labels.size == @triangles.size
   claim every corner in @corners { corner < @welder.points.size }
 
 fn Builder.add_corner(edit self, corner: Point) {
