@@ -7,6 +7,11 @@ fn part_of(label: Label) -> u32 {
   if object != 0 { object } else { group }
 }
 
+// The numbers of these parts' triangles, up to `end`.
+spec fn triangles_in(mesh: Mesh, parts: Set<u32>, end: Int) -> [Int] {
+  range_list(0, end).filter(at => parts.has(part_of(mesh.names.label(at))))
+}
+
 // Returns each part's count of triangles, in the order of their first triangles.
 pub fn parts_of(mesh: Mesh) -> Map<u32, Int> {
   var counts = Map<u32, Int>()
@@ -46,10 +51,25 @@ fn shown(name: [u8]) -> Text {
 pub fn take_out(mesh: Mesh, parts: Set<u32>) -> Mesh {
   proved require mesh.is_valid()
   claim result.is_valid()
+  claim result.names.spellings == mesh.names.spellings
+  claim result.names.libraries == mesh.names.libraries
 
-  chosen = List
-    .filled_by(mesh.triangles.size, at => at)
-    .filter(at => parts.has(part_of(mesh.names.label(at))))
+  // Each of their triangles comes once, with its names, and its corners exactly where they were.
+  spec wanted = triangles_in(mesh, parts, mesh.triangles.size)
+  claim result.triangles.size == wanted.size
+  claim every now, was in wanted {
+    result.names.label(now) == mesh.names.label(was) and every k in 0..3 {
+      identical(result.vertices[result.triangles[now][k]], mesh.vertices[mesh.triangles[was][k]])
+    }
+  }
+
+  var chosen = List<Size>()
+  for at in 0..mesh.triangles.size {
+    invariant chosen == triangles_in(mesh, parts, at)
+
+    if parts.has(part_of(mesh.names.label(at))) { chosen.push(at) }
+  }
+
   faces = chosen.map(at => mesh.triangles[at])
   (vertices, numbers) = keep_used(mesh.vertices, faces)
   labels: List<Label> = if mesh.names.is_empty() {

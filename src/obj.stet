@@ -92,6 +92,12 @@ pub fn format(mesh: Mesh) -> List<u8> {
 }
 
 fn add_name(edit text: List<u8>, keyword: Str, name: Name) {
+  // Whatever is in a name, it stays on its keyword's line, so it can't add a vertex or a face.
+  spec start = old text.size + keyword.size
+  claim text.size > start and text[..start] == old text + keyword.bytes
+  claim text[text.size - 1] == '\n'
+  claim every byte in text[start..text.size - 1] { byte != '\n' and byte != '\r' }
+
   text.extend(keyword)
   if not name.is_empty() { text.push(' ') }
   text.extend(name)
