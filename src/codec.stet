@@ -9,6 +9,7 @@ import ./entropy { Damaged, Decoder, Encoder, Span }
 import ./fidelity { are_reachable, is_faithful, stay_together }
 import ./mesh { Mesh, Point, Triangle }
 import ./name_stream
+import ./names { Names }
 import ./patch { Patch, Placed }
 import ./regions
 import ./route { Walker, through_all }
@@ -77,7 +78,9 @@ pub fn encode(mesh: Mesh, tolerance: Tolerance) -> Encoded fails OutOfReach {
 fn check_model(model: [u8], mesh: Mesh, tolerance: Tolerance) {
   // This much is proved of every model before it's checked.
   proved require if decode(model) returns decoded {
-    decoded.triangles == mesh.triangles and stay_together(mesh.vertices, decoded.vertices)
+    decoded.triangles == mesh.triangles
+      and decoded.names == mesh.names
+      and stay_together(mesh.vertices, decoded.vertices)
   }
 
   decoded = decode(model) catch _ { panic("the encoder wrote a model that doesn't decode") }
@@ -99,6 +102,11 @@ spec fn has_seams(model: [u8], seams: Seams) -> Bool {
     and seams.span_after(Span.whole()).has(file.vertex_stream)
 }
 
+// Its name stream is these bytes.
+spec fn has_name_stream(model: [u8], coded_names: [u8]) -> Bool {
+  container.unpack(model) returns file and file.name_stream == coded_names
+}
+
 fn used_patches(trials: [Trial]) -> List<Patch> {
   trials.filter_map(trial => if trial.bill.pays() { trial.patch } else { none })
 }
@@ -115,7 +123,7 @@ fn write(
 ) -> (List<u8>, Receipt) {
   // No point is ever written on a surface that would put it, or a copy of it, out of tolerance.
   proved require every patch in patches { patch.fits(survey) and patch.fits_copies(survey) }
-  claim has_seams(result.0, survey.seams)
+  claim has_seams(result.0, survey.seams) and has_name_stream(result.0, coded_names)
   claim every mesh: Mesh {
     if survey.is_of(mesh)
         and triangles.spells(triangle_stream, mesh.triangles, mesh.vertices.size) {
@@ -154,6 +162,7 @@ fn write(
 }
 
 fn pack(survey: Survey, triangle_stream: [u8], coded_names: [u8], vertex_stream: [u8]) -> List<u8> {
+  claim has_name_stream(result, coded_names)
   claim if survey.seams.span_after(Span.whole()).has(vertex_stream) {
     has_seams(result, survey.seams)
   }
@@ -203,6 +212,15 @@ pub fn decode(model: [u8]) -> Mesh fails Damaged {
 
   claim every seams: Seams {
     if succeeds and has_seams(model, seams) { seams.are_closed_in(result.vertices) }
+  }
+
+  claim every put: Names {
+    if succeeds
+        and container.unpack(model) returns packed
+        and put.are_for(packed.triangle_count)
+        and name_stream.spells(packed.name_stream, put) {
+      result.names == put
+    }
   }
 
   file = container.unpack(model)

@@ -1,7 +1,6 @@
 import crc
 import vectors { vec3 }
 import ./mesh { Triangle }
-import ./names { Names }
 import ./parts {
   box_corner, bush, casting, distance, frayed, plain_originals, posed, scanned, turned,
 }

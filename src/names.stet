@@ -32,6 +32,12 @@ pub spec fn names_exist(label: Label, name_count: Int) -> Bool {
   label[0] < name_count and label[1] < name_count and label[2] < name_count
 }
 
+pub spec fn are_libraries(libraries: [u32], name_count: Int) -> Bool {
+  every i, library in libraries {
+    0 < library < name_count and every j in 0..i { libraries[j] != library }
+  }
+}
+
 // The empty name comes first, and no name comes twice.
 pub spec fn are_numbered(spellings: [Name]) -> Bool {
   spellings.size > 0 and spellings[0].size == 0 and every i in 0..spellings.size {
@@ -43,7 +49,7 @@ pub spec fn Names.are_for(self, triangle_count: Int) -> Bool {
   are_numbered(@spellings)
     and @labels.size == (if @is_empty() { 0 } else { triangle_count })
     and every label in @labels { names_exist(label, @spellings.size) }
-    and every library in @libraries { 0 < library < @spellings.size }
+    and are_libraries(@libraries, @spellings.size)
 }
 
 // Gathers the names while a file is read. Each triangle gets the latest name of each kind.
