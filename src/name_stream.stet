@@ -45,11 +45,7 @@ fn put_spellings(edit bytes: List<u8>, spellings: [Name]) {
   claim bytes == old bytes + spellings_table(spellings)
 
   leb128.put(edit bytes, u64(spellings.size - 1))
-  for at in 1..spellings.size {
-    invariant bytes + spellings_from(spellings, at) == old bytes + spellings_table(spellings)
-
-    cursor.put_length_prefixed(edit bytes, spellings[at])
-  }
+  for at in 1..spellings.size { cursor.put_length_prefixed(edit bytes, spellings[at]) }
 }
 
 fn read_spellings(edit fields: Cursor) -> List<Name> {
@@ -84,11 +80,7 @@ fn put_libraries(edit bytes: List<u8>, libraries: [u32]) {
   claim bytes == old bytes + libraries_table(libraries)
 
   leb128.put(edit bytes, u64(libraries.size))
-  for at, library in libraries {
-    invariant bytes + libraries_from(libraries, at) == old bytes + libraries_table(libraries)
-
-    leb128.put(edit bytes, library)
-  }
+  for library in libraries { leb128.put(edit bytes, library) }
 }
 
 fn read_libraries(edit fields: Cursor, name_count: Size) -> List<u32> {
