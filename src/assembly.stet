@@ -14,12 +14,19 @@ spec fn triangles_in(mesh: Mesh, parts: Set<u32>, end: Int) -> [Int] {
 
 // Returns each part's count of triangles, in the order of their first triangles.
 pub fn parts_of(mesh: Mesh) -> Map<u32, Int> {
+  proved require mesh.is_valid()
+  claim never panics
+  claim every part, _ in result { part < mesh.names.spellings.size }
+
   var counts = Map<u32, Int>()
   for at in 0..mesh.triangles.size { counts.increment(part_of(mesh.names.label(at))) }
   counts
 }
 
 pub fn listing(mesh: Mesh) -> Text {
+  proved require mesh.is_valid()
+  claim never panics
+
   var text = ""
   for part, count in parts_of(mesh) { text.add("{count}\t{shown(mesh.names.spellings[part])}\n") }
   text
@@ -27,6 +34,9 @@ pub fn listing(mesh: Mesh) -> Text {
 
 // Finds each part by its name as it's listed.
 pub fn parts_by_name(mesh: Mesh) -> Map<List<u8>, u32> {
+  proved require mesh.is_valid()
+  claim never panics
+
   Map.of(parts_of(mesh).keys(), part => (shown(mesh.names.spellings[part]).into_bytes(), part))
 }
 
@@ -50,6 +60,7 @@ fn shown(name: [u8]) -> Text {
 // Returns these parts' triangles, with their names and just the vertices that they use.
 pub fn take_out(mesh: Mesh, parts: Set<u32>) -> Mesh {
   proved require mesh.is_valid()
+  claim never panics
   claim result.is_valid()
   claim result.names.spellings == mesh.names.spellings
   claim result.names.libraries == mesh.names.libraries

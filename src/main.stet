@@ -67,6 +67,8 @@ fn decode(input: Path, output: Path, options: Decode) {
 }
 
 fn find_parts(mesh: Mesh, wanted: [Text]) -> Set<u32> {
+  proved require mesh.is_valid()
+
   by_name = assembly.parts_by_name(mesh)
   var parts = Set<u32>(), unknown = List<Text>()
   for name in wanted {

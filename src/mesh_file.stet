@@ -25,6 +25,7 @@ pub fn parse(input: [u8]) -> Mesh fails Unreadable {
 // file's size, the names would be read as facets, so a blank line is added to change the size.
 pub fn format(mesh: Mesh) -> List<u8> {
   proved require mesh.is_valid()
+  claim never panics
   claim not stl.is_binary(result)
 
   var text = obj.format(mesh)

@@ -13,6 +13,8 @@ const headings: List<Text> = [
 ]
 
 pub fn text(mesh: Mesh, input_size: Size, tolerance: Tolerance, encoded: Encoded) -> Text {
+  proved require mesh.is_valid()
+
   surfaces = if encoded.trials.is_empty() { "" } else { table_of(encoded.trials, tolerance) + "\n" }
   surfaces + summary(mesh, input_size, encoded)
 }
@@ -78,6 +80,8 @@ fn decimal(number: F64, places: Int) -> Text {
 }
 
 fn summary(mesh: Mesh, input_size: Size, encoded: Encoded) -> Text {
+  proved require mesh.is_valid()
+
   paid = encoded.trials.count(trial => trial.bill.pays())
   on_surfaces =
     encoded.trials.sum(trial => if trial.bill.pays() { trial.patch.stored_count() } else { 0 })
