@@ -297,6 +297,16 @@ test "list and decode refuse the same models" with scenarios {
   })
 }
 
+// Models that people have downloaded have to stay readable, so this file is never made again.
+const second_version: [u8] = embed "../test/hub_v2.mpc"
+
+test "a model from the second version still decodes" with scenarios {
+  with_hub(() => {
+    write_file("kept.mpc", second_version)
+    expect decoded_lines("kept.mpc") == decoded_lines("hub.mpc")
+  })
+}
+
 test "the report says what the names added" with scenarios {
   with_hub(() => {
     size = saved_bytes("hub.mpc").size
