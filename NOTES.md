@@ -1,7 +1,10 @@
 # Notes
 
 ## Open questions about the spec
-None.
+- Should `decode` protect other programs from odd names? They're written byte for byte, and only LF and
+  CR end a line here. But some OBJ readers join a line that ends in a backslash to the next one, and so
+  would lose the face after `o pad\`. One that ends lines at a form feed, or at another such character
+  inside a name, could find a statement there.
 
 ## Rules that must always hold
 1. No vertex, joined or not, comes back further from where it was in my file than the tolerance that I
@@ -48,6 +51,7 @@ None.
 - The `names:` line counts the part with no name too, and says `1 parts` as other lines say
   `1 triangles`. The size on the `model:` line includes the names, and `saved:` doesn't depend on them.
 - `--part` takes only the spelling that `list` shows, so `\x41` isn't `A`.
+- If a name's bytes would make a decoded OBJ pass for a binary STL, the file ends with a blank line.
 - A face with more than three corners is refused, and so are an unknown OBJ statement and a file with
   no triangles. So is a mesh with more than 715 million vertices or triangles.
 - Lines may end with LF, CR LF or CR. A text STL's statements may share a line, but a solid's name is

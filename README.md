@@ -13,7 +13,8 @@ Build it with `stet build -o tmp/partcoder`, and try it on a sample part:
 
 `encode` reads an OBJ or STL (binary or text) triangle mesh, and `decode` always writes OBJ. The
 tolerance is how far a vertex may move, in the mesh's units. The exit code is 1 for a mesh or a model
-that can't be used, and 2 for a wrong command line or a file that can't be read or written.
+that can't be used or a part that isn't there, and 2 for a wrong command line or a file that can't be
+read or written.
 
 Triangles keep their order and the order of their corners. But a sliver, at most two tolerances wide
 at its narrowest, can come back flat or facing the other way. If that matters, choose a tolerance
@@ -26,7 +27,7 @@ exactly the same place as its original, within tolerance of where it was itself.
 A real gap that small is closed too. And a seam whose ends aren't joined is rounded separately on each
 side, so it can still open by two tolerances. If your exporter leaves such seams, weld the mesh first.
 
-`encode` prints a report, which is shortened here:
+`encode` prints a report, unless it's given `--quiet`. It's shortened here:
 
     surface   paid  triangles  vertices  description  positions  ordinary  saved  dimensions
     cone      yes         192       192          436        554      4675   3685  radius 28 at (0, 0, 10), …
@@ -40,7 +41,8 @@ side, so it can still open by two tolerances. If your exporter leaves such seams
     saved:     2749 bytes against ordinary coordinates alone
 
 The `vertices:` line counts originals only. If any copies aren't exactly where their originals are, a
-line after `mesh:` counts them, as in `joined:    2 of 6 vertices, as near copies`.
+line after `mesh:` counts them, as in `joined:    2 of 6 vertices, as near copies`. If any names
+are kept, a line after `model:` says what they added to it, as in `names:     4 parts, 73 bytes`.
 
 | Column | What it is |
 |-|-|
@@ -52,7 +54,24 @@ line after `mesh:` counts them, as in `joined:    2 of 6 vertices, as near copie
 
 On one core, a million triangles take 3 to 4 seconds and 300 MB to encode, or up to about 15 seconds
 if they're all rough casting. Three million vertices that crowd into one spot take up to about 8
-seconds and 1 GB. A million triangles take under a second to decode.
+seconds and 1 GB. A million triangles take under a second to decode or list, even in 100,000 parts.
+
+## Names and parts
+A model keeps each triangle's object, group and material, from the latest `o`, `g` and `usemtl` lines
+above its face, and the `mtllib` names, whose files are never opened. In a text STL with two or more
+solids, each solid is an object. `decode` writes them all back. To keep them private, give `encode`
+the option `--no-names`. A model with names can't be read by a partcoder from before it had them.
+
+A triangle's *part* is named by its object, or by its group if it has no object. Triangles with neither
+form a part whose name is empty.
+
+    tmp/partcoder list hub.mpc
+    tmp/partcoder decode hub.mpc studs.obj --part 'Stud #1' --part 'Stud #2'
+
+`list` prints each part's count of triangles, a tab and its name, in the order of their first
+triangles. It shows a backslash, an ASCII control or a byte that isn't valid UTF-8 as `\x` and two hex
+digits. `--part` takes a name as it's shown there, or `''` for the empty one. It writes every `mtllib`
+line, but just those parts' triangles and the vertices that they use, in the model's order.
 
 ## What's proved, checked and tested
 The proofs and checks start from the mesh as it was read. That a file is read rightly is only tested.
@@ -70,20 +89,28 @@ The proofs and checks start from the mesh as it was read. That a file is read ri
 - *Triangles and cracks.* If a model that the encoder wrote decodes at all, it has the same triangles,
   in the same order and with the same corners. It has as many vertices, those that were in exactly one
   place still are, and each copy is where its original is. That it does decode is checked on every run.
+- *Names.* If a model that the encoder wrote decodes at all, it has the same libraries, and each triangle
+  has the same object, group and material. Putting those in the right places in the OBJ is only tested.
+- *Parts.* Taking parts out gives just their triangles, once each and in order, with the names that they
+  have in the whole, and each corner exactly where the whole has it. Which part a triangle is in, and
+  which part an option names, are only tested.
 - *Reading back.* The range coder reads back each symbol, number and run of bits that it wrote, given
   the same counts and context. The triangle coder accepts any triangles whose corners exist, and reads
   them back. So do the file's layout and the list of which vertices are copies. A cell's difference
   from its prediction always fits, and leads back to the cell, even where an angle wraps round.
 - *Forged files.* No file crashes the decoder or keeps it going forever, unless memory runs out. None
   decodes to a triangle with a missing corner, or to more than 1,024 vertices and triangles for each of
-  its bytes. That limit is loose: a forged file of 100 KB can take 4 GB of memory.
+  its bytes. That limit is loose: a forged file of 100 KB can take 4 GB of memory, or far more if
+  it has a long name to be written before every face. Listing its parts or taking them out can't crash
+  either. A name stays on its keyword's line, with no CR or LF in it, and can't make the OBJ pass for a
+  binary STL, so it adds no vertex or face.
 - *Saving.* A run saves only to a path that it has found to be a different file from its input.
 
 **Checked on every run.** `encode` stops, and saves nothing, unless all of these hold. It's proved that
 it returns no model without passing the first two.
 - The model decodes, every vertex is within tolerance, exact copies are together, and the triangles
-  are identical. This is what covers the rest of the vertex stream, which isn't proved to read back:
-  each surface's dimensions, the walk over its triangles, and the sequence of cells.
+  and names are identical. This is what covers the rest of the vertex stream, which isn't proved to read
+  back: each surface's dimensions, the walk over its triangles, and the sequence of cells.
 - Each surface saves more than a byte, given all the others. The check prices again the cells that
   would change without it. It doesn't write the file again, and its own arithmetic isn't proved.
 - The model is no larger than it would be with no surfaces.
@@ -101,7 +128,11 @@ it returns no model without passing the first two.
 - The faces of sample parts are found, with the right dimensions, in any pose and under scanner noise.
   So are those of exact steps with 8 to 600 sides, and of parts whose triangles face both ways.
   The samples are generated, and none came from a real CAD program or scanner.
-- Damaged models are refused, and a model from the first version still decodes.
+- Damaged models are refused, with names or without, and a model from each version still decodes.
+- Names change no vertex, triangle or surface, `--no-names` leaves none behind, and the report says
+  what they added.
+- `list` counts and shows the parts rightly. A part has no vertex that it doesn't use, and its vertices
+  keep their order.
 - Meshes are read and written correctly, however their lines end, and a failed run leaves no
   half-written file.
 
@@ -109,6 +140,7 @@ it returns no model without passing the first two.
 `src/codec.stet` is the place to start. `regions`, `grower` and `fit` propose shapes, `surface` rounds
 them, and `patch` stores points on one. `selection` decides which pay, using `ledger`. `weld` finds
 exact copies, and `originals` near ones. `route`, `cells`, `triangles`, `seams` and `entropy` do the
-coding, and `container` has the file's layout. `fidelity` and `audit` are the checks on every run.
+coding, and `container` has the file's layout. `names` gathers the names, `name_stream` codes them,
+and `assembly` lists parts and takes them out. `fidelity` and `audit` are the checks on every run.
 `src/proofs/` has the lemmas, and describes what each coder writes, so a change to a coder's steps has
 to be made there too.
