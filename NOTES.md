@@ -1,14 +1,18 @@
 # Notes
 
 ## Open questions about the spec
-- Should `decode` protect other programs from odd names? They're written byte for byte, and only LF and
-  CR end a line here. But some OBJ readers join a line that ends in a backslash to the next one, and so
-  would lose the face after `o pad\`. One that ends lines at a form feed, or at another such character
-  inside a name, could find a statement there.
+- Is text acceptable where a binary STL could break rule 1? Binary has only 32-bit floats, which are too
+  coarse for a fine tolerance or a part far from the origin. Such a model is written as a text STL, about
+  five times the size. A 60 mm flange is binary at a tolerance of 0.01, and text at 0.001.
+- Should published models be encoded again? `encode` now makes sure that a binary STL is within tolerance
+  too, but it didn't before. So in an older model's binary STL, a vertex that was stored on a surface at the
+  very edge of the tolerance can be over it, by at most a five-hundredth. `decode` can't tell such a model
+  from a new one, so its only cure would be text for every model with a surface, which the ticket's
+  bush.stl rules out. Encoding the mesh again cures it, and OBJ isn't affected.
 
 ## Rules that must always hold
 1. No vertex, joined or not, comes back further from where it was in my file than the tolerance that I
-   asked for, in a straight line, on a surface or off one.
+   asked for, in a straight line, on a surface or off one, in an OBJ or an STL.
 2. No cracks appear: a copy, exact or near, comes back in exactly the same place as its original.
    README.md says which vertices are copies.
 3. I get the same triangles back, in the same order, each with its corners in the same order. One
@@ -20,11 +24,14 @@
 6. A run never overwrites its input, or leaves half a file behind.
 7. Joining never makes a mesh fail that would encode without it.
 8. Unless I leave names out, every triangle comes back with the object, group and material that it had,
-   in the whole or in a part.
+   in the whole or in a part. Asking for STL is a way of leaving them out.
 9. A part taken out has each vertex exactly where the whole has it, so parts taken out separately still
    meet.
 10. Damage to a model's names is refused like any other damage, and no model, even a forged one, can add
     a vertex or a face through a name.
+11. An STL has the triangles that the OBJ would have, in the same order, each with its corners in the same
+    order.
+12. Any STL that `decode` writes is read by `encode` as those triangles.
 
 ## Other rules that a user would notice
 - The tolerance has no default, since mesh files don't name their units.
@@ -33,6 +40,8 @@
 - A near copy costs no more than an exact one: the model is the one that the mesh would give with each
   copy moved onto its original. But if a surface would then leave a copy out of tolerance, that vertex
   gets ordinary coordinates, and any surface that no longer pays is dropped.
+- A vertex isn't stored on a surface if a binary STL's rounding would then leave it, or a copy of it, out of
+  tolerance.
 - A triangle stays even if its corners are joined.
 - An STL file has no vertex numbers, so its vertices are numbered in the order that they first appear.
   Corners in exactly the same place are one vertex, and a near copy has a number of its own.
@@ -51,7 +60,12 @@
 - The `names:` line counts the part with no name too, and says `1 parts` as other lines say
   `1 triangles`. The size on the `model:` line includes the names, and `saved:` doesn't depend on them.
 - `--part` takes only the spelling that `list` shows, so `\x41` isn't `A`.
-- If a name's bytes would make a decoded OBJ pass for a binary STL, the file ends with a blank line.
+- If a decoded OBJ or text STL would pass for a binary STL, the file ends with a blank line.
+- Whether an STL is binary or text depends on all of the model's triangles, even with `--part`, so that
+  its parts meet. Unused vertices don't count. A binary STL's corners are the OBJ's rounded to the nearest
+  32-bit floats, so parts are only sure to meet exactly if they're all STL or all OBJ.
+- A binary STL's header is all zeros, and a text STL is one solid with no name.
+- A facet has no area only if its corners, as written, are exactly in line. The thinnest sliver has a normal.
 - A face with more than three corners is refused, and so are an unknown OBJ statement and a file with
   no triangles. So is a mesh with more than 715 million vertices or triangles.
 - Lines may end with LF, CR LF or CR. A text STL's statements may share a line, but a solid's name is

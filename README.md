@@ -62,6 +62,9 @@ above its face, and the `mtllib` names, whose files are never opened. In a text 
 solids, each solid is an object. `decode` writes them all back. To keep them private, give `encode`
 the option `--no-names`. A model with names can't be read by a partcoder from before it had them.
 
+Names are written byte for byte. Some other programs misread an OBJ with a name that ends in a backslash
+or holds a form feed. Encoding with `--no-names`, or decoding to STL, avoids this.
+
 A triangle's *part* is named by its object, or by its group if it has no object. Triangles with neither
 form a part whose name is empty.
 
