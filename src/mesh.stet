@@ -26,6 +26,10 @@ pub spec fn Mesh.is_valid(self) -> Bool {
     and @names.are_for(@triangles.size)
 }
 
+pub fn Mesh.corners_of(self, triangle: Triangle) -> [Point; 3] {
+  [@vertices[triangle[0]], @vertices[triangle[1]], @vertices[triangle[2]]]
+}
+
 // Why a mesh file couldn't be read. Only text formats have line numbers.
 pub data Unreadable { line: Int?, problem: Problem }
 

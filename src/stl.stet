@@ -1,9 +1,11 @@
-// Reads binary and text STL files. Corners that are in the same place become one vertex.
+// Reads and writes binary and text STL files. Corners that are read in the same place become one
+// vertex.
 import vectors { vec3 }
 import ./mesh {
   Mesh, Point, Problem, Triangle, Unreadable, corners_exist, each_line, max_count, parse_point,
 }
 import ./names { Name, Namer, Names }
+import ./normal
 import ./weld { Welder }
 
 const header_size = 84
@@ -113,4 +115,49 @@ fn Builder.end_facet(edit self) {
 
 fn Builder.finish(take self) -> Mesh {
   Mesh { vertices: @welder.points, triangles: @triangles, names: @namer.finish() }
+}
+
+// Where a binary file puts a vertex, as it has only 32-bit floats.
+pub fn rounded(vertex: Point) -> Point { vertex.to_f32().to_f64() }
+
+pub fn format_binary(mesh: Mesh) -> List<u8> {
+  proved require mesh.is_valid()
+
+  var bytes = List.filled(header_size - 4, u8(0))
+  bytes.reserve(4 + facet_size * mesh.triangles.size)
+  bytes.put_le32(u32(mesh.triangles.size))
+  for triangle in mesh.triangles {
+    [a, b, c] = mesh.corners_of(triangle)
+    put_facet(edit bytes, [rounded(a), rounded(b), rounded(c)])
+  }
+
+  bytes
+}
+
+fn put_facet(edit bytes: List<u8>, corners: [Point; 3]) {
+  put_point(edit bytes, normal.of(corners))
+  for corner in corners { put_point(edit bytes, corner) }
+  bytes.put_le16(0)
+}
+
+fn put_point(edit bytes: List<u8>, point: Point) {
+  for axis in 0..3 { bytes.put_le32(F32(point.component(axis)).bits()) }
+}
+
+// Each coordinate has enough digits to be read back exactly, so printing adds no error.
+pub fn format_text(mesh: Mesh) -> List<u8> {
+  proved require mesh.is_valid()
+
+  // Some readers need the space, even with no name after it.
+  var text = copy "solid \n".bytes
+  for triangle in mesh.triangles {
+    corners = mesh.corners_of(triangle)
+    facing = normal.of(corners)
+    text.extend("facet normal {facing.x} {facing.y} {facing.z}\nouter loop\n")
+    for corner in corners { text.extend("vertex {corner.x} {corner.y} {corner.z}\n") }
+    text.extend("endloop\nendfacet\n")
+  }
+
+  text.extend("endsolid \n")
+  text
 }
