@@ -1,8 +1,15 @@
 import crc
 import vectors { vec3 }
+import ./fidelity { suits_binary_stl }
 import ./mesh { Triangle }
 import ./parts {
   box_corner, bush, casting, distance, frayed, plain_originals, posed, scanned, turned,
+}
+
+// How far a vertex has moved in an OBJ, or in a binary STL if that's further and may be written.
+fn worst_move(was: Point, now: Point, tolerance: Tolerance) -> F64 {
+  in_stl = if suits_binary_stl(tolerance, now) { now.map(x => F64(F32(x))) } else { now }
+  max(distance(was, now), distance(was, in_stl))
 }
 
 // Checks the rules in plain arithmetic, and not by the program's own check.
@@ -14,7 +21,7 @@ fn expect_round_trip(mesh: Mesh, tolerance: Tolerance) {
   var decoded_at = Map<Text, Point>()
   for i, was in mesh.vertices {
     now = decoded.vertices[i]
-    expect distance(was, now) <= tolerance
+    expect worst_move(was, now, tolerance) <= tolerance
     expect decoded_at.get_or_insert("{was.x} {was.y} {was.z}", now) == now
   }
 
@@ -127,7 +134,10 @@ fn expect_joined(mesh: Mesh, tolerance: Tolerance) -> Bool {
 
   moved = plain_originals(mesh.vertices, tolerance).map(original => mesh.vertices[original])
   model = encode(Mesh { ..mesh, vertices: moved }, tolerance).model
-  is_too_far = any i, now in decode(model).vertices { distance(mesh.vertices[i], now) > tolerance }
+  is_too_far = any i, now in decode(model).vertices {
+    worst_move(mesh.vertices[i], now, tolerance) > tolerance
+  }
+
   if not is_too_far { expect encode(mesh, tolerance).model == model }
   is_too_far
 }
@@ -164,6 +174,37 @@ test "a point leaves its surface only if a near copy would be out of tolerance t
   strain(edit strained, 84, 1.0)
   expect not expect_joined(safe, 1.0) and expect_joined(strained, 1.0)
   expect stored_on_surfaces(strained) == stored_on_surfaces(safe) - 1
+}
+
+// One vertex is 0.9999 from its cell on a flat, and the part is moved along y by whole cells.
+fn on_the_edge(cell_count: Int, is_copy: Bool) -> Mesh {
+  var mesh = box_corner(12)
+  strain(edit mesh, 84, 0.5)
+  if not is_copy { mesh.vertices[84] = mesh.vertices[mesh.vertices.size - 1] }
+  for edit vertex in mesh.vertices { vertex.y += 1.15 * F64(cell_count) }
+  mesh
+}
+
+// 32-bit floats move that cell by 0.0004, toward the vertex or away from it.
+test "a point leaves its surface only if a binary STL would put it, or a copy, out of tolerance" {
+  is_copy = each(false, true)
+  (toward, away) = (on_the_edge(18_001, is_copy), on_the_edge(18_004, is_copy))
+  expect_round_trip(toward, 1.0)
+  expect_round_trip(away, 1.0)
+  expect stored_on_surfaces(toward) == stored_on_surfaces(box_corner(12))
+  expect stored_on_surfaces(away) == stored_on_surfaces(toward) - 1
+}
+
+// The original is at a cell's corner, and the copy is further out. 32-bit floats move these cells
+// by up to 0.0034, along the same diagonal.
+test "an ordinary cell has room for a near copy and a binary STL's rounding together" {
+  for cell in 30_000..30_200 {
+    for side in [-1.0, 1.0] {
+      original = vec3(1.0, 1.0, 1.0) * ((F64(cell) + 0.499_999 * side) * 1.15 * 1.001)
+      vertices: List<Point> = [original, original + vec3(1.0, 1.0, 1.0) * (0.001_155 * side)]
+      expect_round_trip(Mesh { vertices, triangles: [[0, 1, 1]] }, 1.001)
+    }
+  }
 }
 
 // This vertex is on a rim, and the other flat stores it. Leaving it out of the strained flat any

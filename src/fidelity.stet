@@ -1,6 +1,7 @@
 // What a user is promised about a decoded mesh.
 import ./container { Tolerance }
 import ./mesh { Mesh, Point }
+import ./stl
 
 // Dividing first keeps the squares from overflowing, or from vanishing, in very odd units.
 pub fn is_within(tolerance: Tolerance, original: Point, decoded: Point) -> Bool {
@@ -15,6 +16,22 @@ pub fn is_within(tolerance: Tolerance, original: Point, decoded: Point) -> Bool 
 
 pub fn are_within(tolerance: Tolerance, copies: [Point], decoded: Point) -> Bool {
   copies.all(vertex => is_within(tolerance, vertex, decoded))
+}
+
+// Whether a binary STL's rounding is slight enough for a decoded vertex. `decode` has no original
+// to measure against. But an ordinary cell is at most 0.996 tolerances from its vertex, and 0.002
+// more from a near copy, which leaves 0.002. Past a billion tolerances, 64-bit rounding eats into
+// that.
+pub fn suits_binary_stl(tolerance: Tolerance, decoded: Point) -> Bool {
+  decoded.max_abs_component() / tolerance <= 1e9
+    and ((stl.rounded(decoded) - decoded) / tolerance).length_squared() <= 0.002 * 0.002
+}
+
+// The vertex is within tolerance in any file that `decode` may write it to.
+pub fn stays_within(tolerance: Tolerance, original: Point, decoded: Point) -> Bool {
+  is_within(tolerance, original, decoded)
+    and (is_within(tolerance, original, stl.rounded(decoded))
+      or not suits_binary_stl(tolerance, decoded))
 }
 
 // The units are usual ones, and the coordinate is within a trillion tolerances of 0.
@@ -47,7 +64,9 @@ pub fn is_faithful(original: Mesh, decoded: Mesh, tolerance: Tolerance) -> Bool 
   decoded.triangles == original.triangles
     and decoded.names == original.names
     and decoded.vertices.size == original.vertices.size
-    and every i, vertex in original.vertices { is_within(tolerance, vertex, decoded.vertices[i]) }
+    and every i, vertex in original.vertices {
+      stays_within(tolerance, vertex, decoded.vertices[i])
+    }
     and has_no_cracks(original.vertices, decoded.vertices)
 }
 

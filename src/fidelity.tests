@@ -19,6 +19,25 @@ test "the tolerance is a straight-line distance" {
   expect not is_faithful(original, with_last_vertex_moved(vec3(1e-200, 0.0, 0.0)), 1e-201)
 }
 
+fn lone(x: F64) -> Mesh {
+  Mesh { vertices: [vec3(x, 0.0, 0.0)], triangles: [[0, 0, 0]] }
+}
+
+// Near 100,000, a binary STL has only multiples of 1/128.
+test "a vertex has to be within tolerance in a binary STL too, if it suits one" {
+  expect suits_binary_stl(1.0, vec3(100_000.001_9, 0.0, 0.0))
+  expect is_faithful(lone(100_000.999), lone(100_000.001_9), 1.0)
+  expect not is_faithful(lone(100_001.001), lone(100_000.001_9), 1.0)
+
+  expect not suits_binary_stl(1.0, vec3(100_000.002_1, 0.0, 0.0))
+  expect is_faithful(lone(100_001.001), lone(100_000.002_1), 1.0)
+}
+
+test "a vertex that's too large or too small for 32-bit floats doesn't suit a binary STL" {
+  size = each(1e-320, 1e-50, 1e39, 1e308)
+  expect not suits_binary_stl(size, vec3(0.0, size, 0.0))
+}
+
 test "a changed triangle or a lost vertex isn't faithful" {
   expect not is_faithful(original, Mesh { ..original, triangles: [[1, 2, 0]] }, 0.5)
   expect not is_faithful(original, Mesh { ..original, triangles: [] }, 0.5)

@@ -6,7 +6,7 @@
 // used.
 import ./cells { Cell, CellCoder, cell_at }
 import ./entropy { Counts, Damaged, Decoder, Sink }
-import ./fidelity { are_within, is_within }
+import ./fidelity { stays_within }
 import ./mesh { Point }
 import ./route { Gate, Route, Walker, situation_count }
 import ./shape { Shape }
@@ -36,10 +36,11 @@ pub spec fn Patch.fits(self, survey: Survey) -> Bool {
   }
 }
 
-// The center is in tolerances.
+// The center is in tolerances. A cell on a surface may have no room to spare for a binary STL's
+// rounding, so that's measured too.
 pub fn is_close(survey: Survey, point: u32, center: Point) -> Bool {
   point < survey.points.size
-    and is_within(survey.tolerance, survey.points[point], center * survey.tolerance)
+    and stays_within(survey.tolerance, survey.points[point], center * survey.tolerance)
 }
 
 // Each point that the patch stores has its near copies within tolerance of its cell too.
@@ -50,7 +51,8 @@ pub fn Patch.fits_copies(self, survey: Survey) -> Bool {
 }
 
 fn are_copies_close(survey: Survey, point: u32, center: Point) -> Bool {
-  are_within(survey.tolerance, survey.near_copies.of(point), center * survey.tolerance)
+  decoded = center * survey.tolerance
+  survey.near_copies.of(point).all(vertex => stays_within(survey.tolerance, vertex, decoded))
 }
 
 data Answer { situation: u8, enters: Bool }
