@@ -15,7 +15,7 @@ import ./report
 // Makes a machined part's mesh smaller, by storing its vertices along its flats, bores and tapers.
 type Command =
   | encode(mesh: cli.File, model: cli.File, Encode)  // turn an OBJ or STL mesh into a model
-  | decode(model: cli.File, mesh: cli.File, Decode)  // turn a model into an OBJ mesh
+  | decode(model: cli.File, mesh: cli.File, Decode)  // turn a model into an OBJ, or a .stl file
   | list(model: cli.File)  // print each part's count of triangles, and its name
 
 data Encode {
@@ -57,13 +57,23 @@ fn encode(input: Path, output: Path, options: Encode) {
   io.with_stdout(print => print(report.text(mesh, bytes.size, options.tolerance, encoded)))
 }
 
-fn decode(input: Path, output: Path, options: Decode) {
-  var mesh = mesh_of(read_input(input, output))
+fn decode(input: Path, output: Path, output_name: Str, options: Decode) {
+  model = read_input(input, output)
+  var mesh = mesh_of(model)
+  format = format_for(output_name, model, mesh)
   if not options.parts.is_empty() {
     mesh = assembly.take_out(mesh, find_parts(mesh, options.parts.map(name => name.text())))
   }
 
-  io.save(output, mesh_file.format(mesh))
+  io.save(output, mesh_file.format(mesh, format))
+}
+
+fn format_for(name: Str, model: [u8], whole: Mesh) -> mesh_file.Format {
+  proved require whole.is_valid()
+
+  if not name.bytes.last_items(4).equals_no_case_ascii(".stl") { return :obj }
+  file = container.unpack(model) catch _ { panic("the model has just been decoded") }
+  mesh_file.stl_format_for(whole, file.tolerance)
 }
 
 fn find_parts(mesh: Mesh, wanted: [Text]) -> Set<u32> {
@@ -112,7 +122,7 @@ fn main() -> u8 {
   command = cli.read<Command>("partcoder") catch e { return cli.report(e) }
   match command {
     :encode(mesh, model, options) => encode(mesh.path(), model.path(), options)
-    :decode(model, mesh, options) => decode(model.path(), mesh.path(), options)
+    :decode(model, mesh, options) => decode(model.path(), mesh.path(), mesh.text(), options)
     :list(model) => list(model.path())
   } catch failure {
     return match failure {

@@ -1,9 +1,16 @@
 // These tests run the real main on a simulated machine.
+import arrays
 import crc
+import math { tau }
 import server/scenarios {
   CommandResult, check_all_or_nothing, check_concurrent, read_file, read_file_bytes, run_command,
   start_command, write_file,
 }
+
+import vectors { vec3 }
+import ./mesh { Point }
+import ./parts { distance }
+import ./stl
 
 const corner = "v 0 0 0\nv 23 0 0\nv 0 23.1 0\nv 0 0 22.9\nf 1 3 2\nf 1 2 4\nf 2 3 4\nf 3 1 4\n"
 
@@ -252,7 +259,9 @@ test "a name that isn't a part exits with 1, and nothing is written" with scenar
   with_hub(() => {
     expect run_command("decode hub.mpc none.obj --part Hub --part bore")
       == failure(1, `there's no part named "bore"`)
-    expect read_file_bytes("none.obj") is none
+    expect run_command("decode hub.mpc none.stl --part Hub --part bore")
+      == failure(1, `there's no part named "bore"`)
+    expect read_file_bytes("none.obj") is none and read_file_bytes("none.stl") is none
   })
 }
 
@@ -289,6 +298,7 @@ test "list and decode refuse the same models" with scenarios {
     ] {
       write_file("bad.mpc", bytes)
       expect run_command("list bad.mpc") == damaged and run_command("decode bad.mpc out") == damaged
+      expect run_command("decode bad.mpc out.stl") == damaged and read_file_bytes("out.stl") is none
     }
 
     expect run_command("list hub.obj") == run_command("decode hub.obj out")
@@ -340,6 +350,155 @@ test "--no-names gives the model of a mesh that has none" with scenarios {
   })
 }
 
+// Decodes to this file, and returns each triangle's corners as `encode` would read them.
+fn decoded_corners(model: Str, output: Str, options: Str = "") -> List<Point> {
+  expect run_command("decode {model} {output} {options}") == CommandResult {}
+  decoded = mesh_file.parse(saved_bytes(output))
+  decoded.triangles.flat_map(triangle => triangle.map(at => decoded.vertices[at]))
+}
+
+fn in_32_bits(points: [Point]) -> List<Point> { points.map(point => point.map(x => F64(F32(x)))) }
+
+fn normal_in(binary: [u8], facet: Int) -> [F32; 3] {
+  arrays.map([0, 4, 8], at => F32.from_bits(binary.load_le32(84 + 50 * facet + at)))
+}
+
+const studded_hub = "mtllib shop.mtl\nv 0 0 0\nv 9 0 0\nv 0 9 0\nv 0 0 9\nv 9 9 9\nv 5 -4 2\n"
+  + "v 7 7 7\no Hub\nusemtl cast iron\nf 1 3 2\nf 1 2 4\no Stud #2\nusemtl zinc\nf 2 5 4\no Hub\n"
+  + "f 1 4 3\nf 3 3 5\no Stud #2\nf 6 5 2\n"
+
+test "a model or a part of it is decoded to a binary STL, which encode reads" with scenarios {
+  with_tool(() => {
+    write_file("hub.obj", studded_hub)
+    expect run_command("encode hub.obj hub.mpc --tolerance 0.01 --quiet") == CommandResult {}
+    whole = decoded_corners("hub.mpc", "hub.stl")
+    expect whole == in_32_bits(decoded_corners("hub.mpc", "back.obj"))
+    binary = saved_bytes("hub.stl")
+    expect normal_in(binary, 0) == [0.0, 0.0, -1.0] and normal_in(binary, 4) == [0.0, 0.0, 0.0]
+    expect report_of("encode hub.stl again.mpc --tolerance 0.01") == """
+      mesh:      6 vertices, 6 triangles, 384 bytes
+      surfaces:  0 found, 0 paid
+      vertices:  0 stored on surfaces, 6 ordinary
+      model:     52 bytes, of which 10 are triangles
+      saved:     0 bytes against ordinary coordinates alone
+
+      """
+
+    expect decoded_corners("hub.mpc", "STUD.STL", "--part 'Stud #2'") == whole[6..9] + whole[15..]
+    expect report_of("encode STUD.STL stud.mpc --tolerance 0.01") == """
+      mesh:      4 vertices, 2 triangles, 184 bytes
+      surfaces:  0 found, 0 paid
+      vertices:  0 stored on surfaces, 4 ordinary
+      model:     42 bytes, of which 3 are triangles
+      saved:     0 bytes against ordinary coordinates alone
+
+      """
+  })
+}
+
+fn bush() -> Text {
+  var text = ""
+  for height in [0, 30] {
+    for step in 0..24 {
+      angle = tau * F64(step) / 24.0
+      text.add("v {(12.0 * angle.cos()).to_fixed(4)} {(12.0 * angle.sin()).to_fixed(4)} {height}\n")
+    }
+  }
+
+  for at in 1..=24 {
+    next = at % 24 + 1
+    text.add("f {at} {next} {next + 24}\nf {at} {next + 24} {at + 24}\n")
+  }
+
+  text
+}
+
+test "a model with a surface is decoded to a binary STL too" with scenarios {
+  with_tool(() => {
+    write_file("bush.obj", bush())
+    expect run_command("encode bush.obj bush.mpc --tolerance 0.01 --quiet") == CommandResult {}
+    expect run_command("decode bush.mpc bush.stl") == CommandResult {}
+    expect report_of("encode bush.stl again.mpc --tolerance 0.1") == """
+      surface   paid  triangles  vertices  description  positions  ordinary  saved  dimensions
+      cylinder  yes          48        48           50        148       406    208  radius 12, axis (0, 0, 1) through (0, 0, 0)
+
+      mesh:      48 vertices, 48 triangles, 2484 bytes
+      surfaces:  1 found, 1 paid
+      vertices:  48 stored on surfaces, 0 ordinary
+      model:     67 bytes, of which 23 are triangles
+      saved:     27 bytes against ordinary coordinates alone
+
+      """
+  })
+}
+
+test "only a name that ends in .stl gets an STL" with scenarios {
+  with_hub(() => {
+    for name in ["a.obj", "a.stl", "a.StL", ".stl", "ä.stl", "a.stl.obj", "astl", "stl", "a.stlä"] {
+      expect run_command("decode hub.mpc {name}") == CommandResult {}
+    }
+
+    expect stl.is_binary(saved_bytes("a.stl")) and saved_bytes("a.obj").starts_with("mtllib")
+    for name in ["a.StL", ".stl", "ä.stl"] { expect saved_bytes(name) == saved_bytes("a.stl") }
+    for name in ["a.stl.obj", "astl", "stl", "a.stlä"] {
+      expect saved_bytes(name) == saved_bytes("a.obj")
+    }
+  })
+}
+
+const first_version: [u8] = embed "../test/mixed_part_v1.mpc"
+
+// The first has a tolerance of 0.0001, which is too fine for a binary STL.
+test "a model from either version is decoded to STL" with scenarios {
+  with_tool(() => {
+    write_file("first.mpc", first_version)
+    write_file("second.mpc", second_version)
+    expect decoded_corners("first.mpc", "a.stl") == decoded_corners("first.mpc", "a.obj")
+    expect decoded_corners("second.mpc", "b.stl")
+      == in_32_bits(decoded_corners("second.mpc", "b.obj"))
+  })
+}
+
+test "an STL is within tolerance, in any units and however far from the origin" with scenarios {
+  with_tool(() => {
+    for unit in [1e-200, 1e-44, 1e-42, 0.01, 1e36, 1e200] {
+      for offset in [0.0, 2e4, 1e6, 1e11] {
+        places = [vec3(0.574, 0.574, 0.574), vec3(900.3, 0.0, 7.0), vec3(0.0, 800.7, -3.0)]
+        corners = places.map(place => (place + vec3(offset, 0.0, 0.0)) * unit)
+        write_file("in.obj", corners.map(at => "v {at.x} {at.y} {at.z}\n").join("") + "f 1 2 3\n")
+        expect run_command("encode in.obj in.mpc -t {unit}").exit_code == 0
+        for at, now in decoded_corners("in.mpc", "out.stl") {
+          expect distance(corners[at], now) <= unit
+        }
+
+        expect stl.is_binary(saved_bytes("out.stl")) == (1e-42 <= unit <= 0.01 and offset <= 2e4)
+      }
+    }
+  })
+}
+
+const far_vertex = "v 0 0 0\nv 9 0 0\nv 0 9 0\nv 1000000.03 0 0\no Near\nf 1 2 3\n"
+
+test "if one part needs a text STL, the others get one too, so that they meet" with scenarios {
+  with_tool(() => {
+    write_file("long.obj", far_vertex + "o Far\nf 3 2 4\n")
+    expect run_command("encode long.obj long.mpc -t 0.01").exit_code == 0
+    whole = decoded_corners("long.mpc", "whole.stl")
+    expect whole == decoded_corners("long.mpc", "whole.obj")
+    expect decoded_corners("long.mpc", "near.stl", "--part Near") == whole[..3]
+    expect decoded_corners("long.mpc", "far.stl", "--part Far") == whole[3..]
+  })
+}
+
+test "an unused vertex doesn't make an STL text" with scenarios {
+  with_tool(() => {
+    write_file("stray.obj", far_vertex)
+    expect run_command("encode stray.obj stray.mpc -t 0.01").exit_code == 0
+    expect run_command("decode stray.mpc stray.stl") == CommandResult {}
+    expect saved_bytes("stray.stl").size == 84 + 50
+  })
+}
+
 test "an input that can't be used exits with 1, and nothing is written" with scenarios {
   with_tool(() => {
     write_file("quad.obj", corner + "f 1 2 3 4\n")
@@ -384,6 +543,7 @@ test "whatever fails, the output is whole or isn't there" with scenarios {
     check_all_or_nothing("encode corner.obj corner.mpc -t 1")
     expect run_command("encode corner.obj corner.mpc -t 1").exit_code == 0
     check_all_or_nothing("decode corner.mpc back.obj")
+    check_all_or_nothing("decode corner.mpc back.stl")
   })
 }
 

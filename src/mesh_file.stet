@@ -1,4 +1,6 @@
-// Reads a mesh in whichever format it has, going by its contents, and writes one as OBJ.
+// Reads a mesh in whichever format it has, going by its contents, and writes one as OBJ or STL.
+import ./container { Tolerance }
+import ./fidelity { suits_binary_stl }
 import ./mesh { Mesh, Unreadable }
 import ./obj
 import ./stl
@@ -21,14 +23,33 @@ pub fn parse(input: [u8]) -> Mesh fails Unreadable {
   mesh
 }
 
-// A name can put any bytes where a binary STL has its count of facets. If that count suits the
-// file's size, the names would be read as facets, so a blank line is added to change the size.
-pub fn format(mesh: Mesh) -> List<u8> {
+pub type Format = obj | binary_stl | text_stl
+
+// Binary is much smaller, but only text can keep every tolerance. The whole mesh decides, even if
+// just a part is written, or else parts that were taken out separately might not meet.
+pub fn stl_format_for(whole: Mesh, tolerance: Tolerance) -> Format {
+  proved require whole.is_valid()
+
+  suits_binary = whole.triangles.all(triangle => {
+    triangle.all(corner => suits_binary_stl(tolerance, whole.vertices[corner]))
+  })
+
+  if suits_binary { :binary_stl } else { :text_stl }
+}
+
+pub fn format(mesh: Mesh, kind: Format = :obj) -> List<u8> {
   proved require mesh.is_valid()
   claim never panics
-  claim not stl.is_binary(result)
+  claim stl.is_binary(result) == (kind is :binary_stl)
 
-  var text = obj.format(mesh)
+  var text = match kind {
+    :obj => obj.format(mesh)
+    :text_stl => stl.format_text(mesh)
+    :binary_stl => return stl.format_binary(mesh)
+  }
+
+  // A name can put any bytes where a binary STL has its count of facets. If that count suits the
+  // file's size, the text would be read as facets, so a blank line is added to change the size.
   if stl.is_binary(text) { text.push('\n') }
   text
 }

@@ -36,6 +36,12 @@ printf '1\t-\\xff\364\217\273\277\n' | cmp - out
 expect_exit 0 "$PROGRAM" decode --part "$(cut -f 2 out)" named.mpc named_back.obj
 cmp named.obj named_back.obj
 
+# Nor need a file's name be UTF-8 to ask for STL.
+stl=$(printf '\377.Stl')
+expect_exit 0 "$PROGRAM" decode named.mpc "$stl"
+expect_exit 0 "$PROGRAM" encode "$stl" again.mpc --tolerance 1
+expect_text out '1 triangles, 134 bytes'
+
 expect_exit 2 "$PROGRAM" decode missing back.obj
 expect_text err 'no such file or folder'
 
