@@ -60,6 +60,9 @@ pub spec fn stay_together(original: [Point], decoded: [Point]) -> Bool {
 
 pub fn is_faithful(original: Mesh, decoded: Mesh, tolerance: Tolerance) -> Bool {
   claim if result { stay_together(original.vertices, decoded.vertices) }
+  claim if result {
+    every i, vertex in original.vertices { stays_within(tolerance, vertex, decoded.vertices[i]) }
+  }
 
   decoded.triangles == original.triangles
     and decoded.names == original.names

@@ -1,6 +1,6 @@
 // Reads a mesh in whichever format it has, going by its contents, and writes one as OBJ or STL.
 import ./container { Tolerance }
-import ./fidelity { suits_binary_stl }
+import ./fidelity { is_faithful, is_within, suits_binary_stl }
 import ./mesh { Mesh, Unreadable }
 import ./obj
 import ./stl
@@ -29,6 +29,18 @@ pub type Format = obj | binary_stl | text_stl
 // just a part is written, or else parts that were taken out separately might not meet.
 pub fn stl_format_for(whole: Mesh, tolerance: Tolerance) -> Format {
   proved require whole.is_valid()
+  claim never panics
+
+  // If a mesh passed the encoder's check, no corner of its binary STL is out of tolerance.
+  claim every original: Mesh {
+    if result is :binary_stl and is_faithful(original, whole, tolerance) {
+      every triangle in whole.triangles {
+        every at in triangle {
+          is_within(tolerance, original.vertices[at], stl.rounded(whole.vertices[at]))
+        }
+      }
+    }
+  }
 
   suits_binary = whole.triangles.all(triangle => {
     triangle.all(corner => suits_binary_stl(tolerance, whole.vertices[corner]))

@@ -1,5 +1,6 @@
 // Reads and writes binary and text STL files. Corners that are read in the same place become one
 // vertex.
+import arrays
 import vectors { vec3 }
 import ./mesh {
   Mesh, Point, Problem, Triangle, Unreadable, corners_exist, each_line, max_count, parse_point,
@@ -118,24 +119,48 @@ fn Builder.finish(take self) -> Mesh {
 }
 
 // Where a binary file puts a vertex, as it has only 32-bit floats.
-pub fn rounded(vertex: Point) -> Point { vertex.to_f32().to_f64() }
+pub fn rounded(vertex: Point) -> Point {
+  claim identical(result, vec3(F64(F32(vertex.x)), F64(F32(vertex.y)), F64(F32(vertex.z))))
+
+  vertex.to_f32().to_f64()
+}
+
+spec fn has_point(bytes: [u8], at: Int, point: Point) -> Bool {
+  bytes.le32(at) == F32(point.x).bits()
+    and bytes.le32(at + 4) == F32(point.y).bits()
+    and bytes.le32(at + 8) == F32(point.z).bits()
+}
+
+// The facet that starts here has these corners after its normal, and its spare bytes are 0.
+spec fn has_facet(bytes: [u8], at: Int, corners: [Point; 3]) -> Bool {
+  has_point(bytes, at + 12, corners[0])
+    and has_point(bytes, at + 24, corners[1])
+    and has_point(bytes, at + 36, corners[2])
+    and bytes.le16(at + 48) == 0
+}
 
 pub fn format_binary(mesh: Mesh) -> List<u8> {
   proved require mesh.is_valid()
+  claim result.size == 84 + 50 * mesh.triangles.size and is_binary(result)
+  claim every byte in result[..80] { byte == 0 }
+  claim every at, triangle in mesh.triangles {
+    [a, b, c] = triangle
+    has_facet(result, 84 + 50 * at, [mesh.vertices[a], mesh.vertices[b], mesh.vertices[c]])
+  }
 
   var bytes = List.filled(header_size - 4, u8(0))
   bytes.reserve(4 + facet_size * mesh.triangles.size)
   bytes.put_le32(u32(mesh.triangles.size))
-  for triangle in mesh.triangles {
-    [a, b, c] = mesh.corners_of(triangle)
-    put_facet(edit bytes, [rounded(a), rounded(b), rounded(c)])
-  }
+  for triangle in mesh.triangles { put_facet(edit bytes, mesh.corners_of(triangle)) }
 
   bytes
 }
 
 fn put_facet(edit bytes: List<u8>, corners: [Point; 3]) {
-  put_point(edit bytes, normal.of(corners))
+  claim bytes.size == old bytes.size + 50 and bytes[..old bytes.size] == old bytes
+  claim has_facet(bytes, old bytes.size, corners)
+
+  put_point(edit bytes, normal.of(arrays.map(corners, rounded)))
   for corner in corners { put_point(edit bytes, corner) }
   bytes.put_le16(0)
 }
