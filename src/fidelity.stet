@@ -23,7 +23,7 @@ pub fn are_within(tolerance: Tolerance, copies: [Point], decoded: Point) -> Bool
 // more from a near copy, which leaves 0.002. Past a billion tolerances, 64-bit rounding eats into
 // that.
 pub fn suits_binary_stl(tolerance: Tolerance, decoded: Point) -> Bool {
-  decoded.max_abs_component() / tolerance <= 1e9
+  decoded.max_abs_component() <= 1e9 * tolerance
     and ((stl.rounded(decoded) - decoded) / tolerance).length_squared() <= 0.002 * 0.002
 }
 

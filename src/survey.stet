@@ -1,13 +1,16 @@
 // What the encoder works out about a mesh before it looks for any surfaces.
 part proofs/survey
 
-import ./cells { Cell, cell_at, center_of, coordinate_at, length_at }
+import ./cells { Cell, Coordinate, cell_at, center_of, coordinate_at, length_at }
 import ./container { Tolerance }
-import ./fidelity { are_reachable, are_within, is_in_reach, is_reachable, is_within }
+import ./fidelity {
+  are_reachable, are_within, is_in_reach, is_reachable, is_within, stays_within, suits_binary_stl,
+}
 import ./mesh { Mesh, Point }
 import ./originals { is_near, near_in_tolerances }
 import ./route { Route, through_all }
 import ./seams { Seams }
+import ./stl
 import ./topology { Topology }
 
 pub type Survey {
@@ -125,6 +128,15 @@ fn ordinary_cell(vertex: Point, copies: [Point], tolerance: Tolerance) -> Cell f
   // In any usual units, a vertex is only refused if it's over a trillion tolerances from 0.
   claim if is_reachable(vertex, tolerance) and are_copies_of(vertex, copies, tolerance) { succeeds }
 
+  // A binary STL is within tolerance too, though nothing here measures that.
+  claim if succeeds
+      and is_reachable(vertex, tolerance)
+      and are_copies_of(vertex, copies, tolerance) {
+    center = center_of(result) * tolerance
+    stays_within(tolerance, vertex, center)
+      and every near in copies { stays_within(tolerance, near, center) }
+  }
+
   proof rounds_closely(vertex.x, tolerance)
   proof rounds_closely(vertex.y, tolerance)
   proof rounds_closely(vertex.z, tolerance)
@@ -142,5 +154,19 @@ fn ordinary_cell(vertex: Point, copies: [Point], tolerance: Tolerance) -> Cell f
   }
 
   if not are_within(tolerance, copies, center_of(cell) * tolerance) { fail OutOfReach { vertex } }
+
+  spec written = stl.rounded(center_of(cell) * tolerance)
+  prove if is_reachable(vertex, tolerance)
+      and are_copies_of(vertex, copies, tolerance)
+      and suits_binary_stl(tolerance, center_of(cell) * tolerance) {
+    is_within(tolerance, vertex, written)
+      and every near in copies { is_within(tolerance, near, written) }
+  } by {
+    has_room_for_stl(vertex, vertex, tolerance, cell)
+    prove every near in copies { is_within(tolerance, near, written) } by {
+      has_room_for_stl(vertex, near, tolerance, cell)
+    }
+  }
+
   cell
 }
