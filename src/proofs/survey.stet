@@ -177,9 +177,8 @@ proof fn square_of_sum(total: F64, error: F64, shift: F64) {
   require error.abs() <= 1.0, is_shifted(total, error, shift)
   claim total * total <= 0.000_005 + 1.002_01 * (error * error) + 500.0 * (shift * shift)
 
-  prove total * total <= (error + shift) * (error + shift) + 0.000_003
+  // This square bounds the term in error * shift. It's tightest for a shift along the error.
   prove (error - 499.0 * shift) * (error - 499.0 * shift) >= 0.0
-  prove 2.0 * (error * shift) <= 0.002_01 * (error * error) + 499.0 * (shift * shift) + 0.000_001
 }
 
 proof fn square_grows_twice(total: F64, error: F64, gap: F64, shift: F64) {
@@ -188,7 +187,6 @@ proof fn square_grows_twice(total: F64, error: F64, gap: F64, shift: F64) {
 
   square_of_sum(error, error + gap, -gap)
   square_of_sum(total, error, shift)
-  prove (error + gap) * (error + gap) <= 0.330_637
 }
 
 proof fn written_inside_ball(total: Point, error: Point, gap: Point, shift: Point) {
