@@ -10,11 +10,12 @@ Build it with `stet build -o tmp/partcoder`, and try it on a sample part:
     python3 test/sample_parts.py flange tmp/flange.obj
     tmp/partcoder encode tmp/flange.obj tmp/flange.mpc --tolerance 0.01
     tmp/partcoder decode tmp/flange.mpc tmp/decoded.obj
+    tmp/partcoder decode tmp/flange.mpc tmp/decoded.stl
 
-`encode` reads an OBJ or STL (binary or text) triangle mesh, and `decode` always writes OBJ. The
-tolerance is how far a vertex may move, in the mesh's units. The exit code is 1 for a mesh or a model
-that can't be used or a part that isn't there, and 2 for a wrong command line or a file that can't be
-read or written.
+`encode` reads an OBJ or STL (binary or text) triangle mesh. `decode` writes STL if the output's name
+ends in `.stl`, in any mix of cases, and otherwise OBJ. The tolerance is how far a vertex may move, in
+the mesh's units. The exit code is 1 for a mesh or a model that can't be used or a part that isn't
+there, and 2 for a wrong command line or a file that can't be read or written.
 
 Triangles keep their order and the order of their corners. But a sliver, at most two tolerances wide
 at its narrowest, can come back flat or facing the other way. If that matters, choose a tolerance
@@ -54,13 +55,29 @@ are kept, a line after `model:` says what they added to it, as in `names:     4 
 
 On one core, a million triangles take 3 to 4 seconds and 300 MB to encode, or up to about 15 seconds
 if they're all rough casting. Three million vertices that crowd into one spot take up to about 8
-seconds and 1 GB. A million triangles take under a second to decode or list, even in 100,000 parts.
+seconds and 1 GB. A million triangles take under a second to decode or list, even in 100,000 parts,
+or just over a second and 250 MB as a text STL.
+
+## STL output
+An STL has a facet for each triangle, in order, and no names or unused vertices. A facet's normal has
+length 1 and follows its corners as they're written, or is 0 0 0 if it has no area.
+
+It's binary unless that could put a vertex out of tolerance. A binary STL has only 32-bit floats. If
+they'd move any corner of the model by more than a five-hundredth of the tolerance, or one is over a
+billion tolerances out along an axis, `decode` writes a text STL. That has the OBJ's exact coordinates,
+and is about five times as large. In any usual units, a model within 33,000 tolerances of the origin is
+always binary, which is 330 mm at a tolerance of 0.01 mm. So to get binary, encode the part nearer to
+the origin or with a coarser tolerance. A part that's taken out is of the same kind as the whole.
+
+A model from before partcoder wrote STL can be decoded to it too. But its encoder left no room for that
+five-hundredth on a surface, so in a binary STL a rare vertex can be over the tolerance by up to that
+much. Encode the mesh again if that matters.
 
 ## Names and parts
 A model keeps each triangle's object, group and material, from the latest `o`, `g` and `usemtl` lines
 above its face, and the `mtllib` names, whose files are never opened. In a text STL with two or more
-solids, each solid is an object. `decode` writes them all back. To keep them private, give `encode`
-the option `--no-names`. A model with names can't be read by a partcoder from before it had them.
+solids, each solid is an object. `decode` writes them all back to an OBJ. To keep them private, give
+`encode` the option `--no-names`. A model with names can't be read by a partcoder from before it had them.
 
 Names are written byte for byte. Some other programs misread an OBJ with a name that ends in a backslash
 or holds a form feed. Encoding with `--no-names`, or decoding to STL, avoids this.
@@ -73,8 +90,8 @@ form a part whose name is empty.
 
 `list` prints each part's count of triangles, a tab and its name, in the order of their first
 triangles. It shows a backslash, an ASCII control or a byte that isn't valid UTF-8 as `\x` and two hex
-digits. `--part` takes a name as it's shown there, or `''` for the empty one. It writes every `mtllib`
-line, but just those parts' triangles and the vertices that they use, in the model's order.
+digits. `--part` takes a name as it's shown there, or `''` for the empty one. It writes just those
+parts' triangles and the vertices that they use, in the model's order. An OBJ keeps every `mtllib` line.
 
 ## What's proved, checked and tested
 The proofs and checks start from the mesh as it was read. That a file is read rightly is only tested.
@@ -87,6 +104,11 @@ The proofs and checks start from the mesh as it was read. That a file is read ri
   the tolerance is from 1e-12 to 1e12. For those tolerances, and distances up to 1e15, the measure is
   the straight-line distance, to a part in a trillion.
   The proof stops at the cells: that the decoder arrives at the same ones is checked on every run.
+- *STL.* For those same meshes and tolerances, either kind of cell is still within tolerance after a
+  binary STL's rounding, if that's slight enough for binary to be chosen. A binary STL has a facet for
+  each triangle, in order, with its corners in order as the nearest 32-bit floats. Its header and spare
+  bytes are zeros. `encode` takes it for binary, and never takes a text STL for binary. The normals, a
+  text STL's contents, and that binary is chosen when it can be, are only tested.
 - *Copies.* For those same meshes and tolerances, each vertex is given the original that the rule above
   names, with distances worked out in 64-bit floats.
 - *Triangles and cracks.* If a model that the encoder wrote decodes at all, it has the same triangles,
@@ -104,16 +126,17 @@ The proofs and checks start from the mesh as it was read. That a file is read ri
 - *Forged files.* No file crashes the decoder or keeps it going forever, unless memory runs out. None
   decodes to a triangle with a missing corner, or to more than 1,024 vertices and triangles for each of
   its bytes. That limit is loose: a forged file of 100 KB can take 4 GB of memory, or far more if
-  it has a long name to be written before every face. Listing its parts or taking them out can't crash
-  either. A name stays on its keyword's line, with no CR or LF in it, and can't make the OBJ pass for a
-  binary STL, so it adds no vertex or face.
+  it has a long name to be written before every face. Listing its parts, taking them out or writing an
+  STL can't crash either. A name stays on its keyword's line, with no CR or LF in it, and can't make the
+  OBJ pass for a binary STL, so it adds no vertex or face.
 - *Saving.* A run saves only to a path that it has found to be a different file from its input.
 
 **Checked on every run.** `encode` stops, and saves nothing, unless all of these hold. It's proved that
 it returns no model without passing the first two.
-- The model decodes, every vertex is within tolerance, exact copies are together, and the triangles
-  and names are identical. This is what covers the rest of the vertex stream, which isn't proved to read
-  back: each surface's dimensions, the walk over its triangles, and the sequence of cells.
+- The model decodes, every vertex is within tolerance, in a binary STL too if it would get one, exact
+  copies are together, and the triangles and names are identical. This is what covers the rest of the
+  vertex stream, which isn't proved to read back: each surface's dimensions, the walk over its
+  triangles, and the sequence of cells.
 - Each surface saves more than a byte, given all the others. The check prices again the cells that
   would change without it. It doesn't write the file again, and its own arithmetic isn't proved.
 - The model is no larger than it would be with no surfaces.
@@ -136,6 +159,8 @@ it returns no model without passing the first two.
   what they added.
 - `list` counts and shows the parts rightly. A part has no vertex that it doesn't use, and its vertices
   keep their order.
+- `encode` reads either kind of STL back as the triangles that were written. Parts that are decoded to STL
+  separately still meet, and models from both versions can be decoded to it.
 - Meshes are read and written correctly, however their lines end, and a failed run leaves no
   half-written file.
 
@@ -144,6 +169,7 @@ it returns no model without passing the first two.
 them, and `patch` stores points on one. `selection` decides which pay, using `ledger`. `weld` finds
 exact copies, and `originals` near ones. `route`, `cells`, `triangles`, `seams` and `entropy` do the
 coding, and `container` has the file's layout. `names` gathers the names, `name_stream` codes them,
-and `assembly` lists parts and takes them out. `fidelity` and `audit` are the checks on every run.
+and `assembly` lists parts and takes them out. `mesh_file` chooses between `obj` and `stl`, and `normal`
+works out a facet's normal. `fidelity` and `audit` are the checks on every run.
 `src/proofs/` has the lemmas, and describes what each coder writes, so a change to a coder's steps has
 to be made there too.
