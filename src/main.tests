@@ -1,5 +1,4 @@
 // These tests run the real main on a simulated machine.
-import arrays
 import crc
 import math { tau }
 import server/scenarios {
@@ -359,8 +358,8 @@ fn decoded_corners(model: Str, output: Str, options: Str = "") -> List<Point> {
 
 fn in_32_bits(points: [Point]) -> List<Point> { points.map(point => point.map(x => F64(F32(x)))) }
 
-fn normal_in(binary: [u8], facet: Int) -> [F32; 3] {
-  arrays.map([0, 4, 8], at => F32.from_bits(binary.load_le32(84 + 50 * facet + at)))
+fn normal_in(binary: [u8], facet: Int) -> List<F32> {
+  [0, 4, 8].map(at => F32.from_bits(binary.load_le32(84 + 50 * facet + at)))
 }
 
 const studded_hub = "mtllib shop.mtl\nv 0 0 0\nv 9 0 0\nv 0 9 0\nv 0 0 9\nv 9 9 9\nv 5 -4 2\n"

@@ -1,5 +1,4 @@
 // Which way a triangle faces, however thin, large or small it is.
-import arrays
 import math
 import vectors { vec3 }
 import ./mesh { Point }
@@ -23,7 +22,8 @@ pub fn of(corners: [Point; 3]) -> Point {
 fn rescaled(corners: [Point; 3]) -> [Point; 3] {
   [a, b, c] = corners
   (_, exponent) = a.abs().max(b.abs()).max(c.abs()).max_abs_component().frexp()
-  arrays.map(corners, corner => corner.map(x => x.ldexp(500 - exponent)))
+  power = 500 - exponent
+  [a.map(x => x.ldexp(power)), b.map(x => x.ldexp(power)), c.map(x => x.ldexp(power))]
 }
 
 // The signed area of a flat triangle, doubled. It's rounded just once, since a sliver's area can be

@@ -1,5 +1,3 @@
-import arrays
-
 test "a normal follows the right-hand rule, in any units" {
   size = each(5e-324, 1e-200, 1.0, 1e200, F64.max_value())
   (x, y, z) = (vec3(size, 0.0, 0.0), vec3(0.0, size, 0.0), vec3(0.0, 0.0, size))
@@ -13,7 +11,7 @@ type Place = Int where -3 <= it <= 3
 
 // These small whole numbers have an exact cross product, and moving them far away changes nothing.
 test "a normal is the cross product, scaled to a length of 1" (places: [[Place; 3]; 3]) {
-  [a, b, c] = arrays.map(places, ([x, y, z]) => vec3(F64(x), F64(y), F64(z)))
+  [a, b, c] = places.map(([x, y, z]) => vec3(F64(x), F64(y), F64(z))) else panic("there are three")
   expected = (b - a).cross(c - a).normalize_or_zero()
   far = vec3(1e15, -3e15, 7e14) * each(0.0, 1.0)
   expect (of([a + far, b + far, c + far]) - expected).length() < 1e-15

@@ -1,6 +1,5 @@
 // Reads and writes binary and text STL files. Corners that are read in the same place become one
 // vertex.
-import arrays
 import vectors { vec3 }
 import ./mesh {
   Mesh, Point, Problem, Triangle, Unreadable, corners_exist, each_line, max_count, parse_point,
@@ -160,7 +159,8 @@ fn put_facet(edit bytes: List<u8>, corners: [Point; 3]) {
   claim bytes.size == old bytes.size + 50 and bytes[..old bytes.size] == old bytes
   claim has_facet(bytes, old bytes.size, corners)
 
-  put_point(edit bytes, normal.of(arrays.map(corners, rounded)))
+  [a, b, c] = corners
+  put_point(edit bytes, normal.of([rounded(a), rounded(b), rounded(c)]))
   for corner in corners { put_point(edit bytes, corner) }
   bytes.put_le16(0)
 }
