@@ -94,58 +94,52 @@ digits. `--part` takes a name as it's shown there, or `''` for the empty one. It
 parts' triangles and the vertices that they use, in the model's order. An OBJ keeps every `mtllib` line.
 
 ## What's proved, checked and tested
-The proofs and checks start from the mesh as it was read. That a file is read rightly is only tested.
+The proofs and checks start from the mesh as it was read, and end with the mesh as it's decoded. Reading
+a mesh file, and writing an OBJ or a text STL, are only tested, except where a rule below says more.
 
-**Proved,** without relying on the final check below.
-- *Tolerance.* A point is only written on a rounded surface if its cell there is within tolerance of
-  the vertex, and of each of its copies. The encoder measures each one, and a point that's too far
-  keeps its ordinary cell. That is within tolerance of them all too, or else the mesh is refused. No
-  mesh is refused for that, joined or not, if its vertices are within a trillion tolerances of 0 and
-  the tolerance is from 1e-12 to 1e12. For those tolerances, and distances up to 1e15, the measure is
-  the straight-line distance, to a part in a trillion.
-  The proof stops at the cells: that the decoder arrives at the same ones is checked on every run.
-- *STL.* For those same meshes and tolerances, either kind of cell is still within tolerance after a
-  binary STL's rounding, if that's slight enough for binary to be chosen. A binary STL has a facet for
-  each triangle, in order, with its corners in order as the nearest 32-bit floats. Its header and spare
-  bytes are zeros. `encode` takes it for binary, and never takes a text STL for binary. The normals, a
-  text STL's contents, and that binary is chosen when it can be, are only tested.
-- *Copies.* For those same meshes and tolerances, each vertex is given the original that the rule above
-  names, with distances worked out in 64-bit floats.
-- *Triangles and cracks.* If a model that the encoder wrote decodes at all, it has the same triangles,
-  in the same order and with the same corners. It has as many vertices, those that were in exactly one
-  place still are, and each copy is where its original is. That it does decode is checked on every run.
-- *Names.* If a model that the encoder wrote decodes at all, it has the same libraries, and each triangle
-  has the same object, group and material. Putting those in the right places in the OBJ is only tested.
+Here *ordinary sizes* means a tolerance from 1e-12 to 1e12, and vertices within a trillion tolerances of 0.
+
+**Proved,** without relying on the checks below. That a model decodes at all isn't proved, and nor is that
+the decoder arrives at the positions that the encoder chose. Both are left to those checks.
+- *Tolerance.* The position that the encoder chooses for a vertex, on a surface or off one, is within
+  tolerance of that vertex and of each of its copies. If it finds no such position, the mesh is refused.
+  At ordinary sizes that never happens, and the distance is a straight line, to a part in a trillion.
+- *Copies.* At ordinary sizes, each vertex gets the original that the rule under "Running it" names, with
+  distances worked out in 64-bit floats.
+- *Triangles and cracks.* A model that `encode` wrote gives back the same triangles, in the same order and
+  with the same corners, and as many vertices. Vertices that were in exactly one place still are, and
+  each copy is where its original is.
+- *Names.* Such a model gives back the same `mtllib` names, and each triangle's object, group and material.
 - *Parts.* Taking parts out gives just their triangles, once each and in order, with the names that they
   have in the whole, and each corner exactly where the whole has it. Which part a triangle is in, and
   which part an option names, are only tested.
-- *Reading back.* The range coder reads back each symbol, number and run of bits that it wrote, given
-  the same counts and context. The triangle coder accepts any triangles whose corners exist, and reads
-  them back. So do the file's layout and the list of which vertices are copies. A cell's difference
-  from its prediction always fits, and leads back to the cell, even where an angle wraps round.
-- *Forged files.* No file crashes the decoder or keeps it going forever, unless memory runs out. None
-  decodes to a triangle with a missing corner, or to more than 1,024 vertices and triangles for each of
-  its bytes. That limit is loose: a forged file of 100 KB can take 4 GB of memory, or far more if
-  it has a long name to be written before every face. Listing its parts, taking them out or writing an
-  STL can't crash either. A name stays on its keyword's line, with no CR or LF in it, and can't make the
-  OBJ pass for a binary STL, so it adds no vertex or face.
+- *STL.* At ordinary sizes, the chosen positions are still within tolerance in a binary STL, if the model
+  gets one. That doesn't cover models from before partcoder wrote STL. A binary STL has a facet for each
+  triangle, in order, with its corners in order as the nearest 32-bit floats. Its header and spare bytes
+  are zeros. Neither kind of STL that `decode` writes can be mistaken by `encode` for the other. The
+  normals, which file names get STL, and that it's binary whenever it can be, are only tested.
+- *Forged files.* No file crashes the decoder or keeps it going forever, unless memory runs out. Nor does
+  one crash listing its parts, taking them out, or writing an OBJ or STL. None decodes to a triangle with
+  a missing corner, or to more than 1,024 vertices and triangles for each of its bytes. That limit is
+  loose: a forged file of 100 KB can take 4 GB of memory, or far more if it has a long name to be written
+  before every face.
+- *Forged names.* A name is written on one line, and can't make an OBJ pass for a binary STL. So it adds
+  no vertex or face when partcoder reads that OBJ. Other programs may end lines differently.
 - *Saving.* A run saves only to a path that it has found to be a different file from its input.
 
 **Checked on every run.** `encode` stops, and saves nothing, unless all of these hold. It's proved that
 it returns no model without passing the first two.
 - The model decodes, every vertex is within tolerance, in a binary STL too if it would get one, exact
-  copies are together, and the triangles and names are identical. This is what covers the rest of the
-  vertex stream, which isn't proved to read back: each surface's dimensions, the walk over its
-  triangles, and the sequence of cells.
-- Each surface saves more than a byte, given all the others. The check prices again the cells that
-  would change without it. It doesn't write the file again, and its own arithmetic isn't proved.
+  copies are together, and the triangles and names are identical.
+- Each surface saves more than a byte, given all the others. The check works that out without writing
+  the file again, and its own arithmetic isn't proved.
 - The model is no larger than it would be with no surfaces.
 
 **Only tested**
 - Valid meshes pass those checks.
 - Near copies give the very model that exact ones would, unless it leaves a vertex out of tolerance,
   and the report counts them rightly.
-- In odder units, and out to the last cell, copies follow the same rule and never have a mesh refused.
+- Beyond ordinary sizes, copies follow the same rule and never cause a mesh to be refused.
 - The real file is larger without any one of its surfaces, by what the report says to within a byte.
   The tests write it again without each one, for five parts, at tolerances from 1 to 1e-6, and for
   surfaces that only just pay.
@@ -172,4 +166,6 @@ coding, and `container` has the file's layout. `names` gathers the names, `name_
 and `assembly` lists parts and takes them out. `mesh_file` chooses between `obj` and `stl`, and `normal`
 works out a facet's normal. `fidelity` and `audit` are the checks on every run.
 `src/proofs/` has the lemmas, and describes what each coder writes, so a change to a coder's steps has
-to be made there too.
+to be made there too. The range coder, the triangles, the copies, the names and the file's layout are
+proved to read back. The surfaces' dimensions, the walks over their triangles and the sequence of rounded
+positions, or *cells*, aren't.
