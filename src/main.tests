@@ -458,6 +458,51 @@ test "a model from either version is decoded to STL" with scenarios {
   })
 }
 
+// Its 40th vertex is at the very edge of the tolerance from its cell on the cylinder.
+fn dented_bore() -> Text {
+  var text = ""
+  for at in 0..72 {
+    angle = tau * F64(at % 24) / 24.0
+    exact = vec3(280.0 + 12.0007 * angle.cos(), 12.0007 * angle.sin(), 11.5 * F64(at / 24))
+    place = if at == 39 { vec3(271.513_651, -8.492_599, 11.494_26) } else { exact }
+    text.add("v {place.x.to_fixed(6)} {place.y.to_fixed(6)} {place.z.to_fixed(6)}\n")
+  }
+
+  for at in 1..=48 {
+    next = if at % 24 == 0 { at - 23 } else { at + 1 }
+    text.add("f {at} {next} {next + 24}\nf {at} {next + 24} {at + 24}\n")
+  }
+
+  text
+}
+
+fn expect_stl_of_dented_bore(model: Str) {
+  mesh = mesh_file.parse(dented_bore())
+  corners = mesh.triangles.flat_map(triangle => mesh.corners_of(triangle))
+  written = decoded_corners(model, "bore.stl")
+  expect written.size == corners.size
+  for at, now in written { expect distance(corners[at], now) <= 0.01 }
+}
+
+// This was encoded before partcoder wrote STL, so it's never made again.
+const published_bore: [u8] = embed "../test/bore_v1.mpc"
+
+test "a published model's STL is within tolerance, though its surface left no room" with scenarios {
+  with_tool(() => {
+    write_file("published.mpc", published_bore)
+    expect_stl_of_dented_bore("published.mpc")
+  })
+}
+
+test "a new model of that mesh gets a binary STL, and is no larger for it" with scenarios {
+  with_tool(() => {
+    write_file("bore.obj", dented_bore())
+    expect run_command("encode bore.obj bore.mpc --tolerance 0.01 --quiet") == CommandResult {}
+    expect_stl_of_dented_bore("bore.mpc")
+    expect saved_bytes("bore.mpc").size == 91 and saved_bytes("bore.stl").size == 4884
+  })
+}
+
 test "an STL is within tolerance, in any units and however far from the origin" with scenarios {
   with_tool(() => {
     for unit in [1e-200, 1e-44, 1e-42, 0.01, 1e36, 1e200] {
