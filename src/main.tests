@@ -8,7 +8,7 @@ import server/scenarios {
 
 import vectors { vec3 }
 import ./mesh { Point }
-import ./parts { distance }
+import ./parts { casting, distance, posed, turned }
 import ./stl
 
 const corner = "v 0 0 0\nv 23 0 0\nv 0 23.1 0\nv 0 0 22.9\nf 1 3 2\nf 1 2 4\nf 2 3 4\nf 3 1 4\n"
@@ -500,6 +500,46 @@ test "a new model of that mesh gets a binary STL, and is no larger for it" with 
     expect run_command("encode bore.obj bore.mpc --tolerance 0.01 --quiet") == CommandResult {}
     expect_stl_of_dented_bore("bore.mpc")
     expect saved_bytes("bore.mpc").size == 91 and saved_bytes("bore.stl").size == 4884
+  })
+}
+
+// Saves the mesh as new.mpc, and as published.mpc with the signature that older encoders wrote.
+fn publish(mesh: Mesh, has_names: Bool) {
+  library = if has_names { "mtllib shop.mtl\n" } else { "" }
+  write_file("in.obj", concat([library, mesh_file.format(mesh)]))
+  expect run_command("encode in.obj new.mpc --tolerance 0.1 --quiet") == CommandResult {}
+  model = saved_bytes("new.mpc")
+  write_file("published.mpc", forged(model, model[..4], concat(["MPC", [1 + u8(has_names)]])))
+}
+
+// On a surface, older encoders only made sure of the OBJ. So the vertex may have been a whole
+// tolerance from there, on the side that an STL moves away from.
+test "whatever mesh a published surface came from, its STL is within tolerance" (
+  seed: Int,
+  has_names: Bool,
+) with scenarios {
+  with_tool(() => {
+    publish(posed(turned([(100.0, 0.0), (each(100.0, 150.0), 300.0)], 24, 2), seed), has_names)
+    in_obj = decoded_corners("published.mpc", "published.obj")
+    expect in_obj == decoded_corners("new.mpc", "new.obj")
+    for at, in_stl in decoded_corners("published.mpc", "published.stl") {
+      furthest = in_obj[at] + (in_obj[at] - in_stl).normalize_or_zero() * 0.099_999_999
+      expect distance(furthest, in_stl) <= 0.1
+    }
+
+    expect decoded_corners("new.mpc", "new.stl") == in_32_bits(in_obj)
+  })
+}
+
+test "a model with no surface is as it was published, and so is its STL" (
+  seed: Int,
+  has_names: Bool,
+) with scenarios {
+  with_tool(() => {
+    publish(posed(casting(2, seed), seed), has_names)
+    expect saved_bytes("new.mpc") == saved_bytes("published.mpc")
+    expect decoded_corners("published.mpc", "published.stl")
+      == in_32_bits(decoded_corners("published.mpc", "published.obj"))
   })
 }
 
