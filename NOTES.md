@@ -1,18 +1,12 @@
 # Notes
 
 ## Open questions about the spec
-- Is text acceptable where a binary STL could break rule 1? Binary has only 32-bit floats, which are too
-  coarse for a fine tolerance or a part far from the origin. Such a model is written as a text STL, about
-  five times the size. A 60 mm flange is binary at a tolerance of 0.01, and text at 0.001.
-- Should published models be encoded again? `encode` now makes sure that a binary STL is within tolerance
-  too, but it didn't before. So in an older model's binary STL, a vertex that was stored on a surface at the
-  very edge of the tolerance can be over it, by at most a five-hundredth. `decode` can't tell such a model
-  from a new one, so its only cure would be text for every model with a surface, which the ticket's
-  bush.stl rules out. Encoding the mesh again cures it, and OBJ isn't affected.
+None.
 
 ## Rules that must always hold
 1. No vertex, joined or not, comes back further from where it was in my file than the tolerance that I
-   asked for, in a straight line, on a surface or off one, in an OBJ or an STL.
+   asked for, in a straight line, on a surface or off one, in an OBJ or an STL, from a new model
+   or a published one.
 2. No cracks appear: a copy, exact or near, comes back in exactly the same place as its original.
    README.md says which vertices are copies.
 3. I get the same triangles back, in the same order, each with its corners in the same order. One

@@ -69,9 +69,10 @@ and is about five times as large. In any usual units, a model within 33,000 tole
 always binary, which is 330 mm at a tolerance of 0.01 mm. So to get binary, encode the part nearer to
 the origin or with a coarser tolerance. A part that's taken out is of the same kind as the whole.
 
-A model from before partcoder wrote STL can be decoded to it too. But its encoder left no room for that
-five-hundredth on a surface, so in a binary STL a rare vertex can be over the tolerance by up to that
-much. Encode the mesh again if that matters.
+A model in version 1 or 2 of the format gets a text STL if it uses any surface, since its encoder may
+have left no room there for that five-hundredth. Encode the mesh again to get binary. A new model that
+uses a surface is in version 3, or 4 with names, and **an older partcoder can't read it.** One that uses
+none is still in version 1 or 2.
 
 ## Names and parts
 A model keeps each triangle's object, group and material, from the latest `o`, `g` and `usemtl` lines
@@ -114,10 +115,10 @@ the decoder arrives at the positions that the encoder chose. Both are left to th
   have in the whole, and each corner exactly where the whole has it. Which part a triangle is in, and
   which part an option names, are only tested.
 - *STL.* At ordinary sizes, the chosen positions are still within tolerance in a binary STL, if the model
-  gets one. That doesn't cover models from before partcoder wrote STL. A binary STL has a facet for each
-  triangle, in order, with its corners in order as the nearest 32-bit floats. Its header and spare bytes
-  are zeros. Neither kind of STL that `decode` writes can be mistaken by `encode` for the other. The
-  normals, which file names get STL, and that it's binary whenever it can be, are only tested.
+  gets one. A binary STL has a facet for each triangle, in order, with its corners in order as the nearest
+  32-bit floats. Its header and spare bytes are zeros. Neither kind of STL that `decode` writes can be
+  mistaken by `encode` for the other. The normals, which file names get STL, that an older model with a
+  surface gets text, and that it's otherwise binary whenever it can be, are only tested.
 - *Forged files.* No file crashes the decoder or keeps it going forever, unless memory runs out. Nor does
   one crash listing its parts, taking them out, or writing an OBJ or STL. None decodes to a triangle with
   a missing corner, or to more than 1,024 vertices and triangles for each of its bytes. That limit is
@@ -154,7 +155,7 @@ it returns no model without passing the first two.
 - `list` counts and shows the parts rightly. A part has no vertex that it doesn't use, and its vertices
   keep their order.
 - `encode` reads either kind of STL back as the triangles that were written. Parts that are decoded to STL
-  separately still meet, and models from both versions can be decoded to it.
+  separately still meet, and older models can be decoded to it.
 - Meshes are read and written correctly, however their lines end, and a failed run leaves no
   half-written file.
 

@@ -156,12 +156,18 @@ fn write(
     }
   }
 
-  model = pack(survey, triangle_stream, coded_names, encoder.finish())
+  model = pack(survey, triangle_stream, coded_names, encoder.finish(), not patches.is_empty())
   owners = survey.route.points.map(point => owner_of_point[point])
   (model, Receipt { patch_bits, owners, cells, coder })
 }
 
-fn pack(survey: Survey, triangle_stream: [u8], coded_names: [u8], vertex_stream: [u8]) -> List<u8> {
+fn pack(
+  survey: Survey,
+  triangle_stream: [u8],
+  coded_names: [u8],
+  vertex_stream: [u8],
+  has_surfaces: Bool,
+) -> List<u8> {
   claim has_name_stream(result, coded_names)
   claim if survey.seams.span_after(Span.whole()).has(vertex_stream) {
     has_seams(result, survey.seams)
@@ -181,6 +187,7 @@ fn pack(survey: Survey, triangle_stream: [u8], coded_names: [u8], vertex_stream:
     triangle_stream,
     name_stream: coded_names,
     vertex_stream,
+    has_checked_surfaces: has_surfaces,
   }
 
   // Padding changes nothing, since the decoder reads zeros after a stream's end anyway.
@@ -231,6 +238,18 @@ pub fn decode(model: [u8]) -> Mesh fails Damaged {
   if not points.all(point => point.is_finite()) { fail Damaged {} }
   names = name_stream.decode(file.name_stream, file.triangle_count)
   Mesh { vertices: seams.vertices(points), triangles: faces, names }
+}
+
+// Whether each vertex is sure to have room for the rounding that `suits_binary_stl` allows. An
+// ordinary cell always has, whichever encoder chose it.
+pub fn has_room_for_stl(file: Container) -> Bool fails Damaged {
+  claim never panics
+
+  if file.has_checked_surfaces { return true }
+  var decoder = Decoder(file.vertex_stream)
+  _ = Seams.read(edit decoder, file.vertex_count)
+  has_patch = decoder.bits(1) == 1
+  not has_patch
 }
 
 // Returns the points, measured in tolerances.

@@ -1,10 +1,10 @@
 // The outer layout of a model file. Numbers are little-endian, and counts are LEB128 varints.
 //
-//   4 bytes   "MPC" and the version, which is 2 if there are names, and otherwise 1
+//   4 bytes   "MPC" and the version: 1, plus 1 if there are names, plus 2 if `has_checked_surfaces`
 //   8 bytes   the tolerance, as a 64-bit float
 //   varints   the numbers of vertices and of triangles
 //   varint    the size of the triangle stream, and then that stream (triangles.stet)
-//   varint    in version 2, the size of the name stream, and then that stream (name_stream.stet)
+//   varint    if there are names, the size of the name stream, and then that stream (name_stream.stet)
 //   the rest  the vertex stream (codec.stet)
 //   4 bytes   the CRC-32 of everything before it
 import crc
@@ -14,9 +14,6 @@ import ./entropy { Damaged }
 import ./mesh { Count }
 
 part proofs/container
-
-const plain_signature: [u8] = ['M', 'P', 'C', 1]
-const named_signature: [u8] = ['M', 'P', 'C', 2]
 
 // A range coder can store a regular mesh in almost nothing. So that a tiny forged file can't fill
 // the decoder's memory, the triangle stream is padded with zeros to one byte for this many items.
@@ -31,6 +28,10 @@ pub data Container {
   triangle_stream: [u8],
   name_stream: [u8] = [],
   vertex_stream: [u8],
+
+  // There are surfaces, and the encoder left room on them for a binary STL's rounding. Older
+  // encoders didn't. A model with no surfaces needs no such mark, so older decoders can read it.
+  has_checked_surfaces: Bool = false,
 }
 
 // Nothing has changed, except that the triangle stream may have been padded with zeros.
@@ -41,17 +42,20 @@ pub spec fn Container.came_from(self, packed: Container) -> Bool {
     and @triangle_stream == packed.triangle_stream + packed.padding()
     and @name_stream == packed.name_stream
     and @vertex_stream == packed.vertex_stream
+    and @has_checked_surfaces == packed.has_checked_surfaces
 }
 
-pub fn has_signature(bytes: [u8]) -> Bool {
-  bytes.starts_with(plain_signature) or bytes.starts_with(named_signature)
+fn signature(has_names: Bool, has_checked_surfaces: Bool) -> [u8; 4] {
+  ['M', 'P', 'C', 1 + u8(has_names) + 2 * u8(has_checked_surfaces)]
 }
+
+pub fn has_signature(bytes: [u8]) -> Bool { bytes is ['M', 'P', 'C', 1..=4, ..] }
 
 pub fn pack(container: Container) -> List<u8> {
   claim container.is_in(result)
 
   has_names = not container.name_stream.is_empty()
-  var bytes = copy if has_names { named_signature } else { plain_signature }
+  var bytes = copy signature(has_names, container.has_checked_surfaces)[..]
   bytes.put_le64(container.tolerance.bits())
   leb128.put(edit bytes, u64(container.vertex_count))
   leb128.put(edit bytes, u64(container.triangle_count))
@@ -88,18 +92,19 @@ pub fn unpack(bytes: [u8]) -> Container fails Damaged {
   body = bytes[..bytes.size - 4]
   if bytes.load_le32(body.size) != crc.crc32(0, body) { fail Damaged {} }
 
-  has_names = body.starts_with(named_signature)
-  fields = body.strip_prefix(if has_names { named_signature } else { plain_signature })
-    else fail Damaged {}
-  container = read_fields(fields, has_names) catch _ { fail Damaged {} }
+  if not has_signature(body) { fail Damaged {} }
+  (has_names, has_checked_surfaces) = (body[3] is 2 | 4, body[3] is 3 | 4)
+  container = read_fields(body[4..], has_names, has_checked_surfaces) catch _ { fail Damaged {} }
   items = container.vertex_count + container.triangle_count
   if items > max_items_per_byte * container.triangle_stream.size { fail Damaged {} }
   container
 }
 
-fn read_fields(bytes: [u8], has_names: Bool) -> Container {
+fn read_fields(bytes: [u8], has_names: Bool, has_checked_surfaces: Bool) -> Container {
   claim every packed: Container {
-    if bytes == packed.fields() and has_names == packed.has_names() {
+    if bytes == packed.fields()
+        and has_names == packed.has_names()
+        and has_checked_surfaces == packed.has_checked_surfaces {
       succeeds and result.came_from(packed)
     }
   }
@@ -118,5 +123,6 @@ fn read_fields(bytes: [u8], has_names: Bool) -> Container {
     triangle_stream,
     name_stream,
     vertex_stream: fields.rest,
+    has_checked_surfaces,
   }
 }

@@ -32,6 +32,19 @@ test "the layout with names, which can't be empty" {
   expect unpack(with_new_checksum(forged)) fails Damaged {}
 }
 
+test "checked surfaces change only the version, and a later version is refused" {
+  (names, version) = each(("", u8(3)), ("xy", u8(4)))
+  var bytes = sample(3, names)
+  checked = pack(Container { ..unpack(bytes), has_checked_surfaces: true })
+  expect unpack(checked).has_checked_surfaces and not unpack(bytes).has_checked_surfaces
+
+  bytes[3] = version
+  expect checked == with_new_checksum(bytes)
+  bytes[3] = each(0, 5)
+  expect not has_signature(bytes)
+  expect unpack(with_new_checksum(bytes)) fails Damaged {}
+}
+
 test "any flipped bit, and any cut, is noticed" {
   bytes = sample(3, each("", "xy"))
   for size in 0..bytes.size { expect unpack(bytes[..size]) fails Damaged {} }

@@ -73,7 +73,8 @@ fn format_for(name: Str, model: [u8], whole: Mesh) -> mesh_file.Format {
 
   if not name.bytes.last_items(4).equals_no_case_ascii(".stl") { return :obj }
   file = container.unpack(model) catch _ { panic("the model has just been decoded") }
-  mesh_file.stl_format_for(whole, file.tolerance)
+  has_room = codec.has_room_for_stl(file) catch _ { panic("the model has just been decoded") }
+  if has_room { mesh_file.stl_format_for(whole, file.tolerance) } else { :text_stl }
 }
 
 fn find_parts(mesh: Mesh, wanted: [Text]) -> Set<u32> {

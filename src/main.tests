@@ -503,6 +503,20 @@ test "a new model of that mesh gets a binary STL, and is no larger for it" with 
   })
 }
 
+// Nor are these made again.
+const third_version: [u8] = embed "../test/bore_v3.mpc"
+const fourth_version: [u8] = embed "../test/bore_v4.mpc"
+
+test "a model from the third or fourth version still decodes, to a binary STL" with scenarios {
+  with_tool(() => {
+    for (model, listing) in [(third_version, "96\t\n"), (fourth_version, "96\tBore\n")] {
+      write_file("kept.mpc", model)
+      expect_stl_of_dented_bore("kept.mpc")
+      expect saved_bytes("bore.stl").size == 4884 and report_of("list kept.mpc") == listing
+    }
+  })
+}
+
 // Saves the mesh as new.mpc, and as published.mpc with the signature that older encoders wrote.
 fn publish(mesh: Mesh, has_names: Bool) {
   library = if has_names { "mtllib shop.mtl\n" } else { "" }
