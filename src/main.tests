@@ -8,7 +8,7 @@ import server/scenarios {
 
 import vectors { vec3 }
 import ./mesh { Point }
-import ./parts { casting, distance, posed, turned }
+import ./parts { casting, distance, posed, taper, turned }
 import ./stl
 
 const corner = "v 0 0 0\nv 23 0 0\nv 0 23.1 0\nv 0 0 22.9\nf 1 3 2\nf 1 2 4\nf 2 3 4\nf 3 1 4\n"
@@ -428,6 +428,24 @@ test "a model with a surface is decoded to a binary STL too" with scenarios {
       saved:     27 bytes against ordinary coordinates alone
 
       """
+  })
+}
+
+// Encodes the mesh at a tolerance of 0.01, and returns the rows of the report's table in
+// alphabetical order, without their bills.
+fn rows_for(mesh: Mesh) -> List<Text> {
+  write_file("part.obj", mesh_file.format(mesh))
+  table_text = report_of("encode part.obj part.mpc --tolerance 0.01").cut_text("mesh:").0
+  rows = table_text.lines().map(line => line.words().list())
+  surfaces = rows.filter(words => words.size > 0 and words[0] != "surface")
+  surfaces.map(words => (words[..3] + words[8..]).join(" ")).sorted()
+}
+
+test "a fine taper is one cone, which pays" with scenarios {
+  with_tool(() => {
+    expect rows_for(taper(20.0, 35.0, 100.0, 256, 2)) == [
+      "cone yes 1024 radius 35 at (0, 0, 100), narrowing along (0, 0, -1), half angle 8.53 degrees",
+    ]
   })
 }
 

@@ -22,6 +22,34 @@ pub fn turned(profile: [(F64, F64)], segments: Size, rows: Size = 1) -> Mesh {
   mesh
 }
 
+// Joins each ring of vertices to the next, with quads whose diagonals all run one way. Coordinates
+// have six places, as in an exported file.
+pub fn tube(rows: Size, sides: Size, place: fn(Int, Int) -> Point) -> Mesh {
+  vertices = List.filled_by((rows + 1) * sides, at => {
+    place(at / sides, at % sides).map(x => (x * 1e6).round() / 1e6)
+  })
+
+  var triangles = List<Triangle>()
+  for at in 0..rows * sides {
+    (a, b, up) = (u32(at), u32(at - at % sides + (at + 1) % sides), u32(sides))
+    triangles.extend([[a, b, b + up], [a, b + up, a + up]])
+  }
+
+  Mesh { vertices, triangles }
+}
+
+pub fn on_circle(radius: F64, turns: F64, height: F64) -> Point {
+  vec3(radius * (tau * turns).cos(), radius * (tau * turns).sin(), height)
+}
+
+pub fn taper(bottom_radius: F64, top_radius: F64, height: F64, sides: Size, rows: Size) -> Mesh {
+  tube(rows, sides, (row, side) => {
+    share = F64(row) / F64(rows)
+    radius = bottom_radius + (top_radius - bottom_radius) * share
+    on_circle(radius, F64(side) / F64(sides), height * share)
+  })
+}
+
 // A flanged bush: a flat, a rim, a flat, a taper, a flat and a bore.
 pub fn bush(segments: Size, rows: Size = 1) -> Mesh {
   profile = [
