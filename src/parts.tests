@@ -121,6 +121,18 @@ pub fn posed(mesh: Mesh, seed: Int) -> Mesh {
   Mesh { ..mesh, vertices: mesh.vertices.map(vertex => frame.to_world(vertex) + offset) }
 }
 
+// Puts the triangles in a random order, each starting at a random corner.
+pub fn shuffled(mesh: Mesh, seed: Int) -> Mesh {
+  var rng = random.new(seed), mixed = copy mesh
+  rng.shuffle(edit mixed.triangles)
+  for edit triangle in mixed.triangles {
+    first = rng.below(3)
+    triangle = [triangle[first], triangle[(first + 1) % 3], triangle[(first + 2) % 3]]
+  }
+
+  mixed
+}
+
 // Moves each vertex as a scanner's error would. Copies of a vertex stay together.
 pub fn scanned(mesh: Mesh, noise: F64) -> Mesh {
   vertices = mesh.vertices.map(vertex => {

@@ -1,6 +1,6 @@
 import random
 import ./mesh { Mesh }
-import ./parts { bush, casting, posed, scanned, turned }
+import ./parts { bush, casting, posed, scanned, shuffled, taper, turned }
 import ./seams { Seams }
 
 // Lists the regions of a mesh at a tolerance of 0.01, as in "cylinder 64", in alphabetical order.
@@ -141,4 +141,55 @@ test "nor is it in any pose, with noise up to a quarter of the tolerance" (
   noise: Hundredths,
 ) {
   expect kind_of_washer(0.0001 * F64(noise), seed) == :plane
+}
+
+fn drawn_count(edit rng: random.Rng, low: Int, high: Int) -> Int { low + rng.below(high - low + 1) }
+
+// The same part in three files: as it is, backward, and in any pose, order and winding.
+fn rearranged(mesh: Mesh, seed: Int) -> List<Mesh> {
+  [
+    mesh,
+    Mesh { ..mesh, triangles: mesh.triangles.reversed() },
+    wound_either_way(shuffled(posed(mesh, seed), seed), seed),
+  ]
+}
+
+fn expect_one_cone(mesh: Mesh, seed: Int) {
+  for each_way in rearranged(mesh, seed) {
+    expect found_in(each_way) == ["cone {mesh.triangles.size}"]
+  }
+}
+
+test "any exact taper is one cone" (seed: Int) {
+  var rng = random.new(seed)
+  for _ in 0..5 {
+    // Its radii differ by more than the tolerance, or else it would be a cylinder.
+    narrow = drawn(edit rng, 2.0, 34.0)
+    wide = narrow + drawn(edit rng, if rng.chance(0.3) { 0.012 } else { 1.0 }, 35.0 - narrow)
+    (bottom, top) = if rng.chance(0.5) { (narrow, wide) } else { (wide, narrow) }
+    (sides, rows) = (drawn_count(edit rng, 64, 256), drawn_count(edit rng, 2, 20))
+    expect_one_cone(taper(bottom, top, drawn(edit rng, 10.0, 100.0), sides, rows), seed)
+  }
+}
+
+test "so is a steep one, a slender one, and one that's nearly a cylinder" {
+  (bottom, top, height, sides, rows) = each(
+    (5.0, 25.0, 20.0, 192, 10),
+    (32.0, 3.0, 10.0, 233, 12),
+    (5.0, 15.0, 100.0, 256, 20),
+    (8.0, 5.0, 50.0, 256, 20),
+    (2.0, 2.114, 100.0, 256, 20),
+    (12.0, 11.989, 20.0, 96, 20),
+    (4.926, 4.938, 98.0, 223, 18),
+  )
+
+  expect_one_cone(taper(bottom, top, height, sides, rows), 1)
+}
+
+test "a fine taper is told from the cylinders at its ends" (seed: Int) {
+  var rng = random.new(seed)
+  (sides, rows) = (drawn_count(edit rng, 64, 256), drawn_count(edit rng, 2, 8))
+  profile = stepped(35.0, drawn(edit rng, 3.0, 33.0), drawn(edit rng, 10.0, 100.0))
+  expected = ["cone", "cylinder", "cylinder"].map(name => "{name} {2 * sides * rows}")
+  expect found_in(posed(turned(profile, sides, rows), seed)) == expected
 }
