@@ -70,6 +70,7 @@ None.
   are only found if its noise is well under the tolerance.
 - The report lists areas of 16 triangles or more, and flats of 2 or more that have creases all round.
   A bore or a taper needs at least eight sides to a full turn, or its sides are taken for flats.
+- A taper whose radii differ by about a tolerance or less may be listed as one cylinder.
 - A vertex that several surfaces share goes to the one that stores vertices most cheaply. The hub of a
   very large fan always has ordinary coordinates.
 - A model is written even if it's larger than the mesh, as it can be for just a few triangles.

@@ -30,10 +30,12 @@ fn around_axis(kind: Kind, axis: Point, points: [Point]) -> Shape {
   middle = mean(points)
   tapers = F64(Int(kind is :cone))
 
-  var circles = LeastSquares<4> {}
+  // A cone's squared radius has a term in z * z. Without it, a narrow strip's axis is far out.
+  var circles = LeastSquares<5> {}
   for point in points {
     p = frame.to_local(point - middle)
-    circles.add([2.0 * p.x, 2.0 * p.y, 1.0, tapers * p.z], p.x * p.x + p.y * p.y)
+    z = tapers * p.z
+    circles.add([2.0 * p.x, 2.0 * p.y, 1.0, z, z * z], p.x * p.x + p.y * p.y)
   }
 
   [x, y, ..] = circles.solve()

@@ -221,8 +221,15 @@ fn Grower.direction(self, edge: Edge) -> Point {
 
 // Returns none unless the new shape is close to the triangles.
 pub fn Grower.fitted(edit self, kind: Kind, triangles: [u32]) -> Shape? {
-  corners = @corners(thinned(triangles))
-  shape = try fit.new_shape(kind, corners, @typical_normals(triangles, corners))
+  sample = thinned(triangles)
+  corners = @corners(sample)
+
+  // The normals of a fine scan are too noisy to show which way a cone's axis points, unless they're
+  // averaged. But that hides the curve of a narrow strip, so when there are many, both are tried.
+  var guides: List<List<Point>> = [sample.map(triangle => @normals[triangle])]
+  if sample.size < triangles.size { guides.push(@averaged_normals(triangles, corners)) }
+  shapes = guides.filter_map(normals => fit.new_shape(kind, corners, normals))
+  shape = try shapes.min_by(shape => fit.typical_error(shape, corners))
   if fit.typical_error(shape, corners) <= max_gap { shape } else { none }
 }
 
@@ -230,11 +237,12 @@ pub fn Grower.refitted(edit self, shape: Shape, triangles: [u32]) -> Shape? {
   fit.improved(shape, @corners(thinned(triangles)))
 }
 
-// The normals of a fine scan are too noisy to show which way a cone's axis points. So when there
-// are many, they're averaged in each box of a coarse grid around the corners.
-fn Grower.typical_normals(self, triangles: [u32], corners: [Point]) -> List<Point> {
-  if triangles.size <= max_fitted_triangles { return triangles.map(triangle => @normals[triangle]) }
+pub fn Grower.typical_error(edit self, shape: Shape, triangles: [u32]) -> F64 {
+  fit.typical_error(shape, @corners(thinned(triangles)))
+}
 
+// Averages the normals in each box of a coarse grid around the corners.
+fn Grower.averaged_normals(self, triangles: [u32], corners: [Point]) -> List<Point> {
   var low = corners[0], high = corners[0]
   for corner in corners { (low, high) = (low.min(corner), high.max(corner)) }
   box_size = (high - low).max_abs_component() / F64(boxes_across)

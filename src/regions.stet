@@ -66,8 +66,22 @@ table handicap(kind: Kind) -> F64 {
 
 fn Region.score(self) -> F64 { F64(@triangles.size) / handicap(@shape.kind) }
 
-fn Region.keep_better(edit self, take other: Region?) {
-  if take other is some(region) and region.score() > @score() { self = region }
+// The handicap is for a shape that only covers more by following noise. That brings it no closer.
+fn Region.is_plainly_better(self, edit grower: Grower, other: Region) -> Bool {
+  @triangles.size > other.triangles.size >= convincing_size
+    and 4.0 * grower.typical_error(@shape, @triangles)
+      < grower.typical_error(other.shape, other.triangles)
+}
+
+fn Region.keep_better(edit self, edit grower: Grower, take other: Region?) {
+  region = take other else return
+  is_better = if region.score() > @score() {
+    not @is_plainly_better(edit grower, region)
+  } else {
+    region.is_plainly_better(edit grower, self)
+  }
+
+  if is_better { self = region }
 }
 
 fn best_around(edit grower: Grower, seed: u32) -> Region? {
@@ -95,7 +109,7 @@ fn best_around(edit grower: Grower, seed: u32) -> Region? {
 
       // Noise may have put the seed itself just off the true shape.
       start = best.triangles.first_where(triangle => grower.lies_on(shape, triangle)) else continue
-      best.keep_better(grown(edit grower, shape, copy start))
+      best.keep_better(edit grower, grown(edit grower, shape, copy start))
     }
   }
 
@@ -119,7 +133,7 @@ fn try_sample(edit grower: Grower, sample: [u32], edit best: Region) {
   for kind in [Kind.cylinder, :cone] {
     if best.fits(grower, sample) { return }
     shape = grower.fitted(kind, sample) else continue
-    best.keep_better(grown(edit grower, shape, sample[0]))
+    best.keep_better(edit grower, grown(edit grower, shape, sample[0]))
   }
 }
 
