@@ -8,7 +8,7 @@ import server/scenarios {
 
 import vectors { vec3 }
 import ./mesh { Point }
-import ./parts { casting, distance, posed, taper, turned }
+import ./parts { boss, casting, distance, posed, taper, turned }
 import ./stl
 
 const corner = "v 0 0 0\nv 23 0 0\nv 0 23.1 0\nv 0 0 22.9\nf 1 3 2\nf 1 2 4\nf 2 3 4\nf 3 1 4\n"
@@ -446,6 +446,16 @@ test "a fine taper is one cone, which pays" with scenarios {
     expect rows_for(taper(20.0, 35.0, 100.0, 256, 2)) == [
       "cone yes 1024 radius 35 at (0, 0, 100), narrowing along (0, 0, -1), half angle 8.53 degrees",
     ]
+  })
+}
+
+test "a bore through a rough casting pays, whether it comes first or last" with scenarios {
+  with_tool(() => {
+    last = boss(10.0, 32, 0.0, at => 0.1 * F64(at * at).sin())
+    first = Mesh { ..last, triangles: last.triangles[512..] + last.triangles[..512] }
+    for mesh in [first, last] {
+      expect rows_for(mesh) == ["cylinder yes 64 radius 10, axis (0, 0, 1) through (0, 0, 0)"]
+    }
   })
 }
 

@@ -22,20 +22,28 @@ pub fn turned(profile: [(F64, F64)], segments: Size, rows: Size = 1) -> Mesh {
   mesh
 }
 
-// Joins each ring of vertices to the next, with quads whose diagonals all run one way. Coordinates
-// have six places, as in an exported file.
+// Joins each ring of vertices to the next. Coordinates have six places, as in an exported file.
 pub fn tube(rows: Size, sides: Size, place: fn(Int, Int) -> Point) -> Mesh {
   vertices = List.filled_by((rows + 1) * sides, at => {
     place(at / sides, at % sides).map(x => (x * 1e6).round() / 1e6)
   })
 
   var triangles = List<Triangle>()
-  for at in 0..rows * sides {
-    (a, b, up) = (u32(at), u32(at - at % sides + (at + 1) % sides), u32(sides))
-    triangles.extend([[a, b, b + up], [a, b + up, a + up]])
+  for row in 0..rows { triangles.extend(band(row, row + 1, sides)) }
+  Mesh { vertices, triangles }
+}
+
+// Joins two of a tube's rings, with quads whose diagonals all run one way.
+fn band(from: Size, to: Size, sides: Size) -> List<Triangle> {
+  var triangles = List<Triangle>()
+  for side in 0..sides {
+    next = (side + 1) % sides
+    (a, b) = (u32(from * sides + side), u32(from * sides + next))
+    (c, d) = (u32(to * sides + side), u32(to * sides + next))
+    triangles.extend([[a, b, d], [a, d, c]])
   }
 
-  Mesh { vertices, triangles }
+  triangles
 }
 
 pub fn on_circle(radius: F64, turns: F64, height: F64) -> Point {
@@ -48,6 +56,19 @@ pub fn taper(bottom_radius: F64, top_radius: F64, height: F64, sides: Size, rows
     radius = bottom_radius + (top_radius - bottom_radius) * share
     on_circle(radius, F64(side) / F64(sides), height * share)
   })
+}
+
+// A bore that's 30 long, whose triangles come after a casting's. At each end, four bands of casting
+// spread out from its rim, each 2 wide and `flare` high. A vertex is raised by its `bump`.
+pub fn boss(radius: F64, sides: Size, flare: F64, bump: fn(Int) -> F64) -> Mesh {
+  rings = tube(9, sides, (row, side) => {
+    ring = row % 5
+    height = if row < 5 { -flare * F64(ring) } else { 30.0 + flare * F64(ring) }
+    on_circle(radius + 2.0 * F64(ring), F64(side) / F64(sides), height + bump(ring * sides + side))
+  })
+
+  cast = rings.triangles[..8 * sides] + rings.triangles[10 * sides..]
+  Mesh { ..rings, triangles: cast + band(0, 5, sides) }
 }
 
 // A flanged bush: a flat, a rim, a flat, a taper, a flat and a bore.
