@@ -1,6 +1,6 @@
 import random
 import ./mesh { Mesh }
-import ./parts { bush, casting, posed, scanned, shuffled, taper, turned }
+import ./parts { boss, bush, casting, posed, scanned, shuffled, taper, turned }
 import ./seams { Seams }
 
 // Lists the regions of a mesh at a tolerance of 0.01, as in "cylinder 64", in alphabetical order.
@@ -192,4 +192,19 @@ test "a fine taper is told from the cylinders at its ends" (seed: Int) {
   profile = stepped(35.0, drawn(edit rng, 3.0, 33.0), drawn(edit rng, 10.0, 100.0))
   expected = ["cone", "cylinder", "cylinder"].map(name => "{name} {2 * sides * rows}")
   expect found_in(posed(turned(profile, sides, rows), seed)) == expected
+}
+
+test "a bore through any casting is found whole, in any order of triangles" (seed: Int) {
+  var rng = random.new(seed)
+  sides = drawn_count(edit rng, 8, 64)
+  roughness = drawn(edit rng, 0.05, 0.5)
+  bumps = List.filled_by(5 * sides, _ => roughness * (2.0 * rng.float() - 1.0))
+
+  // With a flare, the casting meets the bore at a gentle bend, and not at a crease.
+  mesh = boss(drawn(edit rng, 3.0, 40.0), sides, each(0.0, 3.0), at => bumps[at])
+  var bore_last = copy mesh
+  rng.shuffle(edit bore_last.triangles[..16 * sides])
+  for each_way in rearranged(mesh, seed) + [bore_last] {
+    expect found_in(each_way).has("cylinder {2 * sides}")
+  }
 }
