@@ -149,6 +149,7 @@ it returns no model without passing the first two.
 - The faces of sample parts are found, with the right dimensions, in any pose and under scanner noise.
   So are those of exact steps with 8 to 600 sides, and of parts whose triangles face both ways.
   An exact taper with 64 to 256 sides and 2 to 20 rows is one cone, in any order of triangles.
+  A bore through a rough casting is found in any order too.
   The samples are generated, and none came from a real CAD program or scanner.
 - Damaged models are refused, with names or without, and a model from each version still decodes.
 - Names change no vertex, triangle or surface, `--no-names` leaves none behind, and the report says

@@ -104,6 +104,11 @@ pub fn Grower.widened(edit self, triangles: [u32], size: Int) -> List<u32> {
   @flood(triangles, size, (grower, from, to) => grower.bends_within(smooth_bend, from, to))
 }
 
+// Returns the seed and the nearest triangles that it reaches through members, up to about `size`.
+pub fn Grower.connected(edit self, seed: u32, size: Int, is_member: fn(Size) -> Bool) -> List<u32> {
+  @flood([seed], size, (_, _, triangle) => is_member(triangle))
+}
+
 fn Grower.bends_within(self, cosine: F64, from: Size, to: Size) -> Bool {
   @normals[from].dot(@normals[to]).abs() >= cosine
 }

@@ -17,24 +17,45 @@ const min_size = 16
 const min_sample_size = 24
 const max_refits = 12
 
+// Fruitless seeds are most of the work on a casting, so their neighbors are skipped. But a bore may
+// be one triangle wide, with each of them next to the casting. So that the smallest still gets two
+// seeds, no more than this many connected triangles are skipped.
+const max_skipped_together = 7
+
+// A cylinder can pass through this many triangles by chance, even on both sides of a rim.
+const chance_size = 4
+
+// What's known of a triangle as a seed.
+type Prospect = unknown | poor | skipped | tried
+
 // The points are measured in tolerances.
 pub fn find(topology: Topology, points: [Point]) -> List<Region> {
   var grower = Grower(topology, points), regions = List<Region>(), waiting = List<Region>()
-  var is_tried = List.filled(topology.triangles.size, false)
+  var prospects = List.filled(topology.triangles.size, Prospect.unknown)
   for seed in 0..topology.triangles.size {
-    if is_tried[seed] { continue }
+    if prospects[seed] is :tried { continue }
+    if prospects[seed] is :poor and may_skip(edit grower, prospects, u32(seed)) {
+      prospects[seed] = :skipped
+      continue
+    }
+
     region = best_around(edit grower, u32(seed)) else continue
-    for triangle in region.triangles { is_tried[triangle] = true }
+    for triangle in region.triangles {
+      if region.triangles.size > chance_size {
+        prospects[triangle] = :tried
+      } else {
+        prospects[triangle].doubt()
+      }
+    }
+
     if region.triangles.size >= convincing_size {
       grower.reserve(region.triangles)
       regions.push(region)
     } else if is_worth_trying(edit grower, region) {
       waiting.push(region)
     } else {
-      // Fruitless seeds are most of the work on a casting, so skip this one's neighbors. Skipping
-      // any further could pass over a whole bore that's only one triangle wide.
       for edge in 3 * seed..3 * seed + 3 {
-        if topology.twin(edge) is some(twin) { is_tried[twin / 3] = true }
+        if topology.twin(edge) is some(twin) { prospects[twin / 3].doubt() }
       }
     }
   }
@@ -49,6 +70,15 @@ pub fn find(topology: Topology, points: [Point]) -> List<Region> {
   }
 
   regions
+}
+
+fn Prospect.doubt(edit self) {
+  if self is :unknown { self = :poor }
+}
+
+fn may_skip(edit grower: Grower, prospects: [Prospect], seed: u32) -> Bool {
+  together = grower.connected(seed, max_skipped_together + 1, at => prospects[at] is :skipped)
+  together.size <= max_skipped_together
 }
 
 fn is_worth_trying(edit grower: Grower, region: Region) -> Bool {

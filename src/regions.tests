@@ -1,6 +1,6 @@
 import random
 import ./mesh { Mesh }
-import ./parts { boss, bush, casting, posed, scanned, shuffled, taper, turned }
+import ./parts { boss, bush, casting, on_circle, posed, scanned, shuffled, taper, tube, turned }
 import ./seams { Seams }
 
 // Lists the regions of a mesh at a tolerance of 0.01, as in "cylinder 64", in alphabetical order.
@@ -207,4 +207,18 @@ test "a bore through any casting is found whole, in any order of triangles" (see
   for each_way in rearranged(mesh, seed) + [bore_last] {
     expect found_in(each_way).has("cylinder {2 * sides}")
   }
+}
+
+// A cylinder through a few of the casting's triangles often takes in one of the bore's quads.
+test "so is a short one with eight sides, in a steep casting" (seed: Int) {
+  var rng = random.new(seed)
+  (radius, bumps) = (drawn(edit rng, 10.0, 50.0), List.filled_by(32, _ => 1.5 * rng.float()))
+  var mesh = tube(3, 8, (row, side) => {
+    width = if row is 0 | 3 { 0.4 } else { 0.0 }
+    on_circle(radius + width, F64(side) / 8.0, 4.0 * F64(row / 2) + bumps[8 * row + side])
+  })
+
+  mesh.triangles = mesh.triangles[..16] + mesh.triangles[32..] + mesh.triangles[16..32]
+  rng.shuffle(edit mesh.triangles[..32])
+  expect found_in(mesh).has("cylinder 16")
 }
