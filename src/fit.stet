@@ -8,15 +8,26 @@ import ./shape { Frame, Kind, Shape }
 const max_steps = 12
 const large_sample = 100
 
-// Fits a shape to the corners of some triangles, whose normals give a first guess at an axis.
-pub fn new_shape(kind: Kind, points: [Point], normals: [Point]) -> Shape? {
+// Fits a shape to the corners of some triangles, whose normals give a first guess at an axis. If
+// there are other normals, they give a second, and the fit starts from whichever is closer.
+pub fn new_shape(kind: Kind, points: [Point], normals: [Point], others: [Point] = []) -> Shape? {
   if kind is :plane { return plane(points) }
 
+  var start = guess(kind, points, normals)
+  if not others.is_empty() and guess(kind, points, others) is some(second) {
+    is_worse = start is some(first) and typical_error(second, points) > typical_error(first, points)
+    if not is_worse { start = second }
+  }
+
+  improved(try start, points)
+}
+
+fn guess(kind: Kind, points: [Point], normals: [Point]) -> Shape? {
   // A cylinder's normals lie in a plane through 0, and a cone's in one that's offset along its
   // axis.
   center = if kind is :cone { mean(normals) } else { Point.zero() }
   axis = try Scatter.around(center, normals).thinnest_direction()
-  improved(around_axis(kind, axis, points), points)
+  around_axis(kind, axis, points)
 }
 
 fn plane(points: [Point]) -> Shape? {

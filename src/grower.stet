@@ -231,10 +231,14 @@ pub fn Grower.fitted(edit self, kind: Kind, triangles: [u32]) -> Shape? {
 
   // The normals of a fine scan are too noisy to show which way a cone's axis points, unless they're
   // averaged. But that hides the curve of a narrow strip, so when there are many, both are tried.
-  var guides: List<List<Point>> = [sample.map(triangle => @normals[triangle])]
-  if sample.size < triangles.size { guides.push(@averaged_normals(triangles, corners)) }
-  shapes = guides.filter_map(normals => fit.new_shape(kind, corners, normals))
-  shape = try shapes.min_by(shape => fit.typical_error(shape, corners))
+  normals = sample.map(triangle => @normals[triangle])
+  averaged: List<Point> = if sample.size < triangles.size {
+    @averaged_normals(triangles, corners)
+  } else {
+    []
+  }
+
+  shape = try fit.new_shape(kind, corners, normals, averaged)
   if fit.typical_error(shape, corners) <= max_gap { shape } else { none }
 }
 
