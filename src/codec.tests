@@ -231,6 +231,37 @@ test "near copies stay within tolerance on surfaces, and the bills stay true" (
   _ = expect_true_bills(mesh, 1.0)
 }
 
+// Two flats of 9 by 9 vertices, which at a tolerance of 1 are stored at x = 0.5 and 23.5. Each bump
+// is 0.999 from its cell there. The last two vertices are `gap` further out than the first bumps.
+fn bumpy_flats(bumps: [Int], gap: F64) -> Mesh {
+  var mesh = Mesh { vertices: [], triangles: [] }
+  for x in [0.5, 23.5] {
+    first = mesh.vertices.size
+    for at in 0..81 {
+      error = if bumps.has(at) { bump_error } else { vec3(0.07, 0.0, 0.0) }
+      mesh.vertices.push(vec3(x, 23.0 * F64(at / 9), 23.0 * F64(at % 9)) + error)
+      a = u32(first + at)
+      if at / 9 < 8 and at % 9 < 8 {
+        mesh.triangles.extend([[a, a + 1, a + 10], [a, a + 10, a + 9]])
+      }
+    }
+  }
+
+  for first in [0, 81] {
+    mesh.vertices.push(mesh.vertices[first + bumps[0]] + bump_error * gap)
+  }
+
+  mesh
+}
+
+const bump_error = vec3(0.5822, 0.574, 0.574)
+
+test "flats that near copies leave paying only as a pair don't make the model larger" {
+  mesh = bumpy_flats([20, 12, 1, 60, 68, 79], each(0.0, 0.0019, 0.0021))
+  expect_round_trip(mesh, 1.0)
+  _ = expect_true_bills(mesh, 1.0)
+}
+
 type Sign = Int where -1 <= it <= 1
 
 // The original is at a cell's corner, out to the last cell, and the copy is as far away as any.
