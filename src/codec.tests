@@ -1,4 +1,5 @@
 import crc
+import random
 import vectors { vec3 }
 import ./fidelity { suits_binary_stl }
 import ./mesh { Triangle }
@@ -260,6 +261,23 @@ test "flats that near copies leave paying only as a pair don't make the model la
   mesh = bumpy_flats([20, 12, 1, 60, 68, 79], each(0.0, 0.0019, 0.0021))
   expect_round_trip(mesh, 1.0)
   _ = expect_true_bills(mesh, 1.0)
+}
+
+// With this many bumps the flats only just pay, and each pays more if the other is used.
+test "whatever near copies take from the surfaces, those that are left pay together" (seed: Int) {
+  var rng = random.new(seed)
+  for _ in 0..50 {
+    bumps = List.filled_by(3 + rng.below(8), _ => rng.below(81))
+    var mesh = bumpy_flats(bumps, 0.0019)
+    for _ in 0..rng.below(4) {
+      mesh.vertices.push(
+        mesh.vertices[81 * rng.below(2) + bumps[rng.below(bumps.size)]] + bump_error * 0.0019
+      )
+    }
+
+    _ = expect_joined(mesh, 1.0)
+    _ = expect_true_bills(mesh, 1.0)
+  }
 }
 
 type Sign = Int where -1 <= it <= 1
