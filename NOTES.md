@@ -13,7 +13,7 @@ None.
    that's more than two tolerances wide, measured from its longest side to the opposite corner, still
    faces the same way: its normal turns by less than a right angle. A narrower one may not.
 4. A surface is used only if the file would be larger without it, and the report says truly which
-   ones were used and what they saved.
+   ones were used and what they saved. No model is larger than it would be with no surfaces.
 5. A damaged download is refused. It never gives a wrong part or crashes the decoder.
 6. A run never overwrites its input, or leaves half a file behind.
 7. Joining never makes a mesh fail that would encode without it.
@@ -33,7 +33,8 @@ None.
   the same file with that surface's vertices in ordinary coordinates.
 - A near copy costs no more than an exact one: the model is the one that the mesh would give with each
   copy moved onto its original. But if a surface would then leave a copy out of tolerance, that vertex
-  gets ordinary coordinates, and any surface that no longer pays is dropped.
+  gets ordinary coordinates, and any surface that no longer pays is dropped. If the rest no longer pay
+  together, they're chosen again, starting from none.
 - A vertex isn't stored on a surface if a binary STL's rounding would then leave it, or a copy of it, out of
   tolerance.
 - A triangle stays even if its corners are joined.

@@ -21,6 +21,7 @@ pub type Ledger {
   is_on_surface: List<Bool>,
   is_listed: List<Bool>,  // Scratch space, which is all false between calls.
   coder: CellCoder,
+  pub readonly bits_saved: F64 = 0.0,  // Against having no point on a surface.
 }
 
 // Every point starts with ordinary coordinates.
@@ -75,6 +76,7 @@ fn Ledger.move(edit self, points: [Placed], onto_surface: Bool) -> F64 {
 
   meter.is_refunding = false
   @price(affected, edit meter)
+  @bits_saved -= meter.bits()
   meter.bits()
 }
 

@@ -39,6 +39,7 @@ test "the ledger agrees with pricing everything again" (groups: [Group; 25], shi
   expect total.is_near(plain_price(survey, first + second), 1e-6)
   total += ledger.move_back(first)
   expect total.is_near(plain_price(survey, second), 1e-6)
+  expect ledger.bits_saved.is_near(plain_price(survey, []) - total, 1e-6)
   expect all.all(placed => ledger.can_move(placed.point) == (groups[placed.point] is not :second))
 }
 

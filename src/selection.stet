@@ -46,9 +46,38 @@ pub fn try_surfaces(survey: Survey, regions: [Region]) -> List<Trial> {
   // Near copies come last, so that they only change a model that would leave one out of tolerance.
   if make_room_for_copies(survey, edit trials, edit ledger) {
     while drop_unprofitable(edit trials, edit ledger) {}
+
+    // Each of those that are left may pay given the others, though having none would be cheaper.
+    if total_saving(trials, ledger) < min_saving {
+      choose_again(edit trials, edit ledger)
+      while drop_unprofitable(edit trials, edit ledger) {}
+    }
   }
 
   trials
+}
+
+// What the surfaces in use save, against having none.
+fn total_saving(trials: [Trial], ledger: Ledger) -> F64 {
+  bills = trials.map(trial => trial.bill).filter(bill => bill.pays())
+  ledger.bits_saved - bills.sum(bill => bill.description + bill.positions)
+}
+
+// Starts from no surfaces, and tries those that were in use. Each that's added saves `min_saving`,
+// and dropping one later loses less than that, so any that remain pay together.
+fn choose_again(edit trials: [Trial], edit ledger: Ledger) {
+  claim trials.size == old trials.size and every at, trial in trials {
+    identical(trial.patch, (old trials)[at].patch)
+      and if trial.bill.pays() { (old trials)[at].bill.pays() }
+  }
+
+  for trial in trials {
+    if trial.bill.pays() { _ = ledger.move_back(trial.patch.placed()) }
+  }
+
+  for edit trial in trials {
+    if trial.bill.pays() { trial.bill = use_if_it_pays(trial.patch, edit ledger) }
+  }
 }
 
 fn use_if_it_pays(patch: Patch, edit ledger: Ledger) -> Bill {
