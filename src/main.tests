@@ -8,7 +8,7 @@ import server/scenarios {
 
 import vectors { vec3 }
 import ./mesh { Point }
-import ./parts { boss, casting, distance, posed, taper, turned }
+import ./parts { bar, boss, casting, distance, flatted_circle, posed, taper, turned }
 import ./stl
 
 const corner = "v 0 0 0\nv 23 0 0\nv 0 23.1 0\nv 0 0 22.9\nf 1 3 2\nf 1 2 4\nf 2 3 4\nf 3 1 4\n"
@@ -455,6 +455,30 @@ test "a bore through a rough casting pays, whether it comes first or last" with 
     first = Mesh { ..last, triangles: last.triangles[512..] + last.triangles[..512] }
     for mesh in [first, last] {
       expect rows_for(mesh) == ["cylinder yes 64 radius 10, axis (0, 0, 1) through (0, 0, 0)"]
+    }
+  })
+}
+
+test "a shaft's flat has its own row" with scenarios {
+  with_tool(() => {
+    expect rows_for(bar(flatted_circle(5.0, 3.0, 32), 30.0)) == [
+      "cylinder yes 64 radius 5, axis (0, 0, 1) through (0, 0, 0)",
+      "plane no 2 normal (1, 0, 0), offset 3",
+    ]
+  })
+}
+
+test "so has each of a wedge's, whether its ends come first or last" with scenarios {
+  with_tool(() => {
+    corners = "v 0 0 0\nv 40 0 0\nv 0 30 0\nv 0 0 20\nv 40 0 20\nv 0 30 20\n"
+    ends = "f 1 3 2\nf 4 5 6\n"
+    sides = "f 1 2 5\nf 1 5 4\nf 2 3 6\nf 2 6 5\nf 3 1 4\nf 3 4 6\n"
+    for faces in [sides + ends, ends + sides] {
+      expect rows_for(mesh_file.parse(corners + faces)) == [
+        "plane no 2 normal (0, 1, 0), offset 0",
+        "plane no 2 normal (0.6, 0.8, 0), offset 24",
+        "plane no 2 normal (1, 0, 0), offset 0",
+      ]
     }
   })
 }

@@ -58,6 +58,21 @@ pub fn taper(bottom_radius: F64, top_radius: F64, height: F64, sides: Size, rows
   })
 }
 
+// The sides of a bar, whose outline's corners are at a height of 0.
+pub fn bar(outline: [Point], length: F64, rows: Size = 1) -> Mesh {
+  tube(rows, outline.size, (row, side) => {
+    outline[side] + vec3(0.0, 0.0, length * F64(row) / F64(rows))
+  })
+}
+
+// The outline of a shaft with a flat at x = `offset`. Its arc has this many sides.
+pub fn flatted_circle(radius: F64, offset: F64, sides: Size) -> List<Point> {
+  start = (offset / radius).acos() / tau
+  List.filled_by(sides + 1, at => {
+    on_circle(radius, start + (1.0 - 2.0 * start) * F64(at) / F64(sides), 0.0)
+  })
+}
+
 // A bore that's 30 long, whose triangles come after a casting's. At each end, four bands of casting
 // spread out from its rim, each 2 wide and `flare` high. A vertex is raised by its `bump`.
 pub fn boss(radius: F64, sides: Size, flare: F64, bump: fn(Int) -> F64) -> Mesh {
