@@ -1,6 +1,10 @@
 import random
+import vectors { vec3 }
 import ./mesh { Mesh }
-import ./parts { boss, bush, casting, on_circle, posed, scanned, shuffled, taper, tube, turned }
+import ./parts {
+  bar, boss, bush, casting, flatted_circle, on_circle, posed, scanned, shuffled, taper, tube,
+  turned,
+}
 import ./seams { Seams }
 
 // Lists the regions of a mesh at a tolerance of 0.01, as in "cylinder 64", in alphabetical order.
@@ -221,4 +225,96 @@ test "so is a short one with eight sides, in a steep casting" (seed: Int) {
   mesh.triangles = mesh.triangles[..16] + mesh.triangles[32..] + mesh.triangles[16..32]
   rng.shuffle(edit mesh.triangles[..32])
   expect found_in(mesh).has("cylinder 16")
+}
+
+// Closes a bar's ends with fans from its axis.
+fn capped(take mesh: Mesh, sides: Size) -> Mesh {
+  for first in [0, mesh.vertices.size - sides] {
+    hub = u32(mesh.vertices.size)
+    mesh.vertices.push(vec3(0.0, 0.0, mesh.vertices[first].z))
+    for side in 0..sides {
+      mesh.triangles.push([hub, u32(first + side), u32(first + (side + 1) % sides)])
+    }
+  }
+
+  mesh
+}
+
+// How far an outline turns at a corner, in degrees.
+fn bend_at(outline: [Point], corner: Size) -> F64 {
+  before = outline[corner] - outline[(corner - 1).floor_mod(outline.size)]
+  after = outline[(corner + 1) % outline.size] - outline[corner]
+  before.cross(after).length().atan2(before.dot(after)).to_degrees()
+}
+
+// Each side of the bar that the rule covers is a plane of its own, and so is each end.
+fn expect_flats_of_bar(outline: [Point], length: F64, rows: Size, seed: Int) {
+  sides = outline.size
+  var flats = List<Set<Int>>()
+  for side in 0..sides {
+    next = (side + 1) % sides
+    is_wide = (outline[next] - outline[side]).length() > 0.0201
+    if is_wide and bend_at(outline, side) > 50.01 and bend_at(outline, next) > 50.01 {
+      flats.push(Set.of(List.filled_by(2 * rows + 2, at => at / 2 * sides + [side, next][at % 2])))
+    }
+  }
+
+  open = bar(outline, length, rows)
+  expect_flats(open, flats, seed)
+  for end in 0..2 {
+    rim = List.filled_by(sides, side => end * rows * sides + side)
+    flats.push(Set.of(rim + [open.vertices.size + end]))
+  }
+
+  expect_flats(capped(open, sides), flats, seed)
+}
+
+// Each flat is given by the numbers of its vertices.
+fn expect_flats(mesh: Mesh, flats: [Set<Int>], seed: Int) {
+  for each_way in rearranged(mesh, seed) {
+    planes = regions_of(each_way).filter(region => region.shape.kind is :plane).map(region => {
+      Set.of(region.triangles.flat_map(at => each_way.triangles[at].map(corner => Int(corner))))
+    })
+
+    for flat in flats { expect planes.has(flat) }
+  }
+}
+
+test "any bar's flat that bends by over 50 degrees at each side is found, in any order" (
+  seed: Int,
+) {
+  var rng = random.new(seed)
+  (sides, radius) = (drawn_count(edit rng, 3, 12), drawn(edit rng, 0.2, 200.0))
+
+  // If the corners are on a circle, a cylinder fits them all. A thin bar has knife edges.
+  unevenness = if rng.chance(0.5) { 0.0 } else { 0.6 }
+  thinness = drawn(edit rng, 1.0, 50.0)
+  outline = List.filled_by(sides, side => {
+    turns = (F64(side) + 0.4 * rng.float()) / F64(sides)
+    on_circle(radius * (1.0 + unevenness * rng.float()), turns, 0.0)
+  })
+
+  stretched = outline.map(corner => vec3(corner.x * thinness, corner.y, 0.0))
+  length = drawn(edit rng, 0.0201, 2000.0)
+  for each_outline in [outline, stretched] {
+    expect_flats_of_bar(each_outline, length, drawn_count(edit rng, 1, 4), seed)
+  }
+}
+
+test "so is any shaft's, and the rest of the shaft is one cylinder" (seed: Int) {
+  var rng = random.new(seed)
+  (radius, sides) = (drawn(edit rng, 2.0, 50.0), drawn_count(edit rng, 16, 100))
+  outline = flatted_circle(radius, radius * 0.64 * rng.float(), sides)
+  (length, rows) = (drawn(edit rng, 5.0, 100.0), drawn_count(edit rng, 1, 3))
+  expect_flats_of_bar(outline, length, rows, seed)
+  for each_way in rearranged(bar(outline, length, rows), seed) {
+    expect found_in(each_way) == ["cylinder {2 * sides * rows}", "plane {2 * rows}"]
+  }
+}
+
+test "the limit is 50 degrees, and a sliver's width" (seed: Int) {
+  // The arc's last side adds 2.1 degrees to the 47.95 between the flat and the circle.
+  outline = flatted_circle(5.0, 5.0 * 47.95.to_radians().cos(), 63)
+  expect 50.01 < bend_at(outline, 0) < 50.1
+  expect_flats_of_bar(outline, each(30.0, 0.0201), each(1, 3), seed)
 }
