@@ -69,7 +69,8 @@ None.
   largest coordinate.
 - A vertex belongs to an area if it's within 0.55 tolerances of the fitted shape, so a scan's surfaces
   are only found if its noise is well under the tolerance.
-- The report lists areas of 16 triangles or more, and flats of 2 or more that have creases all round.
+- The report lists areas of 16 triangles or more, and the smaller flats that README.md describes. It may
+  list other flats of 2 or more that have creases all round.
   A bore or a taper needs at least eight sides to a full turn, or its sides are taken for flats.
 - A taper whose radii differ by about a tolerance or less may be listed as one cylinder.
 - A vertex that several surfaces share goes to the one that stores vertices most cheaply. The hub of a

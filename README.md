@@ -53,6 +53,11 @@ are kept, a line after `model:` says what they added to it, as in `names:     4 
 | ordinary | Bits that the rest of the file would grow by, if those vertices had ordinary coordinates |
 | saved | `ordinary` less the other two. Each is for one surface given the others, so they don't add up to the total. |
 
+A flat of two or more triangles that's wider than a sliver gets its own row if each of its sides is a
+border or bends by more than 50 degrees, in any order of triangles. A gentler flat may pass for a side
+of a bore, as a chamfered square bar's do. Where more than two triangles share an edge, a face may be
+missed or come in pieces.
+
 On one core, a million triangles take 3 to 4 seconds and 300 MB to encode, or up to about 15 seconds
 if they're all rough casting. Three million vertices that crowd into one spot take up to about 8
 seconds and 1 GB. A million triangles take under a second to decode or list, even in 100,000 parts,
@@ -149,7 +154,7 @@ it returns no model without passing the first two.
 - The faces of sample parts are found, with the right dimensions, in any pose and under scanner noise.
   So are those of exact steps with 8 to 600 sides, and of parts whose triangles face both ways.
   An exact taper with 64 to 256 sides and 2 to 20 rows is one cone, in any order of triangles.
-  A bore through a rough casting is found in any order too.
+  A bore through a rough casting is found in any order too, and so are the flats with sharp sides.
   The samples are generated, and none came from a real CAD program or scanner.
 - Damaged models are refused, with names or without, and a model from each version still decodes.
 - Names change no vertex, triangle or surface, `--no-names` leaves none behind, and the report says

@@ -35,6 +35,16 @@ fn plane(points: [Point]) -> Shape? {
   Shape { kind: :plane, origin, axis: try Scatter.around(origin, points).thinnest_direction() }
 }
 
+// Returns the plane through three points that are far apart. Unlike least squares, this keeps its
+// precision on a flat that's millions of times as long as it's wide.
+pub fn plane_through(points: [Point]) -> Shape? {
+  origin = try points.first()
+  along = try ((try points.max_by(point => (point - origin).length())) - origin).normalize()
+  widest = try points.max_by(point => along.cross(point - origin).length())
+  across = widest - origin - along * along.dot(widest - origin)
+  Shape { kind: :plane, origin, axis: try along.cross(across).normalize() }
+}
+
 // Once the axis's direction is known, its place and then the radius and slope are linear problems.
 fn around_axis(kind: Kind, axis: Point, points: [Point]) -> Shape {
   frame = Frame.around(axis)

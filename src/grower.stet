@@ -8,11 +8,17 @@ import ./topology { Edge, Topology, next, previous }
 // How far a corner may be from a shape, in tolerances. Rounding needs the rest.
 const max_gap = 0.55
 
+// How far an exporter's rounding may leave a corner from an exact flat.
+const rounding_gap = 0.01
+
 // These are the cosines of angles. The cap of a shaft has all its corners on the cylinder, and only
 // the way that it faces shows that it isn't part of it.
 const facing_along_shape = 0.9  // 26 degrees
 const smooth_bend = 0.82        // 35 degrees
 const strip_bend = 0.64         // 50 degrees, which allows a bore with eight sides
+
+// README.md gives this limit, so it's exact.
+const sharp_bend = 50.0.to_radians().cos()
 
 // A triangle that's narrower than this many tolerances may face any way, because of noise.
 const sliver_width = 2.0
@@ -101,7 +107,7 @@ pub fn Grower.lies_on(self, shape: Shape, triangle: Size) -> Bool {
 
 // Adds the nearest triangles that can be reached without crossing a crease, up to `size` in all.
 pub fn Grower.widened(edit self, triangles: [u32], size: Int) -> List<u32> {
-  @flood(triangles, size, (grower, from, to) => grower.bends_within(smooth_bend, from, to))
+  @flood(triangles, size, (grower, edge, to) => grower.bends_within(smooth_bend, edge / 3, to))
 }
 
 // Returns the seed and the nearest triangles that it reaches through members, up to about `size`.
@@ -115,17 +121,70 @@ fn Grower.bends_within(self, cosine: F64, from: Size, to: Size) -> Bool {
 
 // Whether the triangles end at a crease, or at the mesh's border, all the way round.
 pub fn Grower.is_whole_face(edit self, triangles: [u32]) -> Bool {
+  @outline(triangles).all(edge => {
+    @topology.twin(edge) is not some(twin) or not @bends_within(smooth_bend, edge / 3, twin / 3)
+  })
+}
+
+// Returns the triangles' edges that have none of them on the other side.
+fn Grower.outline(edit self, triangles: [u32]) -> List<Edge> {
   @search += 1
   for triangle in triangles { @triangle_marks[triangle] = @search }
+
+  var edges = List<Edge>()
   for triangle in triangles {
     for edge in 3 * Int(triangle)..3 * Int(triangle) + 3 {
-      neighbor = (@topology.twin(edge) else continue) / 3
-      is_outside = @triangle_marks[neighbor] != @search
-      if is_outside and @bends_within(smooth_bend, triangle, neighbor) { return false }
+      is_inside = @topology.twin(edge) is some(twin) and @triangle_marks[twin / 3] == @search
+      if not is_inside { edges.push(edge) }
     }
   }
 
-  true
+  edges
+}
+
+// Returns all that can be reached from the seed without crossing a sharp edge, with the seed first.
+pub fn Grower.up_to_sharp_edges(edit self, seed: u32) -> List<u32> {
+  @flood([seed], Int.max_value(), (grower, edge, _) => not grower.is_sharp(edge))
+}
+
+// Whether the edge is a border, or bends by more than `sharp_bend`. Its twin gets the same answer.
+fn Grower.is_sharp(self, edge: Edge) -> Bool {
+  twin = @topology.twin(edge) else return true
+  if not @bends_within(sharp_bend, edge / 3, twin / 3) { return true }
+
+  // A knife edge's normals are nearly in line too, but both its triangles are on one side of it.
+  first = min(edge, twin)
+  start = @points[@topology.start(first)]
+  along = @points[@topology.end(first)] - start
+  (near, far) = (@points[@topology.tip(edge)] - start, @points[@topology.tip(twin)] - start)
+  along.cross(near).dot(along.cross(far)) > 0.0
+}
+
+// A flat may be wider than a sliver though none of its triangles is. If it's convex, or a ring, its
+// area is then at least a sixth of its width times its perimeter.
+pub fn Grower.is_wide(edit self, flat: [u32]) -> Bool {
+  if flat.any(triangle => not @is_sliver[triangle]) { return true }
+
+  area = flat.sum(triangle => @area(triangle))
+  perimeter = @outline(flat).sum(edge => @side(edge).length())
+  6.0 * area > sliver_width * perimeter
+}
+
+// A sliver may face any way, and so seem to cut a flat up. This adds what's just as flat beyond its
+// sharp edges, if that ends at sharp edges too. The limit on size keeps the search linear.
+pub fn Grower.rejoined(edit self, plane: Shape, flat: [u32]) -> List<u32> {
+  gap = min(rounding_gap + 10.0 * @typical_error(plane, flat), max_gap)
+  front = @normals[flat.max_by(triangle => @area(triangle)) else panic("a flat has triangles")]
+  whole = @flood(flat, 3 * flat.size, (grower, _, to) => {
+    grower.topology.triangles[to].all(corner => plane.distance(grower.points[corner]).abs() <= gap)
+      and (grower.is_sliver[to] or grower.normals[to].dot(front) > 0.0)
+  })
+
+  if whole.size == flat.size or @outline(whole).all(edge => @is_sharp(edge)) {
+    whole
+  } else {
+    copy flat
+  }
 }
 
 // Searches breadth first.
@@ -133,7 +192,7 @@ fn Grower.flood(
   edit self,
   starts: [u32],
   max_size: Int,
-  may_cross: fn(Grower, Size, Size) -> Bool,
+  may_cross: fn(Grower, Edge, Size) -> Bool,
 ) -> List<u32> {
   @search += 1
   for triangle in starts { @triangle_marks[triangle] = @search }
@@ -145,7 +204,7 @@ fn Grower.flood(
     for edge in 3 * from..3 * from + 3 {
       to = (@topology.twin(edge) else continue) / 3
       if @triangle_marks[to] == @search or @is_taken[to] { continue }
-      if not may_cross(self, from, to) { continue }
+      if not may_cross(self, edge, to) { continue }
       @triangle_marks[to] = @search
       found.push(u32(to))
     }
@@ -220,8 +279,14 @@ fn Grower.is_flat_across(self, edge: Edge) -> Bool {
   step.dot(@normals[edge / 3]).abs() <= max_gap
 }
 
-fn Grower.direction(self, edge: Edge) -> Point {
-  (@points[@topology.end(edge)] - @points[@topology.start(edge)]).normalize_or_zero()
+fn Grower.direction(self, edge: Edge) -> Point { @side(edge).normalize_or_zero() }
+
+fn Grower.area(self, triangle: Size) -> F64 {
+  @side(3 * triangle).cross(@side(3 * triangle + 1)).length() / 2.0
+}
+
+fn Grower.side(self, edge: Edge) -> Point {
+  @points[@topology.end(edge)] - @points[@topology.start(edge)]
 }
 
 // Returns none unless the new shape is close to the triangles.
@@ -240,6 +305,12 @@ pub fn Grower.fitted(edit self, kind: Kind, triangles: [u32]) -> Shape? {
 
   shape = try fit.new_shape(kind, corners, normals, averaged)
   if fit.typical_error(shape, corners) <= max_gap { shape } else { none }
+}
+
+// Returns none unless every one of the triangles lies on the plane.
+pub fn Grower.plane_of(edit self, triangles: [u32]) -> Shape? {
+  planes = [@fitted(:plane, triangles), fit.plane_through(@corners(thinned(triangles)))]
+  try planes.first_where(plane => plane is some(shape) and triangles.all(at => @lies_on(shape, at)))
 }
 
 pub fn Grower.refitted(edit self, shape: Shape, triangles: [u32]) -> Shape? {

@@ -30,10 +30,11 @@ type Prospect = unknown | poor | skipped | tried
 
 // The points are measured in tolerances.
 pub fn find(topology: Topology, points: [Point]) -> List<Region> {
-  var grower = Grower(topology, points), regions = List<Region>(), waiting = List<Region>()
+  var grower = Grower(topology, points), waiting = List<Region>()
+  var regions = reserve_sharp_flats(edit grower, topology.triangles.size)
   var prospects = List.filled(topology.triangles.size, Prospect.unknown)
   for seed in 0..topology.triangles.size {
-    if prospects[seed] is :tried { continue }
+    if prospects[seed] is :tried or grower.is_taken[seed] { continue }
     if prospects[seed] is :poor and may_skip(edit grower, prospects, u32(seed)) {
       prospects[seed] = :skipped
       continue
@@ -70,6 +71,31 @@ pub fn find(topology: Topology, points: [Point]) -> List<Region> {
   }
 
   regions
+}
+
+// A flat with sharp edges all round can't be part of anything else. These are found first, or a
+// cylinder through a flat's corners could take it, depending on the order of the triangles.
+fn reserve_sharp_flats(edit grower: Grower, triangle_count: Size) -> List<Region> {
+  var faces = List<Region>(), is_seen = List.filled(triangle_count, false)
+  for seed in 0..triangle_count {
+    if is_seen[seed] { continue }
+    triangles = grower.up_to_sharp_edges(u32(seed))
+    for triangle in triangles { is_seen[triangle] = true }
+    if triangles.size < 2 or not grower.is_wide(triangles) { continue }
+    if grower.plane_of(triangles) is some(shape) { faces.push(Region { shape, triangles }) }
+  }
+
+  // The largest piece of a flat has the best plane, so it takes in the others.
+  faces.sort_by_int(face => -face.triangles.size)
+  var flats = List<Region>()
+  for face in faces {
+    if grower.is_taken[face.triangles[0]] { continue }
+    triangles = grower.rejoined(face.shape, face.triangles)
+    grower.reserve(triangles)
+    flats.push(Region { shape: face.shape, triangles })
+  }
+
+  flats
 }
 
 fn Prospect.doubt(edit self) {

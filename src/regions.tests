@@ -2,8 +2,8 @@ import random
 import vectors { vec3 }
 import ./mesh { Mesh }
 import ./parts {
-  bar, boss, bush, casting, flatted_circle, on_circle, posed, scanned, shuffled, taper, tube,
-  turned,
+  bar, boss, bush, casting, flatted_circle, frayed, on_circle, posed, scanned, shuffled, taper,
+  tube, turned,
 }
 import ./seams { Seams }
 
@@ -317,4 +317,39 @@ test "the limit is 50 degrees, and a sliver's width" (seed: Int) {
   outline = flatted_circle(5.0, 5.0 * 47.95.to_radians().cos(), 63)
   expect 50.01 < bend_at(outline, 0) < 50.1
   expect_flats_of_bar(outline, each(30.0, 0.0201), each(1, 3), seed)
+}
+
+test "a flat is found however long and narrow it is" (seed: Int) {
+  outline = [vec3(0.0, 0.0, 0.0), vec3(0.03, 0.0, 0.0), vec3(0.0, 0.04, 0.0)]
+  for each_way in rearranged(bar(outline, each(1e2, 1e4, 1e6), each(1, 150)), seed) {
+    expect found_in(each_way) == List.filled(3, "plane {each_way.triangles.size / 3}")
+  }
+}
+
+test "a triangle with no area doesn't cut a flat in two" (seed: Int) {
+  corners = [(0.0, 0.0), (9.0, 0.0), (9.0, 6.0), (0.0, 6.0), (3.0, 2.0)]
+  vertices = corners.map(((x, y)) => vec3(x, y, 0.0))
+  mesh = Mesh { vertices, triangles: [[0, 1, 2], [0, 2, 4], [0, 4, 3], [4, 2, 3]] }
+
+  // In the second pose it comes first, and its normal points to the flat's back.
+  for each_way in rearranged(mesh, seed) + rearranged(mesh, 17_179_869_207) {
+    expect found_in(each_way) == ["plane 4"]
+  }
+}
+
+test "nor does noise cut up a scan whose triangles are all slivers" (seed: Int) {
+  washer = turned([(0.1, 0.0), (0.2, 0.0)], 150, 20)
+  expect found_in(frayed(posed(washer, seed), 0.003, seed)) == ["plane 6000"]
+
+  // One of this scan's vertices is 0.52 tolerances out, which is five times the usual.
+  expect found_in(scanned(posed(washer, -4_951_805_420_662_276), 0.001)) == ["plane 6000"]
+}
+
+test "flats that are within tolerance of each other are still told apart" (seed: Int) {
+  // One pair is parted by a step of half the tolerance, and the other is a sheet's two sides.
+  step = turned([(2.0, 0.0), (4.0, 0.0), (4.0, 0.005), (6.0, 0.005)], 6)
+  sheet = turned([(2.0, 0.0), (4.0, 0.0), (3.0, 0.0)], 6)
+  for each_way in rearranged(step, seed) + rearranged(sheet, seed) {
+    expect found_in(each_way).count(name => name == "plane 12") == 2
+  }
 }
