@@ -69,7 +69,8 @@ fn decode(input: Path, output: Path, output_name: Str, options: Decode) {
 }
 
 fn format_for(name: Str, model: [u8], whole: Mesh) -> mesh_file.Format {
-  proved require whole.is_valid()
+  proved require whole.is_valid() and codec.decode(model) returns _
+  claim never panics
 
   if not name.bytes.last_items(4).equals_no_case_ascii(".stl") { return :obj }
   file = container.unpack(model) catch _ { panic("the model has just been decoded") }
@@ -102,7 +103,7 @@ fn list(input: Path) {
 }
 
 fn mesh_of(model: [u8]) -> Mesh {
-  claim if succeeds { result.is_valid() }
+  claim if succeeds { result.is_valid() and codec.decode(model) returns _ }
 
   if not container.has_signature(model) {
     fail Refused { reason: "this isn't a model that this version of partcoder can read" }
