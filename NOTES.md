@@ -15,7 +15,8 @@ None.
 4. A surface is used only if the file would be larger without it, and the report says truly which
    ones were used and what they saved. No model is larger than it would be with no surfaces.
 5. A damaged download is refused. It never gives a wrong part or crashes the decoder.
-6. A run never overwrites its input, or leaves half a file behind.
+6. A run never overwrites its input, or leaves half a file behind, except that one that's killed while
+   saving can leave a hidden file, which the next save to that name removes.
 7. Joining never makes a mesh fail that would encode without it.
 8. Unless I leave names out, every triangle comes back with the object, group and material that it had,
    in the whole or in a part. Asking for STL is a way of leaving them out.
@@ -71,7 +72,8 @@ None.
   are only found if its noise is well under the tolerance.
 - The report lists areas of 16 triangles or more, and the smaller flats that README.md describes. It may
   list other flats of 2 or more that have creases all round.
-  A bore or a taper needs at least eight sides to a full turn, or its sides are taken for flats.
+- A bore or a taper needs at least eight sides to a full turn, or its sides are taken for flats.
+- A flat with sharp sides gets its row even if that cuts a cylinder in two, and so costs a few bytes.
 - A taper whose radii differ by about a tolerance or less may be listed as one cylinder.
 - A vertex that several surfaces share goes to the one that stores vertices most cheaply. The hub of a
   very large fan always has ordinary coordinates.

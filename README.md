@@ -59,9 +59,9 @@ of a bore, as a chamfered square bar's do. Where more than two triangles share a
 missed or come in pieces.
 
 On one core, a million triangles take 3 to 4 seconds and 300 MB to encode, or up to about 15 seconds
-if they're all rough casting. Three million vertices that crowd into one spot take up to about 8
-seconds and 1 GB. A million triangles take under a second to decode or list, even in 100,000 parts,
-or just over a second and 250 MB as a text STL.
+if they're all rough casting. A million triangles in loose quads take about 1 GB to encode. Three million
+vertices that crowd into one spot take up to about 8 seconds and 1 GB. A million triangles take under a
+second to decode or list, even in 100,000 parts, or just over a second and 250 MB as a text STL.
 
 ## STL output
 An STL has a facet for each triangle, in order, and no names or unused vertices. A facet's normal has
@@ -70,8 +70,8 @@ length 1 and follows its corners as they're written, or is 0 0 0 if it has no ar
 It's binary unless that could put a vertex out of tolerance. A binary STL has only 32-bit floats. If
 they'd move any corner of the model by more than a five-hundredth of the tolerance, or one is over a
 billion tolerances out along an axis, `decode` writes a text STL. That has the OBJ's exact coordinates,
-and is about five times as large. In any usual units, a model within 33,000 tolerances of the origin is
-always binary, which is 330 mm at a tolerance of 0.01 mm. So to get binary, encode the part nearer to
+and is about five times as large. In any usual units, a new model within 33,000 tolerances of the origin
+is always binary, which is 330 mm at a tolerance of 0.01 mm. So to get binary, encode the part nearer to
 the origin or with a coarser tolerance. A part that's taken out is of the same kind as the whole.
 
 A model in version 1 or 2 of the format gets a text STL if it uses any surface, since its encoder may
@@ -142,7 +142,7 @@ it returns no model without passing the first two.
 - The model is no larger than it would be with no surfaces.
 
 **Only tested**
-- Valid meshes pass those checks.
+- Valid meshes pass those checks, with near copies or without.
 - Near copies give the very model that exact ones would, unless it leaves a vertex out of tolerance,
   and the report counts them rightly.
 - Beyond ordinary sizes, copies follow the same rule and never cause a mesh to be refused.
@@ -153,18 +153,18 @@ it returns no model without passing the first two.
   by geometry, but no claim or check is about it.
 - The faces of sample parts are found, with the right dimensions, in any pose and under scanner noise.
   So are those of exact steps with 8 to 600 sides, and of parts whose triangles face both ways.
-  An exact taper with 64 to 256 sides and 2 to 20 rows is one cone, in any order of triangles.
-  A bore through a rough casting is found in any order too, and so are the flats with sharp sides.
   The samples are generated, and none came from a real CAD program or scanner.
+- In any order of triangles, an exact taper with 64 to 256 sides and 2 to 20 rows is one cone, a bore
+  through a rough casting is found, and a flat whose sides bend by over 50 degrees has its own row.
 - Damaged models are refused, with names or without, and a model from each version still decodes.
 - Names change no vertex, triangle or surface, `--no-names` leaves none behind, and the report says
   what they added.
 - `list` counts and shows the parts rightly. A part has no vertex that it doesn't use, and its vertices
   keep their order.
 - `encode` reads either kind of STL back as the triangles that were written. Parts that are decoded to STL
-  separately still meet, and older models can be decoded to it.
+  separately still meet. An older model's STL is within tolerance too.
 - Meshes are read and written correctly, however their lines end, and a failed run leaves no
-  half-written file.
+  half-written output. One that's killed while saving can leave a hidden file, which the next save removes.
 
 ## The code
 `src/codec.stet` is the place to start. `regions`, `grower` and `fit` propose shapes, `surface` rounds
