@@ -31,6 +31,8 @@
 - Normals, textures, colors, smoothing groups and lines aren't kept. Unused vertices are.
 - Lines may end with LF, CR LF or CR. A text STL's statements may share a line, but a solid's name is
   the rest of its line, so a facet there is refused.
+- Text STLs can be joined end to end, but a bad join isn't noticed. If the first has no final line end, the
+  second's name is lost, and with just two solids both are. If it's cut short between facets, it's accepted.
 - An STL file has no vertex numbers, so its vertices are numbered in the order that they first appear.
   Corners in exactly the same place are one vertex, and a near copy has a number of its own.
 - The tolerance has no default, since mesh files don't name their units. One that 64-bit floats can't meet
@@ -42,6 +44,7 @@
 - The report lists areas of 16 triangles or more, and the smaller flats that README.md describes. It may
   list other flats of 2 or more, if each side is a border or bends by more than about 35 degrees.
 - A bore or a taper needs at least eight sides to a full turn, or its sides are taken for flats.
+- A short, coarse bore or taper whose two rims' vertices don't line up may be missed or come in pieces.
 - A flat whose sides bend by more than 50 degrees gets its row even if that cuts a cylinder in two, and so
   costs a few bytes.
 - A taper whose radii differ by about a tolerance or less may be listed as one cylinder.
@@ -74,6 +77,7 @@
 
 ### Writing files
 - An existing output file is replaced. The model is saved before the report is printed.
+- A model that's sent to `/dev/stdout` needs `--quiet`, or the report follows it and it's refused as damaged.
 - A model is written even if it's larger than the mesh, as it can be for just a few triangles.
 - If a decoded OBJ or text STL would pass for a binary STL, the file ends with a blank line.
 - An unused vertex has no say in whether an STL is binary or text.
