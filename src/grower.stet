@@ -3,7 +3,7 @@
 import ./fit
 import ./mesh { Point }
 import ./shape { Kind, Shape }
-import ./topology { Edge, Topology, next, previous }
+import ./topology { Edge, Topology, edges_of, next, previous }
 
 // How far a corner may be from a shape, in tolerances. Rounding needs the rest.
 const max_gap = 0.55
@@ -71,7 +71,7 @@ fn orient(topology: Topology, edit normals: [Point]) {
       if is_reversed[triangle] is not none { continue }
       is_reversed[triangle] = reverses
       if reverses { normals[triangle] = -normals[triangle] }
-      for edge in 3 * triangle..3 * triangle + 3 {
+      for edge in edges_of(triangle) {
         twin = topology.twin(edge) else continue
 
         // Neighbors that face the same way run along their shared edge in opposite directions.
@@ -133,7 +133,7 @@ fn Grower.outline(edit self, triangles: [u32]) -> List<Edge> {
 
   var edges = List<Edge>()
   for triangle in triangles {
-    for edge in 3 * Int(triangle)..3 * Int(triangle) + 3 {
+    for edge in edges_of(triangle) {
       is_inside = @topology.twin(edge) is some(twin) and @triangle_marks[twin / 3] == @search
       if not is_inside { edges.push(edge) }
     }
@@ -199,9 +199,9 @@ fn Grower.flood(
 
   var found = copy starts, done = 0
   while done < found.size < max_size {
-    from = Int(found[done])
+    from = found[done]
     done += 1
-    for edge in 3 * from..3 * from + 3 {
+    for edge in edges_of(from) {
       to = (@topology.twin(edge) else continue) / 3
       if @triangle_marks[to] == @search or @is_taken[to] { continue }
       if not may_cross(self, edge, to) { continue }
@@ -282,7 +282,8 @@ fn Grower.is_flat_across(self, edge: Edge) -> Bool {
 fn Grower.direction(self, edge: Edge) -> Point { @side(edge).normalize_or_zero() }
 
 fn Grower.area(self, triangle: Size) -> F64 {
-  @side(3 * triangle).cross(@side(3 * triangle + 1)).length() / 2.0
+  [first, second, _] = edges_of(triangle)
+  @side(first).cross(@side(second)).length() / 2.0
 }
 
 fn Grower.side(self, edge: Edge) -> Point {

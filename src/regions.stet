@@ -2,7 +2,7 @@
 import ./grower { Grower }
 import ./mesh { Point }
 import ./shape { Kind, Shape }
-import ./topology { Edge, Topology }
+import ./topology { Edge, Topology, edges_of }
 
 // The triangles are connected. Regions may share points, but never a triangle.
 pub data Region { shape: Shape, triangles: List<u32> }
@@ -55,7 +55,7 @@ pub fn find(topology: Topology, points: [Point]) -> List<Region> {
     } else if is_worth_trying(edit grower, region) {
       waiting.push(region)
     } else {
-      for edge in 3 * seed..3 * seed + 3 {
+      for edge in edges_of(seed) {
         if topology.twin(edge) is some(twin) { prospects[twin / 3].doubt() }
       }
     }
@@ -144,7 +144,7 @@ fn best_around(edit grower: Grower, seed: u32) -> Region? {
   flat = try grower.fitted(:plane, [seed])
   var best = try grown(edit grower, flat, seed)
 
-  for edge in 3 * Int(seed)..3 * Int(seed) + 3 {
+  for edge in edges_of(seed) {
     if strip_from(edit grower, edge, best) is some(strip) {
       try_sample(edit grower, strip, edit best)
     }

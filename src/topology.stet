@@ -89,5 +89,7 @@ pub fn Topology.end(self, edge: Edge) -> u32 { @start(next(edge)) }
 // Returns the corner of the edge's triangle that isn't on the edge.
 pub fn Topology.tip(self, edge: Edge) -> u32 { @start(previous(edge)) }
 
+pub fn edges_of(triangle: Size) -> [Edge; 3] { [3 * triangle, 3 * triangle + 1, 3 * triangle + 2] }
+
 pub fn next(edge: Edge) -> Edge { edge - edge % 3 + (edge + 1) % 3 }
 pub fn previous(edge: Edge) -> Edge { edge - edge % 3 + (edge + 2) % 3 }
