@@ -1,37 +1,27 @@
 // Collects connected sets of triangles: samples to fit a shape to, and the area that a shape
 // covers.
 import ./fit
+import ./geometry { Geometry, max_gap, sliver_width }
 import ./mesh { Point }
 import ./shape { Kind, Shape }
-import ./topology { Edge, Topology, edges_of, next, previous }
-
-// How far a corner may be from a shape, in tolerances. Rounding needs the rest.
-const max_gap = 0.55
+import ./topology { Edge, edges_of, next, previous }
 
 // How far an exporter's rounding may leave a corner from an exact flat.
 const rounding_gap = 0.01
 
-// These are the cosines of angles. The cap of a shaft has all its corners on the cylinder, and only
-// the way that it faces shows that it isn't part of it.
-const facing_along_shape = 0.9  // 26 degrees
-const smooth_bend = 0.82        // 35 degrees
-const strip_bend = 0.64         // 50 degrees, which allows a bore with eight sides
+// A strip may bend this far at a rung, which allows a bore with eight sides. It's only for choosing
+// samples, and is no part of what makes an edge sharp.
+const strip_bend_cosine = 0.64  // 50.2 degrees
 
-// README.md gives this limit, so it's exact.
-const sharp_bend = 50.0.to_radians().cos()
-
-// A triangle that's narrower than this many tolerances may face any way, because of noise.
-const sliver_width = 2.0
+// An edge that's within this angle of a strip's last rung is its next rung, and not a diagonal.
+const rung_turn_cosine = 0.9  // 26 degrees
 
 const strip_size = 8
 const max_fitted_triangles = 200
 const boxes_across = 6
 
 pub type Grower {
-  topology: read Topology,
-  points: [Point],
-  normals: List<Point>,
-  is_sliver: List<Bool>,
+  pub readonly geometry: read Geometry,
   pub readonly is_taken: List<Bool>,
 
   // Marks are the number of the search that made them, so they needn't be cleared.
@@ -40,45 +30,12 @@ pub type Grower {
   point_marks: List<Int>,
 }
 
-pub fn Grower.new(topology: Topology, points: [Point]) -> Grower {
-  var normals = List<Point>(), is_sliver = List<Bool>()
-  for [a, b, c] in topology.triangles {
-    sides = [points[b] - points[a], points[c] - points[b], points[a] - points[c]]
-    area = sides[0].cross(sides[1])
-    normals.push(area.normalize_or_zero())
-    is_sliver.push(sides.any(side => area.length() <= sliver_width * side.length()))
-  }
-
-  orient(topology, edit normals)
+pub fn Grower.new(geometry: Geometry) -> Grower {
   Grower {
-    topology,
-    points,
-    normals,
-    is_sliver,
-    is_taken: List.filled(topology.triangles.size, false),
-    triangle_marks: List.filled(topology.triangles.size, 0),
-    point_marks: List.filled(points.size, 0),
-  }
-}
-
-// Turns normals round until neighbors' point to the same side, whichever way their corners run.
-// A cone's axis is found by averaging them, and opposite ones would cancel.
-fn orient(topology: Topology, edit normals: [Point]) {
-  var is_reversed = List<Bool?>.filled(normals.size, none), waiting = List<(Size, Bool)>()
-  for start in 0..normals.size {
-    waiting.push((start, false))
-    while waiting.pop() is some((triangle, reverses)) {
-      if is_reversed[triangle] is not none { continue }
-      is_reversed[triangle] = reverses
-      if reverses { normals[triangle] = -normals[triangle] }
-      for edge in edges_of(triangle) {
-        twin = topology.twin(edge) else continue
-
-        // Neighbors that face the same way run along their shared edge in opposite directions.
-        disagrees = topology.start(twin) == topology.start(edge)
-        waiting.push((twin / 3, reverses != disagrees))
-      }
-    }
+    geometry,
+    is_taken: List.filled(geometry.topology.triangles.size, false),
+    triangle_marks: List.filled(geometry.topology.triangles.size, 0),
+    point_marks: List.filled(geometry.points.size, 0),
   }
 }
 
@@ -89,25 +46,13 @@ pub fn Grower.reserve(edit self, triangles: [u32]) {
 
 // Returns the triangles that lie on the shape and are connected to the seed, with the seed first.
 pub fn Grower.cover(edit self, shape: Shape, seed: u32) -> List<u32> {
-  if @is_taken[seed] or not @lies_on(shape, seed) { return [] }
-  @flood([seed], Int.max_value(), (grower, _, triangle) => grower.lies_on(shape, triangle))
-}
-
-pub fn Grower.lies_on(self, shape: Shape, triangle: Size) -> Bool {
-  var middle = Point.zero()
-  for corner in @topology.triangles[triangle] {
-    if not shape.distance(@points[corner]).abs() <= max_gap { return false }
-    middle += @points[corner]
-  }
-
-  normal = shape.normal_near(middle / 3.0)
-  @is_sliver[triangle]
-    or normal.dot(@normals[triangle]).abs() >= facing_along_shape * normal.length()
+  if @is_taken[seed] or not @geometry.lies_on(shape, seed) { return [] }
+  @flood([seed], Int.max_value(), (grower, _, triangle) => grower.geometry.lies_on(shape, triangle))
 }
 
 // Adds the nearest triangles that can be reached without crossing a crease, up to `size` in all.
 pub fn Grower.widened(edit self, triangles: [u32], size: Int) -> List<u32> {
-  @flood(triangles, size, (grower, edge, to) => grower.bends_within(smooth_bend, edge / 3, to))
+  @flood(triangles, size, (grower, edge, _) => not grower.geometry.is_crease(edge))
 }
 
 // Returns the seed and the nearest triangles that it reaches through members, up to about `size`.
@@ -115,15 +60,9 @@ pub fn Grower.connected(edit self, seed: u32, size: Int, is_member: fn(Size) -> 
   @flood([seed], size, (_, _, triangle) => is_member(triangle))
 }
 
-fn Grower.bends_within(self, cosine: F64, from: Size, to: Size) -> Bool {
-  @normals[from].dot(@normals[to]).abs() >= cosine
-}
-
 // Whether the triangles end at a crease, or at the mesh's border, all the way round.
 pub fn Grower.is_whole_face(edit self, triangles: [u32]) -> Bool {
-  @outline(triangles).all(edge => {
-    @topology.twin(edge) is not some(twin) or not @bends_within(smooth_bend, edge / 3, twin / 3)
-  })
+  @outline(triangles).all(edge => @geometry.is_crease(edge))
 }
 
 // Returns the triangles' edges that have none of them on the other side.
@@ -134,7 +73,8 @@ fn Grower.outline(edit self, triangles: [u32]) -> List<Edge> {
   var edges = List<Edge>()
   for triangle in triangles {
     for edge in edges_of(triangle) {
-      is_inside = @topology.twin(edge) is some(twin) and @triangle_marks[twin / 3] == @search
+      is_inside =
+        @geometry.topology.twin(edge) is some(twin) and @triangle_marks[twin / 3] == @search
       if not is_inside { edges.push(edge) }
     }
   }
@@ -144,29 +84,16 @@ fn Grower.outline(edit self, triangles: [u32]) -> List<Edge> {
 
 // Returns all that can be reached from the seed without crossing a sharp edge, with the seed first.
 pub fn Grower.up_to_sharp_edges(edit self, seed: u32) -> List<u32> {
-  @flood([seed], Int.max_value(), (grower, edge, _) => not grower.is_sharp(edge))
-}
-
-// Whether the edge is a border, or bends by more than `sharp_bend`. Its twin gets the same answer.
-fn Grower.is_sharp(self, edge: Edge) -> Bool {
-  twin = @topology.twin(edge) else return true
-  if not @bends_within(sharp_bend, edge / 3, twin / 3) { return true }
-
-  // A knife edge's normals are nearly in line too, but both its triangles are on one side of it.
-  first = min(edge, twin)
-  start = @points[@topology.start(first)]
-  along = @points[@topology.end(first)] - start
-  (near, far) = (@points[@topology.tip(edge)] - start, @points[@topology.tip(twin)] - start)
-  along.cross(near).dot(along.cross(far)) > 0.0
+  @flood([seed], Int.max_value(), (grower, edge, _) => not grower.geometry.is_sharp(edge))
 }
 
 // A flat may be wider than a sliver though none of its triangles is. If it's convex, or a ring, its
 // area is then at least a sixth of its width times its perimeter.
 pub fn Grower.is_wide(edit self, flat: [u32]) -> Bool {
-  if flat.any(triangle => not @is_sliver[triangle]) { return true }
+  if flat.any(triangle => not @geometry.is_sliver[triangle]) { return true }
 
-  area = flat.sum(triangle => @area(triangle))
-  perimeter = @outline(flat).sum(edge => @side(edge).length())
+  area = flat.sum(triangle => @geometry.area(triangle))
+  perimeter = @outline(flat).sum(edge => @geometry.side(edge).length())
   6.0 * area > sliver_width * perimeter
 }
 
@@ -174,13 +101,16 @@ pub fn Grower.is_wide(edit self, flat: [u32]) -> Bool {
 // sharp edges, if that ends at sharp edges too. The limit on size keeps the search linear.
 pub fn Grower.rejoined(edit self, plane: Shape, flat: [u32]) -> List<u32> {
   gap = min(rounding_gap + 10.0 * @typical_error(plane, flat), max_gap)
-  front = @normals[flat.max_by(triangle => @area(triangle)) else panic("a flat has triangles")]
+  front = @geometry.normals[
+    flat.max_by(triangle => @geometry.area(triangle)) else panic("a flat has triangles")
+  ]
   whole = @flood(flat, 3 * flat.size, (grower, _, to) => {
-    grower.topology.triangles[to].all(corner => plane.distance(grower.points[corner]).abs() <= gap)
-      and (grower.is_sliver[to] or grower.normals[to].dot(front) > 0.0)
+    grower.geometry.topology.triangles[to].all(
+      corner => plane.distance(grower.geometry.points[corner]).abs() <= gap
+    ) and (grower.geometry.is_sliver[to] or grower.geometry.normals[to].dot(front) > 0.0)
   })
 
-  if whole.size == flat.size or @outline(whole).all(edge => @is_sharp(edge)) {
+  if whole.size == flat.size or @outline(whole).all(edge => @geometry.is_sharp(edge)) {
     whole
   } else {
     copy flat
@@ -202,7 +132,7 @@ fn Grower.flood(
     from = found[done]
     done += 1
     for edge in edges_of(from) {
-      to = (@topology.twin(edge) else continue) / 3
+      to = (@geometry.topology.twin(edge) else continue) / 3
       if @triangle_marks[to] == @search or @is_taken[to] { continue }
       if not may_cross(self, edge, to) { continue }
       @triangle_marks[to] = @search
@@ -223,19 +153,19 @@ pub fn Grower.strip(edit self, first_rung: Edge, size: Int = strip_size) -> List
   @triangle_marks[first_rung / 3] = @search
 
   var triangles: List<u32> = [u32(first_rung / 3)]
-  var entrance = first_rung, rung = @direction(first_rung)
+  var entrance = first_rung, rung = @geometry.direction(first_rung)
   while triangles.size < size {
-    left = @direction(previous(entrance)).dot(rung).abs()
-    right = @direction(next(entrance)).dot(rung).abs()
+    left = @geometry.direction(previous(entrance)).dot(rung).abs()
+    right = @geometry.direction(next(entrance)).dot(rung).abs()
     exit = if left > right { previous(entrance) } else { next(entrance) }
 
     // A taper's rungs turn as they go round it.
-    if max(left, right) > facing_along_shape { rung = @direction(exit) }
+    if max(left, right) > rung_turn_cosine { rung = @geometry.direction(exit) }
 
-    entrance = @topology.twin(exit) else break
+    entrance = @geometry.topology.twin(exit) else break
     triangle = entrance / 3
     if @triangle_marks[triangle] == @search or @is_taken[triangle] { break }
-    if not @bends_within(strip_bend, exit / 3, triangle) { break }
+    if not @geometry.bends_within(strip_bend_cosine, exit / 3, triangle) { break }
     @triangle_marks[triangle] = @search
     triangles.push(u32(triangle))
   }
@@ -249,17 +179,18 @@ pub fn Grower.strip(edit self, first_rung: Edge, size: Int = strip_size) -> List
 pub fn Grower.faceted_strip(self, first_rung: Edge) -> List<u32>? {
   var triangles = List<u32>(), rung = first_rung
   while triangles.size < strip_size {
-    (closer, other) = @exits(rung, @direction(rung))
-    diagonal = try @topology.twin(if @is_flat_across(closer) { closer } else { other })
-    (exit, _) = @exits(diagonal, @direction(rung))
-    if not @is_flat_across(diagonal) or @is_flat_across(exit) { return none }
+    (closer, other) = @exits(rung, @geometry.direction(rung))
+    diagonal =
+      try @geometry.topology.twin(if @geometry.is_flat_across(closer) { closer } else { other })
+    (exit, _) = @exits(diagonal, @geometry.direction(rung))
+    if not @geometry.is_flat_across(diagonal) or @geometry.is_flat_across(exit) { return none }
     for triangle in [u32(rung / 3), u32(diagonal / 3)] {
       if @is_taken[triangle] or triangles.has(triangle) { return none }
       triangles.push(triangle)
     }
 
-    rung = try @topology.twin(exit)
-    if not @bends_within(strip_bend, exit / 3, rung / 3) { return none }
+    rung = try @geometry.topology.twin(exit)
+    if not @geometry.bends_within(strip_bend_cosine, exit / 3, rung / 3) { return none }
   }
 
   triangles
@@ -268,26 +199,9 @@ pub fn Grower.faceted_strip(self, first_rung: Edge) -> List<u32>? {
 // Returns a triangle's other two edges, with the one that's more nearly along `direction` first.
 fn Grower.exits(self, entrance: Edge, direction: Point) -> (Edge, Edge) {
   (left, right) = (previous(entrance), next(entrance))
-  is_left = @direction(left).dot(direction).abs() > @direction(right).dot(direction).abs()
+  is_left =
+    @geometry.direction(left).dot(direction).abs() > @geometry.direction(right).dot(direction).abs()
   if is_left { (left, right) } else { (right, left) }
-}
-
-// Whether the triangle on the edge's other side is in the same plane as its own.
-fn Grower.is_flat_across(self, edge: Edge) -> Bool {
-  twin = @topology.twin(edge) else return false
-  step = @points[@topology.tip(twin)] - @points[@topology.start(edge)]
-  step.dot(@normals[edge / 3]).abs() <= max_gap
-}
-
-fn Grower.direction(self, edge: Edge) -> Point { @side(edge).normalize_or_zero() }
-
-fn Grower.area(self, triangle: Size) -> F64 {
-  [first, second, _] = edges_of(triangle)
-  @side(first).cross(@side(second)).length() / 2.0
-}
-
-fn Grower.side(self, edge: Edge) -> Point {
-  @points[@topology.end(edge)] - @points[@topology.start(edge)]
 }
 
 // Returns none unless the new shape is close to the triangles.
@@ -297,7 +211,7 @@ pub fn Grower.fitted(edit self, kind: Kind, triangles: [u32]) -> Shape? {
 
   // The normals of a fine scan are too noisy to show which way a cone's axis points, unless they're
   // averaged. But that hides the curve of a narrow strip, so when there are many, both are tried.
-  normals = sample.map(triangle => @normals[triangle])
+  normals = sample.map(triangle => @geometry.normals[triangle])
   averaged: List<Point> = if sample.size < triangles.size {
     @averaged_normals(triangles, corners)
   } else {
@@ -311,7 +225,7 @@ pub fn Grower.fitted(edit self, kind: Kind, triangles: [u32]) -> Shape? {
 // Returns none unless every one of the triangles lies on the plane.
 pub fn Grower.plane_of(edit self, triangles: [u32]) -> Shape? {
   planes = [@fitted(:plane, triangles), fit.plane_through(@corners(thinned(triangles)))]
-  try planes.first_where(plane => plane is some(shape) and triangles.all(at => @lies_on(shape, at)))
+  try planes.first_where(plane => plane is some(shape) and @geometry.all_lie_on(shape, triangles))
 }
 
 pub fn Grower.refitted(edit self, shape: Shape, triangles: [u32]) -> Shape? {
@@ -330,13 +244,13 @@ fn Grower.averaged_normals(self, triangles: [u32], corners: [Point]) -> List<Poi
 
   var sums = [Point.zero(); boxes_across * boxes_across * boxes_across]
   for triangle in triangles {
-    place = (@points[@topology.triangles[triangle][0]] - low) / box_size
+    place = (@geometry.points[@geometry.topology.triangles[triangle][0]] - low) / box_size
     var box = 0
     for axis in 0..3 {
       box = box * boxes_across + place.component(axis).to_int_clamped(0, boxes_across - 1)
     }
 
-    sums[box] += @normals[triangle]
+    sums[box] += @geometry.normals[triangle]
   }
 
   // A box that only clips the area has few normals in it, so it's as noisy as they are.
@@ -354,8 +268,8 @@ fn Grower.corners(edit self, triangles: [u32]) -> List<Point> {
   @search += 1
   var corners = List<Point>()
   for triangle in triangles {
-    for corner in @topology.triangles[triangle] {
-      if @point_marks[corner] != @search { corners.push(@points[corner]) }
+    for corner in @geometry.topology.triangles[triangle] {
+      if @point_marks[corner] != @search { corners.push(@geometry.points[corner]) }
       @point_marks[corner] = @search
     }
   }

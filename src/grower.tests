@@ -6,7 +6,8 @@ fn with_shaft(scene: fn(edit Grower)) {
   mesh = turned([(500.0, 0.0), (500.0, 900.0), (450.0, 1500.0), (100.0, 1500.0)], 24)
   (seams, points) = Seams.find(mesh.vertices, 1.0)
   topology = seams.join(mesh.triangles)
-  var grower = Grower(topology, points)
+  geometry = Geometry(topology, points)
+  var grower = Grower(geometry)
   scene(edit grower)
 }
 

@@ -1,4 +1,5 @@
 // Finds the flat, cylindrical and conical areas of a mesh.
+import ./geometry { Geometry }
 import ./grower { Grower }
 import ./mesh { Point }
 import ./shape { Kind, Shape }
@@ -30,7 +31,8 @@ type Prospect = unknown | poor | skipped | tried
 
 // The points are measured in tolerances.
 pub fn find(topology: Topology, points: [Point]) -> List<Region> {
-  var grower = Grower(topology, points), waiting = List<Region>()
+  geometry = Geometry(topology, points)
+  var grower = Grower(geometry), waiting = List<Region>()
   var regions = reserve_sharp_flats(edit grower, topology.triangles.size)
   var prospects = List.filled(topology.triangles.size, Prospect.unknown)
   for seed in 0..topology.triangles.size {
@@ -164,7 +166,8 @@ fn best_around(edit grower: Grower, seed: u32) -> Region? {
       shape = grower.fitted(kind, best.triangles) else continue
 
       // Noise may have put the seed itself just off the true shape.
-      start = best.triangles.first_where(triangle => grower.lies_on(shape, triangle)) else continue
+      start = best.triangles.first_where(triangle => grower.geometry.lies_on(shape, triangle))
+        else continue
       best.keep_better(edit grower, grown(edit grower, shape, copy start))
     }
   }
@@ -175,19 +178,15 @@ fn best_around(edit grower: Grower, seed: u32) -> Region? {
 // On a fine band, a short strip passes for flat, and only a longer one shows the curve.
 fn strip_from(edit grower: Grower, edge: Edge, best: Region) -> List<u32>? {
   short = try grower.strip(edge)
-  is_flat = best.shape.kind is :plane and best.fits(grower, short)
+  is_flat = best.shape.kind is :plane and grower.geometry.all_lie_on(best.shape, short)
   if is_flat { grower.strip(edge, 3 * best.triangles.size) } else { short }
-}
-
-fn Region.fits(self, grower: Grower, triangles: [u32]) -> Bool {
-  triangles.all(triangle => grower.lies_on(@shape, triangle))
 }
 
 // The sample's first triangle is the seed.
 fn try_sample(edit grower: Grower, sample: [u32], edit best: Region) {
   // A tilted cylinder can come close to a piece of a taper, and yet cover none of it.
   for kind in [Kind.cylinder, :cone] {
-    if best.fits(grower, sample) { return }
+    if grower.geometry.all_lie_on(best.shape, sample) { return }
     shape = grower.fitted(kind, sample) else continue
     best.keep_better(edit grower, grown(edit grower, shape, sample[0]))
   }
