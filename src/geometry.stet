@@ -1,10 +1,11 @@
 // Measures a mesh's triangles: which way each faces, whether it lies on a shape, and how far the
 // mesh bends at its edges. Lengths are in tolerances.
 //
-// Two kinds of edge can end a face, and the mesh's border counts as both.
-// - A *crease* bends by more than about 35 degrees. It only suggests that a face ends, since a bore
-//   with few sides has creases too.
-// - A *sharp edge* bends by more than 50 degrees, so no bore or taper goes on across it.
+// Two different kinds of edge can end a face. The mesh's border counts as both.
+// - A *crease* bends by more than about 35 degrees. That only suggests the end of a face, since a
+//   bore with eight sides has creases too. It stops a sample from spreading.
+// - A *sharp edge* bends by more than 50 degrees, or is a knife edge. A flat that has these all
+//   round is always a face of its own, as README.md promises.
 import ./mesh { Point }
 import ./shape { Shape }
 import ./topology { Edge, Topology, edges_of }

@@ -1,4 +1,6 @@
 // Finds the flat, cylindrical and conical areas of a mesh.
+import ./fitter { Fitter }
+import ./flats
 import ./geometry { Geometry }
 import ./grower { Grower }
 import ./mesh { Point }
@@ -32,8 +34,8 @@ type Prospect = unknown | poor | skipped | tried
 // The points are measured in tolerances.
 pub fn find(topology: Topology, points: [Point]) -> List<Region> {
   geometry = Geometry(topology, points)
-  var grower = Grower(geometry), waiting = List<Region>()
-  var regions = reserve_sharp_flats(edit grower, topology.triangles.size)
+  var grower = Grower(geometry), fitter = Fitter(geometry), waiting = List<Region>()
+  var regions = reserve_sharp_flats(edit grower, edit fitter, topology.triangles.size)
   var prospects = List.filled(topology.triangles.size, Prospect.unknown)
   for seed in 0..topology.triangles.size {
     if prospects[seed] is :tried or grower.is_taken[seed] { continue }
@@ -42,7 +44,7 @@ pub fn find(topology: Topology, points: [Point]) -> List<Region> {
       continue
     }
 
-    region = best_around(edit grower, u32(seed)) else continue
+    region = best_around(edit grower, edit fitter, u32(seed)) else continue
     for triangle in region.triangles {
       if region.triangles.size > chance_size {
         prospects[triangle] = :tried
@@ -77,27 +79,32 @@ pub fn find(topology: Topology, points: [Point]) -> List<Region> {
 
 // A flat with sharp edges all round can't be part of anything else. These are found first, or a
 // cylinder through a flat's corners could take it, depending on the order of the triangles.
-fn reserve_sharp_flats(edit grower: Grower, triangle_count: Size) -> List<Region> {
+fn reserve_sharp_flats(
+  edit grower: Grower,
+  edit fitter: Fitter,
+  triangle_count: Size,
+) -> List<Region> {
   var faces = List<Region>(), is_seen = List.filled(triangle_count, false)
   for seed in 0..triangle_count {
     if is_seen[seed] { continue }
     triangles = grower.up_to_sharp_edges(u32(seed))
     for triangle in triangles { is_seen[triangle] = true }
-    if triangles.size < 2 or not grower.is_wide(triangles) { continue }
-    if grower.plane_of(triangles) is some(shape) { faces.push(Region { shape, triangles }) }
+    if triangles.size < 2 or not flats.is_wide(edit grower, triangles) { continue }
+    if fitter.plane_of(triangles) is some(shape) { faces.push(Region { shape, triangles }) }
   }
 
   // The largest piece of a flat has the best plane, so it takes in the others.
   faces.sort_by_int(face => -face.triangles.size)
-  var flats = List<Region>()
+  var regions = List<Region>()
   for face in faces {
     if grower.is_taken[face.triangles[0]] { continue }
-    triangles = grower.rejoined(face.shape, face.triangles)
+    error = fitter.typical_error(face.shape, face.triangles)
+    triangles = flats.rejoined(edit grower, face.triangles, face.shape, error)
     grower.reserve(triangles)
-    flats.push(Region { shape: face.shape, triangles })
+    regions.push(Region { shape: face.shape, triangles })
   }
 
-  flats
+  regions
 }
 
 fn Prospect.doubt(edit self) {
@@ -105,14 +112,16 @@ fn Prospect.doubt(edit self) {
 }
 
 fn may_skip(edit grower: Grower, prospects: [Prospect], seed: u32) -> Bool {
-  together = grower.connected(seed, max_skipped_together + 1, at => prospects[at] is :skipped)
+  together = grower.connected([seed], max_skipped_together + 1, at => prospects[at] is :skipped)
   together.size <= max_skipped_together
 }
 
 fn is_worth_trying(edit grower: Grower, region: Region) -> Bool {
   size = region.triangles.size
   size >= min_size
-    or (region.shape.kind is :plane and size >= 2 and grower.is_whole_face(region.triangles))
+    or (region.shape.kind is :plane
+      and size >= 2
+      and flats.is_whole_face(edit grower, region.triangles))
 }
 
 // A shape with more dimensions has to cover more to be chosen.
@@ -125,50 +134,52 @@ table handicap(kind: Kind) -> F64 {
 fn Region.score(self) -> F64 { F64(@triangles.size) / handicap(@shape.kind) }
 
 // The handicap is for a shape that only covers more by following noise. That brings it no closer.
-fn Region.is_plainly_better(self, edit grower: Grower, other: Region) -> Bool {
+fn Region.is_plainly_better(self, edit fitter: Fitter, other: Region) -> Bool {
   @triangles.size > other.triangles.size >= convincing_size
-    and 4.0 * grower.typical_error(@shape, @triangles)
-      < grower.typical_error(other.shape, other.triangles)
+    and 4.0 * fitter.typical_error(@shape, @triangles)
+      < fitter.typical_error(other.shape, other.triangles)
 }
 
-fn Region.keep_better(edit self, edit grower: Grower, take other: Region?) {
+fn Region.keep_better(edit self, edit fitter: Fitter, take other: Region?) {
   region = take other else return
   is_better = if region.score() > @score() {
-    not @is_plainly_better(edit grower, region)
+    not @is_plainly_better(edit fitter, region)
   } else {
-    region.is_plainly_better(edit grower, self)
+    region.is_plainly_better(edit fitter, self)
   }
 
   if is_better { self = region }
 }
 
-fn best_around(edit grower: Grower, seed: u32) -> Region? {
-  flat = try grower.fitted(:plane, [seed])
-  var best = try grown(edit grower, flat, seed)
+fn best_around(edit grower: Grower, edit fitter: Fitter, seed: u32) -> Region? {
+  flat = try fitter.fitted(:plane, [seed])
+  var best = try grown(edit grower, edit fitter, flat, seed)
 
   for edge in edges_of(seed) {
     if strip_from(edit grower, edge, best) is some(strip) {
-      try_sample(edit grower, strip, edit best)
+      try_sample(edit grower, edit fitter, strip, edit best)
     }
 
-    if grower.faceted_strip(edge) is some(strip) { try_sample(edit grower, strip, edit best) }
+    if grower.faceted_strip(edge) is some(strip) {
+      try_sample(edit grower, edit fitter, strip, edit best)
+    }
   }
 
   // On a fine mesh, a curve only shows in a sample that's wider than what passes for flat.
   wider = grower.widened(best.triangles, max(3 * best.triangles.size, min_sample_size))
-  try_sample(edit grower, wider, edit best)
+  try_sample(edit grower, edit fitter, wider, edit best)
 
   // A slight taper passes for a cylinder at first, a small sample of a cylinder for a cone, and a
   // noisy piece of a flat for either.
   if best.shape.kind is not :plane {
     other: Kind = if best.shape.kind is :cone { :cylinder } else { :cone }
     for kind in [other, :plane] {
-      shape = grower.fitted(kind, best.triangles) else continue
+      shape = fitter.fitted(kind, best.triangles) else continue
 
       // Noise may have put the seed itself just off the true shape.
       start = best.triangles.first_where(triangle => grower.geometry.lies_on(shape, triangle))
         else continue
-      best.keep_better(edit grower, grown(edit grower, shape, copy start))
+      best.keep_better(edit fitter, grown(edit grower, edit fitter, shape, copy start))
     }
   }
 
@@ -183,23 +194,23 @@ fn strip_from(edit grower: Grower, edge: Edge, best: Region) -> List<u32>? {
 }
 
 // The sample's first triangle is the seed.
-fn try_sample(edit grower: Grower, sample: [u32], edit best: Region) {
+fn try_sample(edit grower: Grower, edit fitter: Fitter, sample: [u32], edit best: Region) {
   // A tilted cylinder can come close to a piece of a taper, and yet cover none of it.
   for kind in [Kind.cylinder, :cone] {
     if grower.geometry.all_lie_on(best.shape, sample) { return }
-    shape = grower.fitted(kind, sample) else continue
-    best.keep_better(edit grower, grown(edit grower, shape, sample[0]))
+    shape = fitter.fitted(kind, sample) else continue
+    best.keep_better(edit fitter, grown(edit grower, edit fitter, shape, sample[0]))
   }
 }
 
 // Covers what the shape fits, and fits it again to that, until the region stops growing.
-fn grown(edit grower: Grower, shape: Shape, seed: u32) -> Region? {
+fn grown(edit grower: Grower, edit fitter: Fitter, shape: Shape, seed: u32) -> Region? {
   var region = Region { shape, triangles: grower.cover(shape, seed) }
   if region.triangles.is_empty() { return none }
 
   for _ in 0..max_refits {
     size = region.triangles.size
-    better = grower.refitted(region.shape, region.triangles) else break
+    better = fitter.refitted(region.shape, region.triangles) else break
     triangles = grower.cover(better, seed)
 
     // A better fit may shed a few triangles that belong to the next face.
