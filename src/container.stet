@@ -1,6 +1,6 @@
 // The outer layout of a model file. Numbers are little-endian, and counts are LEB128 varints.
 //
-//   4 bytes   "MPC" and the version: 1, plus 1 if there are names, plus 2 if `has_checked_surfaces`
+//   4 bytes   "MPC" and the version's number
 //   8 bytes   the tolerance, as a 64-bit float
 //   varints   the numbers of vertices and of triangles
 //   varint    the size of the triangle stream, and then that stream (triangles.stet)
@@ -45,17 +45,32 @@ pub spec fn Container.came_from(self, packed: Container) -> Bool {
     and @has_checked_surfaces == packed.has_checked_surfaces
 }
 
-fn signature(has_names: Bool, has_checked_surfaces: Bool) -> [u8; 4] {
-  ['M', 'P', 'C', 1 + u8(has_names) + 2 * u8(has_checked_surfaces)]
+table Version | number: u8 | has_names: Bool | has_checked_surfaces: Bool {
+  first       | 1          | false           | false
+  second      | 2          | true            | false
+  third       | 3          | false           | true
+  fourth      | 4          | true            | true
 }
 
-pub fn has_signature(bytes: [u8]) -> Bool { bytes is ['M', 'P', 'C', 1..=4, ..] }
+fn Version.signature(self) -> [u8; 4] { ['M', 'P', 'C', @number] }
+
+fn version_for(has_names: Bool, has_checked_surfaces: Bool) -> Version {
+  Version.all.first_where(version => {
+    version.has_names == has_names and version.has_checked_surfaces == has_checked_surfaces
+  }) else panic("there's a version for each case")
+}
+
+fn version_of(bytes: [u8]) -> Version? {
+  Version.all.first_where(version => bytes.starts_with(version.signature()))
+}
+
+pub fn has_signature(bytes: [u8]) -> Bool { version_of(bytes) is not none }
 
 pub fn pack(container: Container) -> List<u8> {
   claim container.is_in(result)
 
   has_names = not container.name_stream.is_empty()
-  var bytes = copy signature(has_names, container.has_checked_surfaces)[..]
+  var bytes = copy version_for(has_names, container.has_checked_surfaces).signature()[..]
   bytes.put_le64(container.tolerance.bits())
   leb128.put(edit bytes, u64(container.vertex_count))
   leb128.put(edit bytes, u64(container.triangle_count))
@@ -92,19 +107,18 @@ pub fn unpack(bytes: [u8]) -> Container fails Damaged {
   body = bytes[..bytes.size - 4]
   if bytes.load_le32(body.size) != crc.crc32(0, body) { fail Damaged {} }
 
-  if not has_signature(body) { fail Damaged {} }
-  (has_names, has_checked_surfaces) = (body[3] is 2 | 4, body[3] is 3 | 4)
-  container = read_fields(body[4..], has_names, has_checked_surfaces) catch _ { fail Damaged {} }
+  version = version_of(body) else fail Damaged {}
+  container = read_fields(body[4..], version) catch _ { fail Damaged {} }
   items = container.vertex_count + container.triangle_count
   if items > max_items_per_byte * container.triangle_stream.size { fail Damaged {} }
   container
 }
 
-fn read_fields(bytes: [u8], has_names: Bool, has_checked_surfaces: Bool) -> Container {
+fn read_fields(bytes: [u8], version: Version) -> Container {
   claim every packed: Container {
     if bytes == packed.fields()
-        and has_names == packed.has_names()
-        and has_checked_surfaces == packed.has_checked_surfaces {
+        and version.has_names == packed.has_names()
+        and version.has_checked_surfaces == packed.has_checked_surfaces {
       succeeds and result.came_from(packed)
     }
   }
@@ -114,8 +128,8 @@ fn read_fields(bytes: [u8], has_names: Bool, has_checked_surfaces: Bool) -> Cont
   vertex_count = Count.of(fields.varint_size()) else fail Damaged {}
   triangle_count = Count.of(fields.varint_size()) else fail Damaged {}
   triangle_stream = fields.length_prefixed()
-  name_stream: [u8] = if has_names { fields.length_prefixed() } else { [] }
-  if has_names and name_stream.is_empty() { fail Damaged {} }
+  name_stream: [u8] = if version.has_names { fields.length_prefixed() } else { [] }
+  if version.has_names and name_stream.is_empty() { fail Damaged {} }
   Container {
     tolerance,
     vertex_count,
@@ -123,6 +137,6 @@ fn read_fields(bytes: [u8], has_names: Bool, has_checked_surfaces: Bool) -> Cont
     triangle_stream,
     name_stream,
     vertex_stream: fields.rest,
-    has_checked_surfaces,
+    has_checked_surfaces: version.has_checked_surfaces,
   }
 }

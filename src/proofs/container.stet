@@ -24,6 +24,6 @@ spec fn Container.fields(self) -> [u8] {
 pub spec fn Container.is_in(self, bytes: [u8]) -> Bool {
   if bytes.size < 4 { return false }
   body = bytes[..bytes.size - 4]
-  body == signature(@has_names(), @has_checked_surfaces)[..] + @fields()
+  body == version_for(@has_names(), @has_checked_surfaces).signature()[..] + @fields()
     and bytes.load_le32(body.size) == crc.crc32(0, body)
 }
