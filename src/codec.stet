@@ -33,13 +33,16 @@ pub fn encode(mesh: Mesh, tolerance: Tolerance) -> Encoded fails OutOfReach {
   proved require mesh.is_valid()
 
   // These hold because the model is decoded and checked below, on every call.
-  claim if succeeds { is_faithful(mesh, decode(result.model), tolerance) }
-  claim if succeeds { stay_together(mesh.vertices, decode(result.model).vertices) }
+  claim if succeeds { is_faithful(mesh, decode(result.model).mesh, tolerance) }
+  claim if succeeds {
+    stay_together(mesh.vertices, decode(result.model).mesh.vertices)
+  }
+
   claim if succeeds { each_surface_pays returned true }
 
   // A copy, exact or near, comes back in the same place as its original.
   claim if succeeds {
-    Seams.find(mesh.vertices, tolerance).0.are_closed_in(decode(result.model).vertices)
+    Seams.find(mesh.vertices, tolerance).0.are_closed_in(decode(result.model).mesh.vertices)
   }
 
   // In any usual units, no mesh within a trillion tolerances of 0 is refused, joined or not.
@@ -78,13 +81,13 @@ pub fn encode(mesh: Mesh, tolerance: Tolerance) -> Encoded fails OutOfReach {
 fn check_model(model: [u8], mesh: Mesh, tolerance: Tolerance) {
   // This much is proved of every model before it's checked.
   proved require if decode(model) returns decoded {
-    decoded.triangles == mesh.triangles
-      and decoded.names == mesh.names
-      and stay_together(mesh.vertices, decoded.vertices)
+    decoded.mesh.triangles == mesh.triangles
+      and decoded.mesh.names == mesh.names
+      and stay_together(mesh.vertices, decoded.mesh.vertices)
   }
 
   decoded = decode(model) catch _ { panic("the encoder wrote a model that doesn't decode") }
-  if not is_faithful(mesh, decoded, tolerance) { panic("the encoder changed the mesh") }
+  if not is_faithful(mesh, decoded.mesh, tolerance) { panic("the encoder changed the mesh") }
 }
 
 // The model's checksum and header are good, and its triangle stream is this mesh's.
@@ -156,7 +159,9 @@ fn write(
     }
   }
 
-  model = pack(survey, triangle_stream, coded_names, encoder.finish(), not patches.is_empty())
+  // A patch that fits has room for a binary STL's rounding, so any surfaces are checked ones.
+  has_checked_surfaces = not patches.is_empty()
+  model = pack(survey, triangle_stream, coded_names, encoder.finish(), has_checked_surfaces)
   owners = survey.route.points.map(point => owner_of_point[point])
   (model, Receipt { patch_bits, owners, cells, coder })
 }
@@ -166,7 +171,7 @@ fn pack(
   triangle_stream: [u8],
   coded_names: [u8],
   vertex_stream: [u8],
-  has_surfaces: Bool,
+  has_checked_surfaces: Bool,
 ) -> List<u8> {
   claim has_name_stream(result, coded_names)
   claim if survey.seams.span_after(Span.whole()).has(vertex_stream) {
@@ -187,7 +192,7 @@ fn pack(
     triangle_stream,
     name_stream: coded_names,
     vertex_stream,
-    has_checked_surfaces: has_surfaces,
+    has_checked_surfaces,
   }
 
   // Padding changes nothing, since the decoder reads zeros after a stream's end anyway.
@@ -200,25 +205,34 @@ fn pack(
   container.pack(file)
 }
 
-pub fn decode(model: [u8]) -> Mesh fails Damaged {
+pub data Decoded {
+  mesh: Mesh,
+  tolerance: Tolerance,
+
+  // It has surfaces from an older encoder, which may have left no room for a binary STL's rounding.
+  has_unchecked_surfaces: Bool,
+}
+
+pub fn decode(model: [u8]) -> Decoded fails Damaged {
   // No file crashes the decoder or keeps it going forever, however it was forged.
   claim never panics
   claim terminates
 
   // Even a forged file gives triangles whose corners exist, and can't give a huge mesh.
-  claim if succeeds { result.is_valid() }
+  claim if succeeds { result.mesh.is_valid() }
   claim if succeeds {
-    result.vertices.size + result.triangles.size <= container.max_items_per_byte * model.size
+    result.mesh.vertices.size + result.mesh.triangles.size
+      <= container.max_items_per_byte * model.size
   }
 
   claim every mesh: Mesh {
     if succeeds and has_triangles_of(model, mesh) {
-      result.triangles == mesh.triangles and result.vertices.size == mesh.vertices.size
+      result.mesh.triangles == mesh.triangles and result.mesh.vertices.size == mesh.vertices.size
     }
   }
 
   claim every seams: Seams {
-    if succeeds and has_seams(model, seams) { seams.are_closed_in(result.vertices) }
+    if succeeds and has_seams(model, seams) { seams.are_closed_in(result.mesh.vertices) }
   }
 
   claim every put: Names {
@@ -226,7 +240,7 @@ pub fn decode(model: [u8]) -> Mesh fails Damaged {
         and container.unpack(model) returns packed
         and put.are_for(packed.triangle_count)
         and name_stream.spells(packed.name_stream, put) {
-      result.names == put
+      result.mesh.names == put
     }
   }
 
@@ -234,35 +248,29 @@ pub fn decode(model: [u8]) -> Mesh fails Damaged {
   faces = triangles.decode(file.triangle_stream, file.triangle_count, file.vertex_count)
   var decoder = Decoder(file.vertex_stream)
   seams = Seams.read(edit decoder, file.vertex_count)
-  points = read_points(edit decoder, seams.join(faces)).map(point => point * file.tolerance)
+  (scaled_points, has_surfaces) = read_points(edit decoder, seams.join(faces))
+  points = scaled_points.map(point => point * file.tolerance)
   if not points.all(point => point.is_finite()) { fail Damaged {} }
   names = name_stream.decode(file.name_stream, file.triangle_count)
-  Mesh { vertices: seams.vertices(points), triangles: faces, names }
+  Decoded {
+    mesh: Mesh { vertices: seams.vertices(points), triangles: faces, names },
+    tolerance: file.tolerance,
+    has_unchecked_surfaces: has_surfaces and not file.has_checked_surfaces,
+  }
 }
 
-// Whether each vertex is sure to have room for the rounding that `suits_binary_stl` allows. An
-// ordinary cell always has, whichever encoder chose it.
-pub fn has_room_for_stl(file: Container) -> Bool fails Damaged {
+// Returns the points, measured in tolerances, and whether there were any surfaces.
+fn read_points(edit decoder: Decoder, topology: Topology) -> (List<Point>, Bool) fails Damaged {
   claim never panics
-
-  if file.has_checked_surfaces { return true }
-  var decoder = Decoder(file.vertex_stream)
-  _ = Seams.read(edit decoder, file.vertex_count)
-  has_patch = decoder.bits(1) == 1
-  not has_patch
-}
-
-// Returns the points, measured in tolerances.
-fn read_points(edit decoder: Decoder, topology: Topology) -> List<Point> fails Damaged {
-  claim never panics
-  claim if succeeds { result.size == topology.point_count }
+  claim if succeeds { result.0.size == topology.point_count }
 
   var placements = Placements(topology.point_count), walker = Walker(topology)
-  var is_covered = List.filled(topology.triangles.size, false)
+  var is_covered = List.filled(topology.triangles.size, false), has_surfaces = false
   while decoder.bits(1) == 1 {
     // Each patch covers a new triangle, so the patches end, and the walks' numbers can't run out.
     invariant walker.is_for(topology) and walker.walk <= is_covered.count_of(true)
 
+    has_surfaces = true
     for placed in patch.read(edit decoder, topology, edit walker, edit is_covered) {
       placements.add(placed)
     }
@@ -281,7 +289,7 @@ fn read_points(edit decoder: Decoder, topology: Topology) -> List<Point> fails D
     }
   }
 
-  points
+  (points, has_surfaces)
 }
 
 // Where the patches have put points so far.

@@ -15,7 +15,7 @@ fn worst_move(was: Point, now: Point, tolerance: Tolerance) -> F64 {
 
 // Checks the rules in plain arithmetic, and not by the program's own check.
 fn expect_round_trip(mesh: Mesh, tolerance: Tolerance) {
-  decoded = decode(encode(mesh, tolerance).model)
+  decoded = decode(encode(mesh, tolerance).model).mesh
   expect decoded.triangles == mesh.triangles
   expect decoded.vertices.size == mesh.vertices.size
 
@@ -69,7 +69,7 @@ test "a narrower one keeps the order of its corners, but may turn over" {
   mesh = sliver(vec3(5.0, 0.132, 0.0))
   expect_round_trip(mesh, 0.01)
   expect normal_of(mesh, [0, 1, 2]).z > 0.0
-  expect normal_of(decode(encode(mesh, 0.01).model), [0, 1, 2]).z < 0.0
+  expect normal_of(decode(encode(mesh, 0.01).model).mesh, [0, 1, 2]).z < 0.0
 }
 
 // With so few places, vertices are often copies, and triangles often collapse or overlap.
@@ -135,7 +135,7 @@ fn expect_joined(mesh: Mesh, tolerance: Tolerance) -> Bool {
 
   moved = plain_originals(mesh.vertices, tolerance).map(original => mesh.vertices[original])
   model = encode(Mesh { ..mesh, vertices: moved }, tolerance).model
-  is_too_far = any i, now in decode(model).vertices {
+  is_too_far = any i, now in decode(model).mesh.vertices {
     worst_move(mesh.vertices[i], now, tolerance) > tolerance
   }
 
@@ -289,7 +289,7 @@ test "a near copy never has a mesh refused" (cell: i32, signs: (Sign, Sign, Sign
   original = vec3(corner, corner, corner)
   direction = vec3(F64(signs.0), F64(signs.1), F64(signs.2)).normalize_or_zero()
   vertices: List<Point> = [original, original + direction * (0.001999 * tolerance)]
-  decoded = decode(encode(Mesh { vertices, triangles: [[0, 1, 1]] }, tolerance).model)
+  decoded = decode(encode(Mesh { vertices, triangles: [[0, 1, 1]] }, tolerance).model).mesh
   for i, was in vertices {
     expect ((decoded.vertices[i] - was) / tolerance).length() <= 1.0
   }
@@ -419,7 +419,7 @@ fn mixed_part() -> Mesh {
 const first_version: [u8] = embed "../test/mixed_part_v1.mpc"
 
 test "a model from the first version still decodes" {
-  expect is_faithful(mixed_part(), decode(first_version), 0.0001)
+  expect is_faithful(mixed_part(), decode(first_version).mesh, 0.0001)
 }
 
 // Its names change in the middle of surfaces.
@@ -437,7 +437,7 @@ fn named_part() -> Mesh {
 test "names come back, and change no vertex, triangle or surface" {
   named = encode(named_part(), 0.0001).model
   plain = encode(mixed_part(), 0.0001).model
-  expect decode(named) == Mesh { ..decode(plain), names: named_part().names }
+  expect decode(named).mesh == Mesh { ..decode(plain).mesh, names: named_part().names }
   expect container.pack(Container { ..container.unpack(named), name_stream: [] }) == plain
 }
 
@@ -460,7 +460,7 @@ fn forged(tolerance: Tolerance, faces: [Triangle], vertex_count: Size, stream: [
 }
 
 fn expect_refused_or_usable(model: [u8]) {
-  mesh = decode(model) catch _ { return }
+  mesh = decode(model).mesh catch _ { return }
   expect mesh.vertices.all(vertex => vertex.is_finite())
   expect mesh.triangles.all(triangle => triangle.all(corner => corner < mesh.vertices.size))
 }
@@ -495,6 +495,6 @@ test "a model with two patches on one triangle is refused" {
   patch.give_up(_ => true)
 
   stream = triangles.encode(mesh.triangles, mesh.vertices.size)
-  expect is_faithful(mesh, decode(write(survey, stream, [patch]).0), 0.001)
+  expect is_faithful(mesh, decode(write(survey, stream, [patch]).0).mesh, 0.001)
   expect decode(write(survey, stream, [patch, patch]).0) fails Damaged {}
 }

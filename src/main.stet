@@ -5,7 +5,7 @@ import cli
 import io
 import system
 import ./assembly
-import ./codec
+import ./codec { Decoded }
 import ./container { Tolerance }
 import ./mesh { Mesh }
 import ./mesh_file
@@ -58,24 +58,14 @@ fn encode(input: Path, output: Path, options: Encode) {
 }
 
 fn decode(input: Path, output: Path, output_name: Str, options: Decode) {
-  model = read_input(input, output)
-  var mesh = mesh_of(model)
-  format = format_for(output_name, model, mesh)
+  whole = decode_or_refuse(read_input(input, output))
+  format = mesh_file.format_for(output_name, whole)
+  var mesh = take whole.mesh
   if not options.parts.is_empty() {
     mesh = assembly.take_out(mesh, find_parts(mesh, options.parts.map(name => name.text())))
   }
 
   io.save(output, mesh_file.format(mesh, format))
-}
-
-fn format_for(name: Str, model: [u8], whole: Mesh) -> mesh_file.Format {
-  proved require whole.is_valid() and codec.decode(model) returns _
-  claim never panics
-
-  if not name.bytes.last_items(4).equals_no_case_ascii(".stl") { return :obj }
-  file = container.unpack(model) catch _ { panic("the model has just been decoded") }
-  has_room = codec.has_room_for_stl(file) catch _ { panic("the model has just been decoded") }
-  if has_room { mesh_file.stl_format_for(whole, file.tolerance) } else { :text_stl }
 }
 
 fn find_parts(mesh: Mesh, wanted: [Text]) -> Set<u32> {
@@ -98,12 +88,12 @@ fn find_parts(mesh: Mesh, wanted: [Text]) -> Set<u32> {
 }
 
 fn list(input: Path) {
-  mesh = mesh_of(io.read(input))
-  io.with_stdout(print => print(assembly.listing(mesh)))
+  whole = decode_or_refuse(io.read(input))
+  io.with_stdout(print => print(assembly.listing(whole.mesh)))
 }
 
-fn mesh_of(model: [u8]) -> Mesh {
-  claim if succeeds { result.is_valid() and codec.decode(model) returns _ }
+fn decode_or_refuse(model: [u8]) -> Decoded {
+  claim if succeeds { result.mesh.is_valid() and codec.decode(model) returns _ }
 
   if not container.has_signature(model) {
     fail Refused { reason: "this isn't a model that this version of partcoder can read" }

@@ -1,5 +1,5 @@
 // Reads a mesh in whichever format it has, going by its contents, and writes one as OBJ or STL.
-import ./container { Tolerance }
+import ./codec { Decoded }
 import ./fidelity { is_faithful, is_within, suits_binary_stl }
 import ./mesh { Mesh, Unreadable }
 import ./obj
@@ -25,25 +25,37 @@ pub fn parse(input: [u8]) -> Mesh fails Unreadable {
 
 pub type Format = obj | binary_stl | text_stl
 
+pub fn format_for(file_name: Str, whole: Decoded) -> Format {
+  proved require whole.mesh.is_valid()
+  claim never panics
+
+  is_stl = file_name.bytes.last_items(4).equals_no_case_ascii(".stl")
+  if is_stl { stl_format_for(whole) } else { :obj }
+}
+
 // Binary is much smaller, but only text can keep every tolerance. The whole mesh decides, even if
 // just a part is written, or else parts that were taken out separately might not meet.
-pub fn stl_format_for(whole: Mesh, tolerance: Tolerance) -> Format {
-  proved require whole.is_valid()
+fn stl_format_for(whole: Decoded) -> Format {
+  proved require whole.mesh.is_valid()
   claim never panics
 
   // If a mesh passed the encoder's check, no corner of its binary STL is out of tolerance.
   claim every original: Mesh {
-    if result is :binary_stl and is_faithful(original, whole, tolerance) {
-      every triangle in whole.triangles {
+    if result is :binary_stl and is_faithful(original, whole.mesh, whole.tolerance) {
+      every triangle in whole.mesh.triangles {
         every at in triangle {
-          is_within(tolerance, original.vertices[at], stl.rounded(whole.vertices[at]))
+          is_within(whole.tolerance, original.vertices[at], stl.rounded(whole.mesh.vertices[at]))
         }
       }
     }
   }
 
-  suits_binary = whole.triangles.all(triangle => {
-    triangle.all(corner => suits_binary_stl(tolerance, whole.vertices[corner]))
+  // `suits_binary_stl` counts on each vertex having room for a slight rounding. An ordinary cell
+  // always has, whichever encoder chose it, but a cell on an unchecked surface may not.
+  if whole.has_unchecked_surfaces { return :text_stl }
+
+  suits_binary = whole.mesh.triangles.all(triangle => {
+    triangle.all(corner => suits_binary_stl(whole.tolerance, whole.mesh.vertices[corner]))
   })
 
   if suits_binary { :binary_stl } else { :text_stl }

@@ -162,9 +162,9 @@ fn ordinary_cell(vertex: Point, copies: [Point], tolerance: Tolerance) -> Cell f
     is_within(tolerance, vertex, written)
       and every near in copies { is_within(tolerance, near, written) }
   } by {
-    has_room_for_stl(vertex, vertex, tolerance, cell)
+    cell_is_close_in_stl(vertex, vertex, tolerance, cell)
     prove every near in copies { is_within(tolerance, near, written) } by {
-      has_room_for_stl(vertex, near, tolerance, cell)
+      cell_is_close_in_stl(vertex, near, tolerance, cell)
     }
   }
 

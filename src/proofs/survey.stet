@@ -85,7 +85,7 @@ proof fn copy_inside_ball(error: Point, gap: Point) {
 }
 
 // An ordinary cell has room for a copy's 0.002 and a binary STL's 0.002 together.
-proof fn has_room_for_stl(original: Point, vertex: Point, tolerance: Tolerance, cell: Cell) {
+proof fn cell_is_close_in_stl(original: Point, vertex: Point, tolerance: Tolerance, cell: Cell) {
   require is_reachable(original, tolerance), is_reachable(vertex, tolerance)
   require is_near(tolerance, original, vertex), cell_at(original / tolerance) == cell
   require suits_binary_stl(tolerance, center_of(cell) * tolerance)
