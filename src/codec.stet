@@ -14,7 +14,7 @@ import ./patch { Patch, Placed }
 import ./regions
 import ./route { Walker, through_all }
 import ./seams { Seams }
-import ./selection { Bill, Trial, try_surfaces }
+import ./selection { Trial, try_surfaces }
 import ./survey { OutOfReach, Survey }
 import ./topology { Topology }
 import ./triangles
@@ -57,8 +57,9 @@ pub fn encode(mesh: Mesh, tolerance: Tolerance) -> Encoded fails OutOfReach {
   trials = try_surfaces(survey, regions.find(survey.topology, survey.scaled_points))
   triangle_stream = triangles.encode(mesh.triangles, mesh.vertices.size)
   coded_names = name_stream.encode(mesh.names)
-  (model, receipt) = write(survey, triangle_stream, used_patches(trials), coded_names)
-  if not each_surface_pays(survey, receipt, used_bills(trials)) {
+  used = selection.used(trials)
+  (model, receipt) = write(survey, triangle_stream, used.map(trial => trial.patch), coded_names)
+  if not each_surface_pays(survey, receipt, used.map(trial => trial.bill)) {
     panic("a surface doesn't save what its bill says")
   }
 
@@ -108,14 +109,6 @@ spec fn has_seams(model: [u8], seams: Seams) -> Bool {
 // Its name stream is these bytes.
 spec fn has_name_stream(model: [u8], coded_names: [u8]) -> Bool {
   container.unpack(model) returns file and file.name_stream == coded_names
-}
-
-fn used_patches(trials: [Trial]) -> List<Patch> {
-  trials.filter_map(trial => if trial.bill.pays() { trial.patch } else { none })
-}
-
-fn used_bills(trials: [Trial]) -> List<Bill> {
-  trials.map(trial => trial.bill).filter(bill => bill.pays())
 }
 
 fn write(

@@ -165,8 +165,12 @@ fn strain(edit mesh: Mesh, at: Int, side: F64) {
   mesh.vertices.push(center + error * (1.0 + 0.0019 * side))
 }
 
+fn patches_of(trials: [Trial]) -> List<Patch> { trials.map(trial => trial.patch) }
+
+fn used_trials(encoded: Encoded) -> List<Trial> { encoded.trials.filter(trial => trial.is_used()) }
+
 fn stored_on_surfaces(mesh: Mesh) -> Int {
-  used_patches(encode(mesh, 1.0).trials).sum(patch => patch.stored_count())
+  used_trials(encode(mesh, 1.0)).sum(trial => trial.patch.stored_count())
 }
 
 test "a point leaves its surface only if a near copy would be out of tolerance there" {
@@ -300,9 +304,9 @@ fn expect_true_bills(mesh: Mesh, tolerance: Tolerance) -> F64? {
   encoded = encode(mesh, tolerance)
   survey = Survey(mesh, tolerance)
   triangle_stream = triangles.encode(mesh.triangles, mesh.vertices.size)
-  used = encoded.trials.filter(trial => trial.bill.pays())
+  used = used_trials(encoded)
   for at, trial in used {
-    (without, _) = write(survey, triangle_stream, used_patches(used[..at] + used[at + 1..]))
+    (without, _) = write(survey, triangle_stream, patches_of(used[..at] + used[at + 1..]))
     expect without.size > encoded.model.size
     expect trial.bill.saving().is_near(8.0 * F64(without.size - encoded.model.size), 8.1)
   }
@@ -357,26 +361,27 @@ test "surfaces that only just pay still save a byte each" {
 }
 
 fn passes_audit(survey: Survey, trials: [Trial]) -> Bool {
-  (_, receipt) = write(survey, [], trials.map(trial => trial.patch))
+  (_, receipt) = write(survey, [], patches_of(trials))
   each_surface_pays(survey, receipt, trials.map(trial => trial.bill))
 }
 
 test "the audit refuses one surface that doesn't pay, though all of them together do" {
   mesh = posed(bush(24), 1)
   survey = Survey(mesh, 0.001)
-  trials = encode(mesh, 0.001).trials
-  used = trials.filter(trial => trial.bill.pays())
-  unused = trials.first_where(trial => not trial.bill.pays()) else panic("the flats don't pay")
+  encoded = encode(mesh, 0.001)
+  used = used_trials(encoded)
+  unused =
+    encoded.trials.first_where(trial => not trial.is_used()) else panic("the flats don't pay")
   expect passes_audit(survey, used)
   expect not passes_audit(survey, used + [unused])
 
-  wasteful = write(survey, [], (used + [unused]).map(trial => trial.patch)).0
+  wasteful = write(survey, [], patches_of(used + [unused])).0
   expect wasteful.size < write(survey, [], []).0.size
 }
 
 test "the audit refuses a bill that's out of date" {
   mesh = posed(bush(24), 1)
-  var used = encode(mesh, 0.001).trials.filter(trial => trial.bill.pays())
+  var used = used_trials(encode(mesh, 0.001))
   used[each(0..3)].bill.ordinary += each(-1.0, 1.0)
   expect not passes_audit(Survey(mesh, 0.001), used)
 }
@@ -387,7 +392,7 @@ test "surfaces halve a bush's vertices, and the flats leave their rims to the cu
   expect encoded.model.size - triangles_size < (encoded.size_without_surfaces - triangles_size) / 2
   for trial in encoded.trials {
     is_curved = trial.patch.surface.kind is not :plane
-    expect trial.bill.pays() == is_curved
+    expect trial.is_used() == is_curved
     expect trial.patch.stored_count() == if is_curved { 128 } else { 0 }
   }
 }
@@ -491,7 +496,7 @@ test "a model whose points would be infinite is refused" {
 test "a model with two patches on one triangle is refused" {
   mesh = posed(bush(24), 1)
   survey = Survey(mesh, 0.001)
-  var patch = used_patches(encode(mesh, 0.001).trials)[0]
+  var patch = copy used_trials(encode(mesh, 0.001))[0].patch
   patch.give_up(_ => true)
 
   stream = triangles.encode(mesh.triangles, mesh.vertices.size)

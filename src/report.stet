@@ -42,7 +42,7 @@ fn row(trial: Trial, tolerance: Tolerance) -> List<Text> {
   bill = trial.bill
   [
     trial.patch.surface.kind.name,
-    if bill.pays() { "yes" } else { "no" },
+    if trial.is_used() { "yes" } else { "no" },
     "{trial.triangle_count}",
     "{trial.patch.stored_count()}",
     decimal(bill.description, 0),
@@ -82,9 +82,8 @@ fn decimal(number: F64, places: Int) -> Text {
 fn summary(mesh: Mesh, input_size: Size, encoded: Encoded) -> Text {
   proved require mesh.is_valid()
 
-  paid = encoded.trials.count(trial => trial.bill.pays())
-  on_surfaces =
-    encoded.trials.sum(trial => if trial.bill.pays() { trial.patch.stored_count() } else { 0 })
+  used = selection.used(encoded.trials)
+  on_surfaces = used.sum(trial => trial.patch.stored_count())
   size = encoded.model.size
   vertex_count = mesh.vertices.size
   var lines =
@@ -94,7 +93,7 @@ fn summary(mesh: Mesh, input_size: Size, encoded: Encoded) -> Text {
   }
 
   lines += """
-    surfaces:  {encoded.trials.size} found, {paid} paid
+    surfaces:  {encoded.trials.size} found, {used.size} paid
     vertices:  {on_surfaces} stored on surfaces, {encoded.point_count - on_surfaces} ordinary
     model:     {size} bytes, of which {encoded.triangle_stream_size} are triangles
 
