@@ -4,7 +4,7 @@
 // ordinary cells of the points that no patch stored, along a route through the whole mesh.
 import ./audit { Receipt, each_surface_pays }
 import ./cells { Cell, CellCoder, center_of, space }
-import ./container { Container, Tolerance }
+import ./container { Container, Tolerance, padded_size }
 import ./entropy { Damaged, Decoder, Encoder, Span }
 import ./fidelity { are_reachable, is_faithful, stay_together }
 import ./mesh { Mesh, Point, Triangle }
@@ -14,7 +14,7 @@ import ./patch { Patch, Placed }
 import ./regions
 import ./route { Walker, through_all }
 import ./seams { Seams }
-import ./selection { Trial, try_surfaces }
+import ./selection { Bill, Trial, try_surfaces }
 import ./survey { OutOfReach, Survey }
 import ./topology { Topology }
 import ./triangles
@@ -55,31 +55,33 @@ pub fn encode(mesh: Mesh, tolerance: Tolerance) -> Encoded fails OutOfReach {
 
   survey = Survey(mesh, tolerance)
   trials = try_surfaces(survey, regions.find(survey.topology, survey.scaled_points))
+  used = selection.used(trials)
   triangle_stream = triangles.encode(mesh.triangles, mesh.vertices.size)
   coded_names = name_stream.encode(mesh.names)
-  used = selection.used(trials)
   (model, receipt) = write(survey, triangle_stream, used.map(trial => trial.patch), coded_names)
-  if not each_surface_pays(survey, receipt, used.map(trial => trial.bill)) {
-    panic("a surface doesn't save what its bill says")
-  }
+  check_bills(survey, receipt, used.map(trial => trial.bill))
 
   size_without_surfaces = write(survey, triangle_stream, [], coded_names).0.size
-  check_model(model, mesh, tolerance)
-  if model.size > size_without_surfaces { panic("the surfaces made the model larger") }
-  file = container.unpack(model) catch _ { panic("the model has just been decoded") }
-  triangle_stream_size = file.triangle_stream.size
+  check_model(model, mesh, tolerance, size_without_surfaces)
+
   Encoded {
     model,
     trials,
     point_count: survey.points.size,
     near_copy_count: survey.near_copies.count(),
     size_without_surfaces,
-    triangle_stream_size,
-    names_size: model.size - container.pack(Container { ..file, name_stream: [] }).size,
+    triangle_stream_size: padded_size(triangle_stream, mesh.vertices.size, mesh.triangles.size),
+    names_size: container.names_size(coded_names),
   }
 }
 
-fn check_model(model: [u8], mesh: Mesh, tolerance: Tolerance) {
+fn check_bills(survey: Survey, take receipt: Receipt, bills: [Bill]) {
+  if not each_surface_pays(survey, receipt, bills) {
+    panic("a surface doesn't save what its bill says")
+  }
+}
+
+fn check_model(model: [u8], mesh: Mesh, tolerance: Tolerance, size_without_surfaces: Size) {
   // This much is proved of every model before it's checked.
   proved require if decode(model) returns decoded {
     decoded.mesh.triangles == mesh.triangles
@@ -89,6 +91,7 @@ fn check_model(model: [u8], mesh: Mesh, tolerance: Tolerance) {
 
   decoded = decode(model) catch _ { panic("the encoder wrote a model that doesn't decode") }
   if not is_faithful(mesh, decoded.mesh, tolerance) { panic("the encoder changed the mesh") }
+  if model.size > size_without_surfaces { panic("the surfaces made the model larger") }
 }
 
 // The model's checksum and header are good, and its triangle stream is this mesh's.
@@ -97,6 +100,14 @@ spec fn has_triangles_of(model: [u8], mesh: Mesh) -> Bool {
     and file.vertex_count == mesh.vertices.size
     and file.triangle_count == mesh.triangles.size
     and triangles.spells(file.triangle_stream, mesh.triangles, file.vertex_count)
+}
+
+// Its triangle stream is as long as this one, with the padding for the survey's mesh.
+spec fn has_triangle_size(model: [u8], triangle_stream: [u8], survey: Survey) -> Bool {
+  container.unpack(model) returns file
+    and file.triangle_stream.size == padded_size(
+      triangle_stream, survey.seams.point_of_vertex.size, survey.topology.triangles.size,
+    )
 }
 
 // Its vertex stream starts with these seams.
@@ -120,6 +131,7 @@ fn write(
   // No point is ever written on a surface that would put it, or a copy of it, out of tolerance.
   proved require every patch in patches { patch.fits(survey) and patch.fits_copies(survey) }
   claim has_seams(result.0, survey.seams) and has_name_stream(result.0, coded_names)
+  claim has_triangle_size(result.0, triangle_stream, survey)
   claim every mesh: Mesh {
     if survey.is_of(mesh)
         and triangles.spells(triangle_stream, mesh.triangles, mesh.vertices.size) {
@@ -167,6 +179,7 @@ fn pack(
   has_checked_surfaces: Bool,
 ) -> List<u8> {
   claim has_name_stream(result, coded_names)
+  claim has_triangle_size(result, triangle_stream, survey)
   claim if survey.seams.span_after(Span.whole()).has(vertex_stream) {
     has_seams(result, survey.seams)
   }

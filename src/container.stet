@@ -66,6 +66,25 @@ fn version_of(bytes: [u8]) -> Version? {
 
 pub fn has_signature(bytes: [u8]) -> Bool { version_of(bytes) is not none }
 
+// How many bytes of the file this triangle stream fills, with its padding.
+pub fn padded_size(triangle_stream: [u8], vertex_count: Count, triangle_count: Count) -> Size {
+  max(triangle_stream.size, (vertex_count + triangle_count).ceil_div(max_items_per_byte))
+}
+
+// How many bytes this name stream adds to the file.
+pub fn names_size(name_stream: [u8]) -> Size {
+  claim every file: Container {
+    if file.name_stream == name_stream {
+      pack(file).size == pack(Container { ..file, name_stream: [] }).size + result
+    }
+  }
+
+  if name_stream.is_empty() { return 0 }
+  var size_field = List<u8>()
+  leb128.put(edit size_field, u64(name_stream.size))
+  size_field.size + name_stream.size
+}
+
 pub fn pack(container: Container) -> List<u8> {
   claim container.is_in(result)
 
@@ -76,10 +95,7 @@ pub fn pack(container: Container) -> List<u8> {
   leb128.put(edit bytes, u64(container.triangle_count))
 
   var padded = copy container.triangle_stream
-  padded.grow_to(
-    (container.vertex_count + container.triangle_count).ceil_div(max_items_per_byte),
-    0,
-  )
+  padded.grow_to(padded_size(padded, container.vertex_count, container.triangle_count), 0)
   cursor.put_length_prefixed(edit bytes, padded)
 
   if has_names {
