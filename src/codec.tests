@@ -3,9 +3,8 @@ import random
 import vectors { vec3 }
 import ./fidelity { suits_binary_stl }
 import ./mesh { Triangle }
-import ./parts {
-  box_corner, bush, casting, distance, frayed, plain_originals, posed, scanned, turned,
-}
+import ./originals { plain_originals }
+import ./samples { box_corner, bush, casting, distance, frayed, posed, scanned, turned }
 
 // How far a vertex has moved in an OBJ, or in a binary STL if that's further and may be written.
 fn worst_move(was: Point, now: Point, tolerance: Tolerance) -> F64 {
@@ -148,21 +147,23 @@ test "near copies come back together, and cost no more than exact ones" (
   finish: Finish,
   fraying: Fraying,
 ) {
-  part = scanned(posed(bush(20, 2), seed), finish.noise)
-  _ = expect_joined(frayed(part, 0.01 * fraying.error, seed), 0.01)
+  mesh = scanned(posed(bush(20, 2), seed), finish.noise)
+  _ = expect_joined(frayed(mesh, 0.01 * fraying.error, seed), 0.01)
 }
+
+// This far from its cell on a flat, a vertex is only just within a tolerance of 1, at 0.999.
+const bump_error = vec3(0.5822, 0.574, 0.574)
 
 // Moves a vertex of a box corner's flat at x = 0.5 until it's 0.999 from its cell there, and gives
 // it a near copy that's 0.0019 further, or nearer if `side` is -1.
 fn strain(edit mesh: Mesh, at: Int, side: F64) {
   was = mesh.vertices[at]
   center = vec3(0.5, 23.0 * (was.y / 23.0).round(), 23.0 * (was.z / 23.0).round())
-  error = vec3(0.5822, 0.574, 0.574)
   for edit vertex in mesh.vertices {
-    if vertex == was { vertex = center + error }
+    if vertex == was { vertex = center + bump_error }
   }
 
-  mesh.vertices.push(center + error * (1.0 + 0.0019 * side))
+  mesh.vertices.push(center + bump_error * (1.0 + 0.0019 * side))
 }
 
 fn patches_of(trials: [Trial]) -> List<Patch> { trials.map(trial => trial.patch) }
@@ -259,8 +260,6 @@ fn bumpy_flats(bumps: [Int], gap: F64) -> Mesh {
   mesh
 }
 
-const bump_error = vec3(0.5822, 0.574, 0.574)
-
 test "flats that near copies leave paying only as a pair don't make the model larger" {
   mesh = bumpy_flats([20, 12, 1, 60, 68, 79], each(0.0, 0.0019, 0.0021))
   expect_round_trip(mesh, 1.0)
@@ -326,7 +325,7 @@ fn Sample.mesh(self) -> Mesh {
     :shaft => turned([(10.0, 0.0), (10.0, 20.0), (11.0, 50.0), (10.5, 50.5), (10.5, 60.0)], 20)
     :ball => ball(10, 12)
     :pointed => turned([(0.0, 0.0), (10.0, 0.0), (0.0, 8.0)], 70, 2)
-    :mixed => mixed_part()
+    :mixed => mixed_mesh()
   }
 }
 
@@ -411,7 +410,7 @@ test "a file that stores a point twice is refused" {
 }
 
 // This has seams, each kind of surface, and ordinary points.
-fn mixed_part() -> Mesh {
+fn mixed_mesh() -> Mesh {
   var mesh = posed(bush(16, 3), 7)
   first = u32(mesh.vertices.size)
   lumps = casting(3, 1)
@@ -424,12 +423,12 @@ fn mixed_part() -> Mesh {
 const first_version: [u8] = embed "../test/mixed_part_v1.mpc"
 
 test "a model from the first version still decodes" {
-  expect is_faithful(mixed_part(), decode(first_version).mesh, 0.0001)
+  expect is_faithful(mixed_mesh(), decode(first_version).mesh, 0.0001)
 }
 
 // Its names change in the middle of surfaces.
-fn named_part() -> Mesh {
-  mesh = mixed_part()
+fn named_mesh() -> Mesh {
+  mesh = mixed_mesh()
   names = Names {
     spellings: [[], ['a'], ['b', 0xff], ['c']],
     libraries: [3, 1],
@@ -440,9 +439,9 @@ fn named_part() -> Mesh {
 }
 
 test "names come back, and change no vertex, triangle or surface" {
-  named = encode(named_part(), 0.0001).model
-  plain = encode(mixed_part(), 0.0001).model
-  expect decode(named).mesh == Mesh { ..decode(plain).mesh, names: named_part().names }
+  named = encode(named_mesh(), 0.0001).model
+  plain = encode(mixed_mesh(), 0.0001).model
+  expect decode(named).mesh == Mesh { ..decode(plain).mesh, names: named_mesh().names }
   expect container.pack(Container { ..container.unpack(named), name_stream: [] }) == plain
 }
 

@@ -1,4 +1,5 @@
 import random
+import ./samples { random_direction, random_vector }
 
 data Sample { axis: Point, points: List<Point>, normals: List<Point> }
 
@@ -6,7 +7,7 @@ data Sample { axis: Point, points: List<Point>, normals: List<Point> }
 // right.
 fn quarter_cone(seed: Int, slope: F64, noise: F64) -> Sample {
   var rng = random.new(seed)
-  frame = Frame.around(random_vector(edit rng).normalize_or_zero())
+  frame = Frame.around(random_direction(edit rng))
   origin = random_vector(edit rng) * 5000.0
 
   var sample = Sample { axis: frame.z, points: [], normals: [] }
@@ -21,8 +22,6 @@ fn quarter_cone(seed: Int, slope: F64, noise: F64) -> Sample {
 
   sample
 }
-
-fn random_vector(edit rng: random.Rng) -> Point { vec3(rng.normal(), rng.normal(), rng.normal()) }
 
 fn fitted(kind: Kind, sample: Sample) -> Shape {
   new_shape(kind, sample.points, sample.normals) else panic("the sample has a fit")

@@ -1,6 +1,6 @@
 import ./fitter { Fitter }
 import ./flats { is_whole_face }
-import ./parts { turned }
+import ./samples { turned }
 import ./seams { Seams }
 
 // A shaft of 24 sides: 48 triangles of cylinder, 48 of a slight taper, and 48 of a flat end.

@@ -1,5 +1,5 @@
 import ./mesh { Point }
-import ./parts { casting, turned }
+import ./samples { casting, turned }
 
 // Prices every ordinary point from the start.
 fn plain_price(survey: Survey, moved: [Placed]) -> F64 {

@@ -8,7 +8,7 @@ import server/scenarios {
 
 import vectors { vec3 }
 import ./mesh { Point }
-import ./parts { bar, boss, casting, distance, flatted_circle, posed, taper, turned }
+import ./samples { bar, boss, casting, distance, flatted_circle, posed, taper, turned }
 import ./stl
 
 const corner = "v 0 0 0\nv 23 0 0\nv 0 23.1 0\nv 0 0 22.9\nf 1 3 2\nf 1 2 4\nf 2 3 4\nf 3 1 4\n"

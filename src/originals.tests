@@ -1,5 +1,5 @@
 import vectors { vec3 }
-import ./parts { plain_originals }
+import ./samples { distance }
 
 fn numbers_of(vertices: [Point], tolerance: Tolerance) -> List<u32> {
   var originals = Originals(tolerance)
@@ -25,6 +25,17 @@ test "a gap that's exactly at the limit is joined, and a wider one isn't, in any
   tolerance = 500.0 * length * unit
   expect numbers_of([Point.zero(), gap * unit], tolerance) == [0, 0]
   expect numbers_of([Point.zero(), gap * unit * (1.0 + 1e-15)], tolerance) == [0, 1]
+}
+
+// The rule for copies, slowly and plainly. Returns the number of each vertex's original, which for
+// an original is its own.
+pub fn plain_originals(vertices: [Point], tolerance: F64) -> List<Int> {
+  var originals = List<Int>()
+  List.filled_by(vertices.size, i => {
+    found = originals.find_where(at => distance(vertices[at], vertices[i]) <= tolerance / 500.0)
+    if found is none { originals.push(i) }
+    originals[found else originals.size - 1]
+  })
 }
 
 // A step is 0.3 of the limit, so the vertices crowd into a few cubes, and none is at the limit.

@@ -1,7 +1,7 @@
 import vectors { vec3 }
 import ./entropy { Encoder }
 import ./mesh { Mesh }
-import ./parts { turned }
+import ./samples { turned }
 
 // A bore of 32 sides has 64 points.
 fn bore() -> Mesh { turned([(5.0, 0.0), (5.0, 20.0)], 32) }

@@ -1,7 +1,7 @@
 import random
 import vectors { vec3 }
 import ./mesh { Mesh }
-import ./parts {
+import ./samples {
   bar, boss, bush, casting, flatted_circle, frayed, on_circle, posed, scanned, shuffled, taper,
   tube, turned,
 }
@@ -149,7 +149,7 @@ test "nor is it in any pose, with noise up to a quarter of the tolerance" (
 
 fn drawn_count(edit rng: random.Rng, low: Int, high: Int) -> Int { low + rng.below(high - low + 1) }
 
-// The same part in three files: as it is, backward, and in any pose, order and winding.
+// The same mesh three times: as it is, backward, and in any pose, order and winding.
 fn rearranged(mesh: Mesh, seed: Int) -> List<Mesh> {
   [
     mesh,

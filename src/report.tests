@@ -1,7 +1,7 @@
 import vectors { vec3 }
 import ./codec
 import ./names { Names, unnamed }
-import ./parts { bush, casting }
+import ./samples { bush, casting }
 
 fn report_on(mesh: Mesh) -> Text { text(mesh, 9999, 0.001, codec.encode(mesh, 0.001)) }
 

@@ -1,13 +1,14 @@
 import random
 import ./entropy { Encoder }
+import ./samples { random_direction, random_vector }
 
 // A shape in a random pose far from 0, and some points that are exactly on it.
 fn random_shape(kind: Kind, seed: Int) -> (Shape, List<Point>) {
   var rng = random.new(seed)
-  frame = Frame.around(vec3(rng.normal(), rng.normal(), rng.normal()).normalize_or_zero())
+  frame = Frame.around(random_direction(edit rng))
   shape = Shape {
     kind,
-    origin: vec3(rng.normal(), rng.normal(), rng.normal()) * 1e6,
+    origin: random_vector(edit rng) * 1e6,
     axis: frame.z,
     radius: if kind is :plane { 0.0 } else { 2000.0 + 5000.0 * rng.float() },
     slope: if kind is :cone { 4.0 * rng.float() - 2.0 } else { 0.0 },

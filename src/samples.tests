@@ -1,4 +1,4 @@
-// Meshes for tests, in millimeters.
+// Sample meshes for tests, in millimeters.
 import math { tau }
 import random
 import vectors { vec3 }
@@ -149,11 +149,20 @@ fn add_grid(edit mesh: Mesh, rows: Size, columns: Size, place: fn(Int, Int) -> P
   }
 }
 
+// Each coordinate has a normal distribution, so no direction is likelier than another.
+pub fn random_vector(edit rng: random.Rng) -> Point {
+  vec3(rng.normal(), rng.normal(), rng.normal())
+}
+
+pub fn random_direction(edit rng: random.Rng) -> Point {
+  random_vector(edit rng).normalize_or_zero()
+}
+
 // Turns and moves a mesh at random.
 pub fn posed(mesh: Mesh, seed: Int) -> Mesh {
   var rng = random.new(seed)
-  frame = Frame.around(vec3(rng.normal(), rng.normal(), rng.normal()).normalize_or_zero())
-  offset = vec3(rng.normal(), rng.normal(), rng.normal()) * 200.0
+  frame = Frame.around(random_direction(edit rng))
+  offset = random_vector(edit rng) * 200.0
   Mesh { ..mesh, vertices: mesh.vertices.map(vertex => frame.to_world(vertex) + offset) }
 }
 
@@ -173,7 +182,7 @@ pub fn shuffled(mesh: Mesh, seed: Int) -> Mesh {
 pub fn scanned(mesh: Mesh, noise: F64) -> Mesh {
   vertices = mesh.vertices.map(vertex => {
     var rng = random.new((vertex.x + 3.1 * vertex.y + 7.3 * vertex.z + 0.0).bits())
-    vertex + vec3(rng.normal(), rng.normal(), rng.normal()) * noise
+    vertex + random_vector(edit rng) * noise
   })
 
   Mesh { ..mesh, vertices }
@@ -183,7 +192,7 @@ pub fn scanned(mesh: Mesh, noise: F64) -> Mesh {
 pub fn frayed(mesh: Mesh, error: F64, seed: Int) -> Mesh {
   var rng = random.new(seed)
   vertices = mesh.vertices.map(vertex => {
-    direction = vec3(rng.normal(), rng.normal(), rng.normal()).normalize_or_zero()
+    direction = random_direction(edit rng)
     vertex + direction * (error * rng.float())
   })
 
@@ -191,14 +200,3 @@ pub fn frayed(mesh: Mesh, error: F64, seed: Int) -> Mesh {
 }
 
 pub fn distance(a: Point, b: Point) -> F64 { (a.x - b.x).hypot(a.y - b.y).hypot(a.z - b.z) }
-
-// The rule for copies, slowly and plainly. Returns the number of each vertex's original, which for
-// an original is its own.
-pub fn plain_originals(vertices: [Point], tolerance: F64) -> List<Int> {
-  var originals = List<Int>()
-  List.filled_by(vertices.size, i => {
-    found = originals.find_where(at => distance(vertices[at], vertices[i]) <= tolerance / 500.0)
-    if found is none { originals.push(i) }
-    originals[found else originals.size - 1]
-  })
-}
