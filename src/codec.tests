@@ -1,7 +1,8 @@
-import crc
 import random
 import vectors { vec3 }
+import ./container { with_new_checksum }
 import ./fidelity { suits_binary_stl }
+import ./kept_models { mixed_v1 }
 import ./mesh { Triangle }
 import ./originals { plain_originals }
 import ./samples { box_corner, bush, casting, distance, frayed, posed, scanned, turned }
@@ -419,11 +420,8 @@ fn mixed_mesh() -> Mesh {
   mesh
 }
 
-// Models that people have downloaded have to stay readable, so this file is never made again.
-const first_version: [u8] = embed "../test/mixed_part_v1.mpc"
-
 test "a model from the first version still decodes" {
-  expect is_faithful(mixed_mesh(), decode(first_version).mesh, 0.0001)
+  expect is_faithful(mixed_mesh(), decode(mixed_v1).mesh, 0.0001)
 }
 
 // Its names change in the middle of surfaces.
@@ -445,21 +443,24 @@ test "names come back, and change no vertex, triangle or surface" {
   expect container.pack(Container { ..container.unpack(named), name_stream: [] }) == plain
 }
 
-// A checksum only stops accidents, so this mends it after changing some bytes.
 test "a forged model is refused, or gives a usable mesh" (changes: List<(u16, u8)>) {
-  var model = copy first_version[..first_version.size - 4]
-  for (at, byte) in changes.first_items(3) { model[Int(at) % model.size] = byte }
-  model.put_le32(crc.crc32(0, model))
-  expect_refused_or_usable(model)
+  var model = copy mixed_v1
+  for (at, byte) in changes.first_items(3) { model[Int(at) % (mixed_v1.size - 4)] = byte }
+  expect_refused_or_usable(with_new_checksum(model))
 }
 
-fn forged(tolerance: Tolerance, faces: [Triangle], vertex_count: Size, stream: [u8]) -> List<u8> {
+fn packed(
+  tolerance: Tolerance,
+  faces: [Triangle],
+  vertex_count: Size,
+  vertex_stream: [u8],
+) -> List<u8> {
   container.pack(Container {
     tolerance,
     vertex_count,
     triangle_count: faces.size,
     triangle_stream: triangles.encode(faces, vertex_count),
-    vertex_stream: stream,
+    vertex_stream,
   })
 }
 
@@ -481,15 +482,15 @@ test "so is noise in place of the patches of any tangle" (
   for byte in noise { encoder.put_bits(byte, 8) }
 
   faces: List<Triangle> = corners.map(([a, b, c]) => [u32(a), u32(b), u32(c)])
-  expect_refused_or_usable(forged(tolerance, faces, 10, encoder.finish()))
+  expect_refused_or_usable(packed(tolerance, faces, 10, encoder.finish()))
 }
 
 test "a model whose points would be infinite is refused" {
   mesh = Mesh { vertices: [vec3(1000.0, 0.0, 0.0)], triangles: [[0, 0, 0]] }
   model = encode(mesh, 1.0).model
   stream = container.unpack(model).vertex_stream
-  expect forged(1.0, mesh.triangles, 1, stream) == model
-  expect decode(forged(1e308, mesh.triangles, 1, stream)) fails Damaged {}
+  expect packed(1.0, mesh.triangles, 1, stream) == model
+  expect decode(packed(1e308, mesh.triangles, 1, stream)) fails Damaged {}
 }
 
 test "a model with two patches on one triangle is refused" {

@@ -9,7 +9,8 @@ fn sample(vertex_count: Count, name_stream: [u8] = []) -> List<u8> {
   })
 }
 
-fn with_new_checksum(take bytes: List<u8>) -> List<u8> {
+// A checksum only stops accidents. This mends it after some bytes have changed, as a forger would.
+pub fn with_new_checksum(take bytes: List<u8>) -> List<u8> {
   bytes.store_le32(bytes.size - 4, crc.crc32(0, bytes[..bytes.size - 4]))
   bytes
 }

@@ -1,5 +1,4 @@
 // These tests run the real main on a simulated machine.
-import crc
 import math { tau }
 import server/scenarios {
   CommandResult, check_all_or_nothing, check_concurrent, read_file, read_file_bytes, run_command,
@@ -7,6 +6,8 @@ import server/scenarios {
 }
 
 import vectors { vec3 }
+import ./container { with_new_checksum }
+import ./kept_models { bore_v1, bore_v3, bore_v4, hub_v2, mixed_v1 }
 import ./mesh { Point }
 import ./samples { bar, boss, casting, distance, flatted_circle, posed, taper, turned }
 import ./stl
@@ -275,11 +276,8 @@ test "a part's name may look like an option, or like a file name's escaped byte"
   })
 }
 
-// The checksum is mended, as a forger would.
 fn forged(model: [u8], from: [u8], to: [u8]) -> List<u8> {
-  var bytes = model[..model.size - 4].replace(from, to)
-  bytes.put_le32(crc.crc32(0, bytes))
-  bytes
+  with_new_checksum(model.replace(from, to))
 }
 
 test "list and decode refuse the same models" with scenarios {
@@ -306,12 +304,9 @@ test "list and decode refuse the same models" with scenarios {
   })
 }
 
-// Models that people have downloaded have to stay readable, so this file is never made again.
-const second_version: [u8] = embed "../test/hub_v2.mpc"
-
 test "a model from the second version still decodes" with scenarios {
   with_hub(() => {
-    write_file("kept.mpc", second_version)
+    write_file("kept.mpc", hub_v2)
     expect decoded_lines("kept.mpc") == decoded_lines("hub.mpc")
   })
 }
@@ -497,13 +492,11 @@ test "only a name that ends in .stl gets an STL" with scenarios {
   })
 }
 
-const first_version: [u8] = embed "../test/mixed_part_v1.mpc"
-
 // The first has a tolerance of 0.0001, which is too fine for a binary STL.
 test "a model from either version is decoded to STL" with scenarios {
   with_tool(() => {
-    write_file("first.mpc", first_version)
-    write_file("second.mpc", second_version)
+    write_file("first.mpc", mixed_v1)
+    write_file("second.mpc", hub_v2)
     expect decoded_corners("first.mpc", "a.stl") == decoded_corners("first.mpc", "a.obj")
     expect decoded_corners("second.mpc", "b.stl")
       == in_32_bits(decoded_corners("second.mpc", "b.obj"))
@@ -536,12 +529,9 @@ fn expect_stl_of_dented_bore(model: Str) {
   for at, now in written { expect distance(corners[at], now) <= 0.01 }
 }
 
-// This was encoded before partcoder wrote STL, so it's never made again.
-const published_bore: [u8] = embed "../test/bore_v1.mpc"
-
 test "a published model's STL is within tolerance, though its surface left no room" with scenarios {
   with_tool(() => {
-    write_file("published.mpc", published_bore)
+    write_file("published.mpc", bore_v1)
     expect_stl_of_dented_bore("published.mpc")
   })
 }
@@ -555,13 +545,9 @@ test "a new model of that mesh gets a binary STL, and is no larger for it" with 
   })
 }
 
-// Nor are these made again.
-const third_version: [u8] = embed "../test/bore_v3.mpc"
-const fourth_version: [u8] = embed "../test/bore_v4.mpc"
-
 test "a model from the third or fourth version still decodes, to a binary STL" with scenarios {
   with_tool(() => {
-    for (model, listing) in [(third_version, "96\t\n"), (fourth_version, "96\tBore\n")] {
+    for (model, listing) in [(bore_v3, "96\t\n"), (bore_v4, "96\tBore\n")] {
       write_file("kept.mpc", model)
       expect_stl_of_dented_bore("kept.mpc")
       expect saved_bytes("bore.stl").size == 4884 and report_of("list kept.mpc") == listing
