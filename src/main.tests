@@ -1,5 +1,4 @@
 // These tests run the real main on a simulated machine.
-import math { tau }
 import server/scenarios {
   CommandResult, check_all_or_nothing, check_concurrent, read_file, read_file_bytes, run_command,
   start_command, write_file,
@@ -9,7 +8,9 @@ import vectors { vec3 }
 import ./container { with_new_checksum }
 import ./kept_models { bore_v1, bore_v3, bore_v4, hub_v2, mixed_v1 }
 import ./mesh { Point }
-import ./samples { bar, boss, casting, distance, flatted_circle, posed, taper, turned }
+import ./samples {
+  bar, boss, casting, distance, flatted_circle, on_circle, posed, taper, tube, turned,
+}
 import ./stl
 
 const corner = "v 0 0 0\nv 23 0 0\nv 0 23.1 0\nv 0 0 22.9\nf 1 3 2\nf 1 2 4\nf 2 3 4\nf 3 1 4\n"
@@ -390,29 +391,19 @@ test "a model or a part of it is decoded to a binary STL, which encode reads" wi
   })
 }
 
-fn bush() -> Text {
-  var text = ""
-  for height in [0, 30] {
-    for step in 0..24 {
-      angle = tau * F64(step) / 24.0
-      text.add("v {(12.0 * angle.cos()).to_fixed(4)} {(12.0 * angle.sin()).to_fixed(4)} {height}\n")
-    }
-  }
-
-  for at in 1..=24 {
-    next = at % 24 + 1
-    text.add("f {at} {next} {next + 24}\nf {at} {next + 24} {at + 24}\n")
-  }
-
-  text
+// Its coordinates have only four places.
+fn plain_bore() -> Mesh {
+  tube(1, 24, (row, side) => {
+    on_circle(12.0, F64(side) / 24.0, 30.0 * F64(row)).map(x => (x * 1e4).round() / 1e4)
+  })
 }
 
 test "a model with a surface is decoded to a binary STL too" with scenarios {
   with_tool(() => {
-    write_file("bush.obj", bush())
-    expect run_command("encode bush.obj bush.mpc --tolerance 0.01 --quiet") == CommandResult {}
-    expect run_command("decode bush.mpc bush.stl") == CommandResult {}
-    expect report_of("encode bush.stl again.mpc --tolerance 0.1") == """
+    write_file("bore.obj", mesh_file.format(plain_bore()))
+    expect run_command("encode bore.obj bore.mpc --tolerance 0.01 --quiet") == CommandResult {}
+    expect run_command("decode bore.mpc bore.stl") == CommandResult {}
+    expect report_of("encode bore.stl again.mpc --tolerance 0.1") == """
       surface   paid  triangles  vertices  description  positions  ordinary  saved  dimensions
       cylinder  yes          48        48           50        148       406    208  radius 12, axis (0, 0, 1) through (0, 0, 0)
 
@@ -503,26 +494,18 @@ test "a model from either version is decoded to STL" with scenarios {
   })
 }
 
-// Its 40th vertex is at the very edge of the tolerance from its cell on the cylinder.
-fn dented_bore() -> Text {
-  var text = ""
-  for at in 0..72 {
-    angle = tau * F64(at % 24) / 24.0
-    exact = vec3(280.0 + 12.0007 * angle.cos(), 12.0007 * angle.sin(), 11.5 * F64(at / 24))
-    place = if at == 39 { vec3(271.513_651, -8.492_599, 11.494_26) } else { exact }
-    text.add("v {place.x.to_fixed(6)} {place.y.to_fixed(6)} {place.z.to_fixed(6)}\n")
-  }
+// One vertex is at the very edge of a tolerance of 0.01 from its cell on the cylinder.
+fn dented_bore() -> Mesh {
+  var mesh = tube(2, 24, (row, side) => {
+    vec3(280.0, 0.0, 0.0) + on_circle(12.0007, F64(side) / 24.0, 11.5 * F64(row))
+  })
 
-  for at in 1..=48 {
-    next = if at % 24 == 0 { at - 23 } else { at + 1 }
-    text.add("f {at} {next} {next + 24}\nf {at} {next + 24} {at + 24}\n")
-  }
-
-  text
+  mesh.vertices[39] = vec3(271.513_651, -8.492_599, 11.494_26)
+  mesh
 }
 
 fn expect_stl_of_dented_bore(model: Str) {
-  mesh = mesh_file.parse(dented_bore())
+  mesh = dented_bore()
   corners = mesh.triangles.flat_map(triangle => mesh.corners_of(triangle))
   written = decoded_corners(model, "bore.stl")
   expect written.size == corners.size
@@ -538,7 +521,7 @@ test "a published model's STL is within tolerance, though its surface left no ro
 
 test "a new model of that mesh gets a binary STL, and is no larger for it" with scenarios {
   with_tool(() => {
-    write_file("bore.obj", dented_bore())
+    write_file("bore.obj", mesh_file.format(dented_bore()))
     expect run_command("encode bore.obj bore.mpc --tolerance 0.01 --quiet") == CommandResult {}
     expect_stl_of_dented_bore("bore.mpc")
     expect saved_bytes("bore.mpc").size == 91 and saved_bytes("bore.stl").size == 4884
