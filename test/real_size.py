@@ -6,40 +6,18 @@ import math
 import os
 import random
 import re
-import subprocess
-import sys
 
-PROGRAM = os.environ["PROGRAM"]
-SAMPLE_PARTS = os.path.join(os.path.dirname(os.path.abspath(__file__)), "sample_parts.py")
-
-
-def read_obj(path):
-    with open(path) as file:
-        lines = file.readlines()
-    vertices = [tuple(map(float, line.split()[1:])) for line in lines if line[0] == "v"]
-    return vertices, [line for line in lines if line[0] == "f"]
-
-
-def normal_of(a, b, c):
-    """Its length is twice the triangle's area."""
-    ux, uy, uz, vx, vy, vz = b[0] - a[0], b[1] - a[1], b[2] - a[2], c[0] - a[0], c[1] - a[1], c[2] - a[2]
-    return uy * vz - uz * vy, uz * vx - ux * vz, ux * vy - uy * vx
+from support import corners_of, normal_of, read_obj, read_sample, run
 
 
 def check_facing(faces, vertices, decoded, tolerance):
     """Only a triangle that's at most two tolerances wide may turn over."""
     for face in faces:
-        i, j, k = (int(word) - 1 for word in face.split()[1:])
-        a, b, c = vertices[i], vertices[j], vertices[k]
-        was, now = normal_of(a, b, c), normal_of(decoded[i], decoded[j], decoded[k])
+        a, b, c = corners_of(face, vertices)
+        was, now = normal_of(a, b, c), normal_of(*corners_of(face, decoded))
         if was[0] * now[0] + was[1] * now[1] + was[2] * now[2] <= 0:
             longest = max(math.dist(a, b), math.dist(b, c), math.dist(c, a))
             assert math.hypot(*was) <= 2 * tolerance * longest, f"{face.strip()} turned over"
-
-
-def read_sample(part, detail):
-    subprocess.run([sys.executable, SAMPLE_PARTS, part, "in.obj", str(detail)], check=True)
-    return read_obj("in.obj")
 
 
 def write_input(vertices, faces):
@@ -50,9 +28,8 @@ def write_input(vertices, faces):
 
 def round_trip(vertices, faces, tolerance):
     """The mesh is the one in in.obj. Returns the report and the decoded vertices."""
-    encode = [PROGRAM, "encode", "in.obj", "model", "--tolerance", str(tolerance)]
-    report = subprocess.run(encode, check=True, capture_output=True, text=True, timeout=60).stdout
-    subprocess.run([PROGRAM, "decode", "model", "out.obj"], check=True)
+    report = run("encode", "in.obj", "model", "--tolerance", str(tolerance))
+    run("decode", "model", "out.obj")
 
     decoded, decoded_faces = read_obj("out.obj")
     assert decoded_faces == faces and len(decoded) == len(vertices), "the triangles changed"
@@ -100,10 +77,6 @@ def check_crowd(width):
     write_input(vertices, faces)
     report, _ = round_trip(vertices, faces, 1)
     print(f"crowd {width} wide:", re.search(r"^joined: .*", report, re.M)[0])
-
-
-def run(*arguments):
-    return subprocess.run([PROGRAM, *arguments], check=True, capture_output=True, text=True, timeout=60).stdout
 
 
 def read_named(path):

@@ -1,30 +1,15 @@
 #!/usr/bin/env python3
 """Has the built program, $PROGRAM, decode large parts to STL, and reads them with code of its own."""
 import math
-import os
 import struct
-import subprocess
-import sys
 
-PROGRAM = os.environ["PROGRAM"]
-SAMPLE_PARTS = os.path.join(os.path.dirname(os.path.abspath(__file__)), "sample_parts.py")
+from support import corners_of, normal_of, read_sample, run
 
 
-def run(*arguments):
-    return subprocess.run([PROGRAM, *arguments], check=True, capture_output=True, text=True, timeout=60).stdout
-
-
-def read_sample(part, detail):
+def sample_triangles(part, detail):
     """Returns each triangle's corners."""
-    subprocess.run([sys.executable, SAMPLE_PARTS, part, "in.obj", str(detail)], check=True)
-    vertices, triangles = [None], []
-    with open("in.obj") as file:
-        for keyword, a, b, c in map(str.split, file):
-            if keyword == "v":
-                vertices.append((float(a), float(b), float(c)))
-            else:
-                triangles.append((vertices[int(a)], vertices[int(b)], vertices[int(c)]))
-    return triangles
+    vertices, faces = read_sample(part, detail)
+    return [corners_of(face, vertices) for face in faces]
 
 
 def binary_facets(data):
@@ -51,8 +36,7 @@ def check(triangles, tolerance, read_facets):
 
     for (was_a, was_b, was_c), (normal, a, b, c) in zip(triangles, read_facets(data), strict=True):
         assert max(math.dist(was_a, a), math.dist(was_b, b), math.dist(was_c, c)) <= tolerance
-        ux, uy, uz, vx, vy, vz = b[0] - a[0], b[1] - a[1], b[2] - a[2], c[0] - a[0], c[1] - a[1], c[2] - a[2]
-        x, y, z = uy * vz - uz * vy, uz * vx - ux * vz, ux * vy - uy * vx
+        x, y, z = normal_of(a, b, c)
         length = math.hypot(x, y, z) or 1
         assert math.dist(normal, (x / length, y / length, z / length)) < 1e-6, f"{a} {b} {c} has {normal}"
 
@@ -61,7 +45,7 @@ def check(triangles, tolerance, read_facets):
     print(f"{len(triangles)} triangles at {tolerance}: an STL of {len(data)} bytes")
 
 
-flange = read_sample("flange", 16)  # A million triangles.
+flange = sample_triangles("flange", 16)  # A million triangles.
 check(flange, 0.01, binary_facets)
 check(flange, 0.001, text_facets)
-check(read_sample("scan", 4), 0.1, binary_facets)  # Some of its slivers collapse or turn over.
+check(sample_triangles("scan", 4), 0.1, binary_facets)  # Some of its slivers collapse or turn over.
