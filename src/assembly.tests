@@ -30,7 +30,7 @@ type Statement = name(Kind, Word) | face([Corner; 3])
 
 const keywords: List<Text> = ["o", "g", "usemtl"]
 
-// The ticket's rule for `--part`, slowly and plainly. Vertex n is at (n, 0, 0).
+// README.md's rule for `--part`, slowly and plainly. Vertex n is at (n, 0, 0).
 fn plainly_taken_out(statements: [Statement], wanted: [Word]) -> Text {
   var names = [Word.blank; 3], faces = List<([Word; 3], [Corner; 3])>()
   for statement in statements {

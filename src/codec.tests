@@ -65,7 +65,7 @@ test "a triangle just over two tolerances wide faces the same way, in any pose" 
 }
 
 // If this ever stops being so, rule 3 in NOTES.md can promise more.
-test "a narrower one keeps the order of its corners, but may turn over" {
+test "a triangle under two tolerances wide keeps the order of its corners, but may turn over" {
   mesh = sliver(vec3(5.0, 0.132, 0.0))
   expect_round_trip(mesh, 0.01)
   expect normal_of(mesh, [0, 1, 2]).z > 0.0
@@ -116,7 +116,7 @@ table Finish | noise: F64 {
   rough      | 0.03
 }
 
-test "a part comes back, at any tolerance and finish" (seed: Int, finish: Finish) {
+test "a bush comes back, at any tolerance and finish" (seed: Int, finish: Finish) {
   expect_round_trip(scanned(posed(bush(20, 2), seed), finish.noise), each(1e-7, 0.01, 2.0))
 }
 
@@ -339,7 +339,7 @@ fn ball(bands: Size, segments: Size) -> Mesh {
 // The tolerance is 1 mm, halved this many times.
 type Halvings = Int where 0 <= it <= 20
 
-test "so it does on other parts, at any tolerance" (
+test "each surface saves what its bill says, on varied shapes and at any tolerance" (
   sample: Sample,
   halvings: Halvings,
   seed: Int,
@@ -471,7 +471,7 @@ fn expect_refused_or_usable(model: [u8]) {
 }
 
 // The noise starts at a patch, so that it reaches the surface, the walk and the cells.
-test "so is noise in place of the patches of any tangle" (
+test "noise in place of any tangle's patches is refused, or gives a usable mesh" (
   corners: List<[Corner; 3]>,
   noise: [u8; 200],
   tolerance: Tolerance,

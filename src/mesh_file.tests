@@ -54,7 +54,7 @@ test "a facet that's written on one line isn't lost" {
     == named_square(["a", "b"], [[1, 0, 0], [2, 0, 0]])
 }
 
-test "nor is a face on a line that ends with a lone CR" {
+test "a face on a line that ends with a lone CR isn't lost" {
   corners = "v 0 0 0\nv 1 0 0\nv 1 2.5 0\nv 0 2.5 0\n"
   expect parse(corners + "f 1 2 3\ng lid\rf 1 3 4\r")
     == named_square(["lid"], [[0, 0, 0], [0, 1, 0]])

@@ -34,7 +34,7 @@ test "a name with a line end, or that no file could have given, is refused" {
   }
 }
 
-test "so is a name or a library that's missing or repeated" {
+test "a name or a library that's missing or repeated is refused" {
   expect decode(stream([0, 0], unnamed), 1) fails Damaged {}
   expect decode(stream([2, 1, 'a', 1, 'a', 0]), 1) fails Damaged {}
   expect decode(stream([1, 1, 'a', 1, each(0, 2)]), 1) fails Damaged {}

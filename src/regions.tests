@@ -140,7 +140,7 @@ test "a noisy flat isn't taken for a cylinder or a cone" {
 
 type Hundredths = Int where 0 <= it <= 25
 
-test "nor is it in any pose, with noise up to a quarter of the tolerance" (
+test "a flat is found as a plane in any pose, with noise up to a quarter of the tolerance" (
   seed: Int,
   noise: Hundredths,
 ) {
@@ -176,7 +176,7 @@ test "any exact taper is one cone" (seed: Int) {
   }
 }
 
-test "so is a steep one, a slender one, and one that's nearly a cylinder" {
+test "a taper is one cone even if it's steep, slender or nearly a cylinder" {
   (bottom, top, height, sides, rows) = each(
     (5.0, 25.0, 20.0, 192, 10),
     (32.0, 3.0, 10.0, 233, 12),
@@ -214,7 +214,7 @@ test "a bore through any casting is found whole, in any order of triangles" (see
 }
 
 // A cylinder through a few of the casting's triangles often takes in one of the bore's quads.
-test "so is a short one with eight sides, in a steep casting" (seed: Int) {
+test "a short bore with eight sides is found whole in a steep casting" (seed: Int) {
   var rng = random.new(seed)
   (radius, bumps) = (drawn(edit rng, 10.0, 50.0), List.filled_by(32, _ => 1.5 * rng.float()))
   var mesh = tube(3, 8, (row, side) => {
@@ -301,7 +301,7 @@ test "any bar's flat that bends by over 50 degrees at each side is found, in any
   }
 }
 
-test "so is any shaft's, and the rest of the shaft is one cylinder" (seed: Int) {
+test "any shaft's sharp-sided flat is found, and the rest is one cylinder" (seed: Int) {
   var rng = random.new(seed)
   (radius, sides) = (drawn(edit rng, 2.0, 50.0), drawn_count(edit rng, 16, 100))
   outline = flatted_circle(radius, radius * 0.64 * rng.float(), sides)
@@ -312,7 +312,7 @@ test "so is any shaft's, and the rest of the shaft is one cylinder" (seed: Int) 
   }
 }
 
-test "the limit is 50 degrees, and a sliver's width" (seed: Int) {
+test "a flat is found just past 50 degrees, and just wider than a sliver" (seed: Int) {
   // The arc's last side adds 2.1 degrees to the 47.95 between the flat and the circle.
   outline = flatted_circle(5.0, 5.0 * 47.95.to_radians().cos(), 63)
   expect 50.01 < bend_at(outline, 0) < 50.1
@@ -337,7 +337,7 @@ test "a triangle with no area doesn't cut a flat in two" (seed: Int) {
   }
 }
 
-test "nor does noise cut up a scan whose triangles are all slivers" (seed: Int) {
+test "noise doesn't cut up a scanned flat whose triangles are all slivers" (seed: Int) {
   washer = turned([(0.1, 0.0), (0.2, 0.0)], 150, 20)
   expect found_in(frayed(posed(washer, seed), 0.003, seed)) == ["plane 6000"]
 

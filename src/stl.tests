@@ -23,7 +23,7 @@ test "a binary file has a facet for each triangle, and nothing else" {
   expect format_binary(wedge) == List.filled(80, u8(0)) + [3, 0, 0, 0] + whole + collapsed + whole
 }
 
-test "so does a text file" {
+test "a text file has a facet for each triangle, and nothing else" {
   whole = "facet normal 0 0 -1\nouter loop\nvertex 0 0 0\nvertex 0.1 0 0\nvertex 0 -2.5 0\n"
     + "endloop\nendfacet\n"
   collapsed = "facet normal 0 0 0\nouter loop\nvertex 0 -2.5 0\nvertex 0 -2.5 0\nvertex 0.1 0 0\n"

@@ -52,7 +52,7 @@ fn plain_bore() -> Mesh {
   })
 }
 
-test "a model with a surface is decoded to a binary STL too" with scenarios {
+test "a new model with a surface is decoded to a binary STL" with scenarios {
   with_tool(() => {
     write_file("bore.obj", mesh_file.format(plain_bore()))
     expect run_command("encode bore.obj bore.mpc --tolerance 0.01 --quiet") == CommandResult {}

@@ -43,7 +43,7 @@ test "a shaft's flat has its own row" with scenarios {
   })
 }
 
-test "so has each of a wedge's, whether its ends come first or last" with scenarios {
+test "each of a wedge's flats has its own row, whether its ends come first or last" with scenarios {
   with_tool(() => {
     corners = "v 0 0 0\nv 40 0 0\nv 0 30 0\nv 0 0 20\nv 40 0 20\nv 0 30 20\n"
     ends = "f 1 3 2\nf 4 5 6\n"

@@ -17,8 +17,8 @@ test "a model from the second version still decodes" with scenarios {
   })
 }
 
-// The first has a tolerance of 0.0001, which is too fine for a binary STL.
-test "a model from either version is decoded to STL" with scenarios {
+// The first model has a tolerance of 0.0001, which is too fine for a binary STL.
+test "a model from the first or second version is decoded to STL" with scenarios {
   with_tool(() => {
     write_file("first.mpc", mixed_v1)
     write_file("second.mpc", hub_v2)
@@ -53,7 +53,7 @@ test "a published model's STL is within tolerance, though its surface left no ro
   })
 }
 
-test "a new model of that mesh gets a binary STL, and is no larger for it" with scenarios {
+test "a new model of the dented bore gets a binary STL, and is no larger for it" with scenarios {
   with_tool(() => {
     write_file("bore.obj", mesh_file.format(dented_bore()))
     expect run_command("encode bore.obj bore.mpc --tolerance 0.01 --quiet") == CommandResult {}
