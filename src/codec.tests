@@ -5,7 +5,9 @@ import ./fidelity { suits_binary_stl }
 import ./kept_models { mixed_v1 }
 import ./mesh { Triangle }
 import ./originals { plain_originals }
-import ./samples { box_corner, bush, casting, distance, frayed, posed, scanned, turned }
+import ./samples {
+  box_corner, bump_error, bumpy_flats, bush, casting, distance, frayed, posed, scanned, turned,
+}
 
 // How far a vertex has moved in an OBJ, or in a binary STL if that's further and may be written.
 fn worst_move(was: Point, now: Point, tolerance: Tolerance) -> F64 {
@@ -152,9 +154,6 @@ test "near copies come back together, and cost no more than exact ones" (
   _ = expect_joined(frayed(mesh, 0.01 * fraying.error, seed), 0.01)
 }
 
-// This far from its cell on a flat, a vertex is only just within a tolerance of 1, at 0.999.
-const bump_error = vec3(0.5822, 0.574, 0.574)
-
 // Moves a vertex of a box corner's flat at x = 0.5 until it's 0.999 from its cell there, and gives
 // it a near copy that's 0.0019 further, or nearer if `side` is -1.
 fn strain(edit mesh: Mesh, at: Int, side: F64) {
@@ -236,29 +235,6 @@ test "near copies stay within tolerance on surfaces, and the bills stay true" (
 
   _ = expect_joined(mesh, 1.0)
   _ = expect_true_bills(mesh, 1.0)
-}
-
-// Two flats of 9 by 9 vertices, which at a tolerance of 1 are stored at x = 0.5 and 23.5. Each bump
-// is 0.999 from its cell there. The last two vertices are `gap` further out than the first bumps.
-fn bumpy_flats(bumps: [Int], gap: F64) -> Mesh {
-  var mesh = Mesh { vertices: [], triangles: [] }
-  for x in [0.5, 23.5] {
-    first = mesh.vertices.size
-    for at in 0..81 {
-      error = if bumps.has(at) { bump_error } else { vec3(0.07, 0.0, 0.0) }
-      mesh.vertices.push(vec3(x, 23.0 * F64(at / 9), 23.0 * F64(at % 9)) + error)
-      a = u32(first + at)
-      if at / 9 < 8 and at % 9 < 8 {
-        mesh.triangles.extend([[a, a + 1, a + 10], [a, a + 10, a + 9]])
-      }
-    }
-  }
-
-  for first in [0, 81] {
-    mesh.vertices.push(mesh.vertices[first + bumps[0]] + bump_error * gap)
-  }
-
-  mesh
 }
 
 test "flats that near copies leave paying only as a pair don't make the model larger" {

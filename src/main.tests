@@ -5,7 +5,7 @@ import server/scenarios {
   start_command, write_file,
 }
 
-import ./end_to_end/steps { failure }
+import ./end_to_end/steps { failure, saved_bytes }
 
 pub const corner = "v 0 0 0\nv 23 0 0\nv 0 23.1 0\nv 0 0 22.9\nf 1 3 2\nf 1 2 4\nf 2 3 4\nf 3 1 4\n"
 
@@ -67,6 +67,12 @@ test "the input is never overwritten" with scenarios {
     }
 
     expect read_file("corner.obj") == corner
+
+    expect run_command("encode corner.obj corner.mpc -t 1").exit_code == 0
+    model = saved_bytes("corner.mpc")
+    expect run_command("decode corner.mpc ./corner.mpc")
+      == failure(2, "the output would overwrite the input")
+    expect saved_bytes("corner.mpc") == model
   })
 }
 

@@ -127,6 +127,32 @@ pub fn box_corner(size: Size) -> Mesh {
   scanned(mesh, 0.01)
 }
 
+// This far from its cell on a flat, a vertex is only just within a tolerance of 1, at 0.999.
+pub const bump_error = vec3(0.5822, 0.574, 0.574)
+
+// Two flats of 9 by 9 vertices, which at a tolerance of 1 are stored at x = 0.5 and 23.5. Each bump
+// is 0.999 from its cell there. The last two vertices are `gap` further out than the first bumps.
+pub fn bumpy_flats(bumps: [Int], gap: F64) -> Mesh {
+  var mesh = Mesh { vertices: [], triangles: [] }
+  for x in [0.5, 23.5] {
+    first = mesh.vertices.size
+    for at in 0..81 {
+      error = if bumps.has(at) { bump_error } else { vec3(0.07, 0.0, 0.0) }
+      mesh.vertices.push(vec3(x, 23.0 * F64(at / 9), 23.0 * F64(at % 9)) + error)
+      a = u32(first + at)
+      if at / 9 < 8 and at % 9 < 8 {
+        mesh.triangles.extend([[a, a + 1, a + 10], [a, a + 10, a + 9]])
+      }
+    }
+  }
+
+  for first in [0, 81] {
+    mesh.vertices.push(mesh.vertices[first + bumps[0]] + bump_error * gap)
+  }
+
+  mesh
+}
+
 fn add_grid(edit mesh: Mesh, rows: Size, columns: Size, place: fn(Int, Int) -> Point) {
   first = mesh.vertices.size
   for row in 0..=rows {

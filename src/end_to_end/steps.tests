@@ -2,7 +2,7 @@
 import server/scenarios { CommandResult, read_file, read_file_bytes, run_command, write_file }
 import ../container { with_new_checksum }
 import ../main { with_tool }
-import ../mesh { Point }
+import ../mesh { Mesh, Point, Triangle }
 import ../mesh_file
 
 pub fn failure(exit_code: u8, message: Str) -> CommandResult {
@@ -31,6 +31,16 @@ pub fn decoded_corners(model: Str, output: Str, options: Str = "") -> List<Point
 
 pub fn in_32_bits(points: [Point]) -> List<Point> {
   points.map(point => point.map(x => F64(F32(x))))
+}
+
+// An OBJ as an exporter would write it, with six places. A report gives its input's size.
+pub fn exported(mesh: Mesh) -> Text {
+  lines = mesh.vertices.map(at => "v {at.x.to_fixed(6)} {at.y.to_fixed(6)} {at.z.to_fixed(6)}\n")
+  lines.join("") + face_lines(mesh.triangles)
+}
+
+pub fn face_lines(triangles: [Triangle]) -> Text {
+  triangles.map(([a, b, c]) => "f {a + 1} {b + 1} {c + 1}\n").join("")
 }
 
 pub fn forged(model: [u8], from: [u8], to: [u8]) -> List<u8> {

@@ -4,9 +4,11 @@ import server/scenarios { CommandResult, run_command, write_file }
 import ../main { with_tool }
 import ../mesh { Mesh }
 import ../mesh_file
-import ../samples { distance, on_circle, tube }
+import ../samples { bar, distance, on_circle, tube }
 import ../stl
-import ./steps { decoded_corners, in_32_bits, report_of, saved_bytes, with_hub }
+import ./steps {
+  decoded_corners, exported, face_lines, in_32_bits, report_of, saved_bytes, with_hub,
+}
 
 fn normal_in(binary: [u8], facet: Int) -> List<F32> {
   [0, 4, 8].map(at => F32.from_bits(binary.load_le32(84 + 50 * facet + at)))
@@ -113,6 +115,61 @@ test "if one part needs a text STL, the others get one too, so that they meet" w
     expect whole == decoded_corners("long.mpc", "whole.obj")
     expect decoded_corners("long.mpc", "near.stl", "--part Near") == whole[..3]
     expect decoded_corners("long.mpc", "far.stl", "--part Far") == whole[3..]
+  })
+}
+
+// A valve seat that's far from the origin, and a wedge at the origin that has one near copy.
+fn seat_and_wedge() -> Text {
+  rings = [(8.0, 0.0), (8.0, 20.0), (15.0, 20.0), (20.0, 0.0)]
+  seat = tube(3, 24, (row, side) => {
+    vec3(2700.0, 0.0, 0.0) + on_circle(rings[row].0, F64(side) / 24.0, rings[row].1)
+  })
+
+  wedge = bar([vec3(0.0, 0.0, 0.0), vec3(40.0, 0.0, 0.0), vec3(0.0, 30.0, 0.0)], 20.0)
+  vertices = seat.vertices + wedge.vertices + [vec3(40.000_01, 0.0, 0.0)]
+  exported(Mesh { vertices, triangles: [] })
+    + "mtllib shop.mtl\no Seat\nusemtl steel\n{face_lines(seat.triangles)}"
+    + "o Wedge\nf 97 99 103\nf 100 101 102\nf 97 98 101\nf 97 101 100\nf 98 99 102\nf 98 102 101\n"
+    + "f 99 97 100\nf 99 100 102\n"
+}
+
+test "a part at the origin gets a text STL if another part is far from it" with scenarios {
+  with_tool(() => {
+    write_file("pair.obj", seat_and_wedge())
+    expect report_of("encode pair.obj pair.mpc --tolerance 0.01") == """
+      surface   paid  triangles  vertices  description  positions  ordinary  saved  dimensions
+      cone      yes          48        48          111        173      1064    779  radius 20 at (2700, 0, 0), narrowing along (0, 0, 1), half angle 14.04 degrees
+      cylinder  yes          48        48           92        141       559    325  radius 8, axis (0, 0, 1) through (2700, 0, 0)
+      plane     yes           2         4           32         75       134     26  normal (0, 1, 0), offset 0
+      plane     no            2         2           38         52        70    -20  normal (1, 0, 0), offset 0
+      plane     no            2         2           73         51        70    -54  normal (0.6, 0.8, 0), offset 24
+      plane     no           48         0           75          0         0    -75  normal (0, 0, 1), offset 20
+
+      mesh:      103 vertices, 152 triangles, 5109 bytes
+      joined:    1 of 103 vertices, as near copies
+      surfaces:  6 found, 3 paid
+      vertices:  100 stored on surfaces, 2 ordinary
+      model:     203 bytes, of which 48 are triangles
+      names:     2 parts, 44 bytes
+      saved:     143 bytes against ordinary coordinates alone
+
+      """
+
+    expect run_command("decode pair.mpc wedge.stl --part Wedge") == CommandResult {}
+    expect saved_bytes("wedge.stl").starts_with("solid")
+    expect report_of("encode wedge.stl wedge.mpc --tolerance 0.01") == """
+      surface  paid  triangles  vertices  description  positions  ordinary  saved  dimensions
+      plane    no            2         4           28         75        98     -6  normal (0, 1, 0), offset 0
+      plane    no            2         4           28         87        95    -20  normal (1, 0, 0), offset 0
+      plane    no            2         4           66         88       118    -36  normal (0.6001, 0.7999, 0), offset 24
+
+      mesh:      6 vertices, 8 triangles, 936 bytes
+      surfaces:  3 found, 0 paid
+      vertices:  0 stored on surfaces, 6 ordinary
+      model:     53 bytes, of which 12 are triangles
+      saved:     0 bytes against ordinary coordinates alone
+
+      """
   })
 }
 
