@@ -1,6 +1,6 @@
 """Writes a sample mesh, in millimeters: sample_parts.py PART FILE [DETAIL]
 
-PART is flange, scan or casting. FILE ends in .obj or .stl. A larger DETAIL gives more triangles.
+PART is flange, assembly, scan or casting. FILE ends in .obj or .stl. A larger DETAIL gives more triangles.
 """
 import math
 import random
@@ -8,6 +8,8 @@ import struct
 import sys
 
 vertices, triangles = [], []
+turned_starts = []  # The number of each turned piece's first triangle.
+object_at = {}  # The name of the object that starts at a triangle.
 rng = random.Random(1)
 
 
@@ -27,6 +29,7 @@ def add_grid(rows, columns, place):
 
 def add_turned(profile, segments, rows, x=0.0, y=0.0):
     """Turns a profile of (radius, height) about an upright axis."""
+    turned_starts.append(len(triangles))
     for (r0, z0), (r1, z1) in zip(profile, profile[1:]):
 
         def place(i, j):
@@ -47,6 +50,12 @@ def flange(detail):
     for k in range(5):
         angle = math.tau * k / 5
         add_turned(stud, 48 * detail, detail, 45 * math.cos(angle), 45 * math.sin(angle))
+
+
+def assembly(detail):
+    """The flange, with its hub and each stud as a named object. Only an OBJ file has the names."""
+    flange(detail)
+    object_at.update(zip(turned_starts, ["Hub", *(f"Stud #{k}" for k in range(1, 6))], strict=True))
 
 
 def scan(detail):
@@ -78,9 +87,13 @@ def write(path):
                 file.write(struct.pack("<12x9f2x", *vertices[a], *vertices[b], *vertices[c]))
         else:
             file.writelines(b"v %.6f %.6f %.6f\n" % vertex for vertex in vertices)
-            file.writelines(b"f %d %d %d\n" % (a + 1, b + 1, c + 1) for a, b, c in triangles)
+            for at, (a, b, c) in enumerate(triangles):
+                if at in object_at:
+                    file.write(f"o {object_at[at]}\n".encode())
+                file.write(b"f %d %d %d\n" % (a + 1, b + 1, c + 1))
 
 
 part, path, *detail = sys.argv[1:]
-{"flange": flange, "scan": scan, "casting": casting}[part](int(detail[0]) if detail else 1)
+samples = {"flange": flange, "assembly": assembly, "scan": scan, "casting": casting}
+samples[part](int(detail[0]) if detail else 1)
 write(path)
