@@ -57,6 +57,7 @@ fn orient(topology: Topology, edit normals: [Point]) {
       if reverses { normals[triangle] = -normals[triangle] }
       for edge in edges_of(triangle) {
         twin = topology.twin(edge) else continue
+        if is_reversed[twin / 3] is not none { continue }
 
         // Neighbors that face the same way run along their shared edge in opposite directions.
         disagrees = topology.start(twin) == topology.start(edge)
